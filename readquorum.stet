@@ -1,0 +1,3 @@
+// Chooses which replicas each read should ask.
+
+pub module
