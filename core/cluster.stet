@@ -1,0 +1,51 @@
+// The replicas that hold the data, and which of them are up.
+
+// A replica's number, counted from 0.
+pub type Replica = Int
+
+pub type Cluster { pub readonly is_up: List<Bool>, pub readonly write_quorum: Int }
+  where 1 <= write_quorum <= is_up.size
+
+pub fn Cluster.new(size: Size, write_quorum: Int) -> Cluster {
+  require 1 <= write_quorum <= size
+
+  claim result.size() == size and result.write_quorum == write_quorum
+  claim every is_up in result.is_up { is_up }
+
+  Cluster { is_up: List.filled(size, true), write_quorum }
+}
+
+pub fn Cluster.size(self) -> Size { @is_up.size }
+
+pub fn Cluster.has(self, replica: Replica) -> Bool { 0 <= replica < @is_up.size }
+
+// The fewest replicas that are sure to include one that acknowledged any given write. Replicas that
+// are down still count toward the whole, since a write may have gone to them.
+pub fn Cluster.read_quorum(self) -> Int { @is_up.size - @write_quorum + 1 }
+
+pub fn Cluster.mark(edit self, replica: Replica, is_up: Bool) {
+  require @has(replica)
+
+  @is_up[replica] = is_up
+}
+
+pub fn Cluster.up(self) -> List<Replica> {
+  claim @can_ask(result)
+  claim result.size == @is_up.count(is_up => is_up)
+
+  var up = List<Replica>()
+  for replica, is_up in @is_up {
+    invariant @can_ask(up) and every earlier in up { earlier < replica }
+    invariant up.size == @is_up[..replica].count(each => each)
+
+    if is_up { up.push(replica) }
+  }
+
+  up
+}
+
+// True if the list has no repeats, and only has replicas that exist and are up.
+pub spec fn Cluster.can_ask(self, replicas: [Replica]) -> Bool {
+  replicas.all_distinct(replica => replica)
+    and every replica in replicas { 0 <= replica < @is_up.size and @is_up[replica] }
+}
