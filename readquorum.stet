@@ -2,20 +2,31 @@
 
 pub module
 
+import ./core/candidates
 import ./core/cluster { Cluster }
+import ./core/latencies { Latencies }
 
 // A replica's number, counted from 0.
 pub type Replica = cluster.Replica
+
+// How many of the latest reports are kept.
+pub type Window = Size where it >= 1
 
 pub data Settings {
   // How many replicas hold each key.
   replicas: Size,
   // How many of them have a write by the time that it's acknowledged.
   write_quorum: Int,
+  // The reads that are kept for each replica.
+  read_window: Window = 64,
+  // Every combination of this many of the quickest replicas is weighed, so each one more can double
+  // the cost of a choice. A slower replica is only asked together with all that are quicker.
+  search_width: Size = 8,
 }
 
 pub data InvalidQuorum { replicas: Size, write_quorum: Int }
 pub data UnknownReplica { replica: Replica }
+pub data NegativeWait { took: Duration }
 pub data TooFewUp { up: Size, needed: Int }
 
 InvalidQuorum is Shown {
@@ -28,14 +39,19 @@ UnknownReplica is Shown {
   fn text(self) -> Text { "there is no replica {@replica}" }
 }
 
+NegativeWait is Shown {
+  fn text(self) -> Text { "a read can't take {@took}" }
+}
+
 TooFewUp is Shown {
   fn text(self) -> Text { "the read needs {@needed} of the replicas up, and has {@up}" }
 }
 
+// The replicas are listed quickest first.
 pub type Choice { pub readonly replicas: List<Replica> }
 
 // Chooses replicas for the keys that share one set of them.
-pub type Chooser { internal readonly cluster: Cluster }
+pub type Chooser { internal readonly cluster: Cluster, latencies: Latencies, search_width: Size }
 
 // Every replica starts as up.
 pub fn Chooser.new(settings: Settings) -> Chooser fails InvalidQuorum {
@@ -48,7 +64,11 @@ pub fn Chooser.new(settings: Settings) -> Chooser fails InvalidQuorum {
 
   Settings { replicas, write_quorum, .. } = settings
   if not 1 <= write_quorum <= replicas { fail InvalidQuorum { replicas, write_quorum } }
-  Chooser { cluster: Cluster(replicas, write_quorum) }
+  Chooser {
+    cluster: Cluster(replicas, write_quorum),
+    latencies: Latencies(replicas, settings.read_window),
+    search_width: settings.search_width,
+  }
 }
 
 // Leaves a replica out of every choice until it's marked up again.
@@ -72,7 +92,15 @@ pub fn Chooser.mark_up(edit self, replica: Replica) fails UnknownReplica {
   @cluster.mark(replica, true)
 }
 
-// Chooses enough replicas to overlap every acknowledged write.
+// Reports how long one replica took to answer a read. If it timed out, report the time spent.
+pub fn Chooser.record_read(edit self, replica: Replica, took: Duration)
+    fails UnknownReplica | NegativeWait {
+  @check_exists(replica)
+  if took < 0s { fail NegativeWait { took } }
+  @latencies.record(replica, took)
+}
+
+// Chooses the quickest replicas that are enough to overlap every acknowledged write.
 pub fn Chooser.choose_strict(self) -> Choice fails TooFewUp {
   claim succeeds == @has_quorum_up()
   claim if succeeds { @cluster.can_ask(result.replicas) }
@@ -80,10 +108,12 @@ pub fn Chooser.choose_strict(self) -> Choice fails TooFewUp {
     result.replicas.size + @cluster.write_quorum > @cluster.is_up.size
   }
 
-  up = @cluster.up()
+  up = @cluster.up_count()
   needed = @cluster.read_quorum()
-  if up.size < needed { fail TooFewUp { up: up.size, needed } }
-  Choice { replicas: up[..needed] }
+  ranked = candidates.ranked(@cluster, @latencies, @search_width)
+  quorum = ranked.first_where(candidate => candidate.replicas.size == needed)
+    else fail TooFewUp { up, needed }
+  Choice { replicas: quorum.replicas }
 }
 
 fn Chooser.check_exists(self, replica: Replica) fails UnknownReplica {

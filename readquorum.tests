@@ -30,3 +30,27 @@ test "a replica that doesn't exist can't be marked" {
   expect chooser.mark_down(3) fails UnknownReplica { replica: 3 }
   expect chooser.mark_up(-1) fails UnknownReplica { replica: -1 }
 }
+
+test "a strict read prefers a steady replica to an erratic one with a lower mean" {
+  var chooser = chooser_of(3, 2)
+  for took in [0ms, 8ms] { chooser.record_read(0, took) }
+  chooser.record_read(1, 5ms)
+  chooser.record_read(2, 6ms)
+  expect chooser.choose_strict().replicas == [1, 2]
+}
+
+test "a replica that slows down is passed over" {
+  var chooser = Chooser(Settings { replicas: 2, write_quorum: 2, read_window: 2 })
+  for _ in 0..100 { chooser.record_read(0, 1ms) }
+  chooser.record_read(1, 2ms)
+  expect chooser.choose_strict().replicas == [0]
+
+  for _ in 0..2 { chooser.record_read(0, 3ms) }
+  expect chooser.choose_strict().replicas == [1]
+}
+
+test "an impossible read is refused" {
+  var chooser = chooser_of(3, 2)
+  expect chooser.record_read(3, 1ms) fails UnknownReplica { replica: 3 }
+  expect chooser.record_read(0, -1ms) fails NegativeWait { took: -1ms }
+}

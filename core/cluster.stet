@@ -23,6 +23,8 @@ pub fn Cluster.has(self, replica: Replica) -> Bool { 0 <= replica < @is_up.size 
 // are down still count toward the whole, since a write may have gone to them.
 pub fn Cluster.read_quorum(self) -> Int { @is_up.size - @write_quorum + 1 }
 
+pub fn Cluster.up_count(self) -> Int { @is_up.count(is_up => is_up) }
+
 pub fn Cluster.mark(edit self, replica: Replica, is_up: Bool) {
   require @has(replica)
 
@@ -31,7 +33,7 @@ pub fn Cluster.mark(edit self, replica: Replica, is_up: Bool) {
 
 pub fn Cluster.up(self) -> List<Replica> {
   claim @can_ask(result)
-  claim result.size == @is_up.count(is_up => is_up)
+  claim result.size == @up_count()
 
   var up = List<Replica>()
   for replica, is_up in @is_up {
