@@ -1,0 +1,42 @@
+// Remembers when keys were last written, in bounded memory.
+
+// Keys are kept in two generations. When the newer one is full, the older one is dropped.
+pub type LastWrites {
+  capacity: Int,
+  newer: Map<List<u8>, Moment>,
+  older: Map<List<u8>, Moment>,
+  // No write that's been forgotten, or that came before the start, is later than this.
+  horizon: Moment,
+}
+  claim 1 <= @capacity and @newer.size <= @capacity and @older.size <= @capacity
+
+pub fn LastWrites.new(capacity: Int, start: Moment) -> LastWrites {
+  require capacity >= 1
+
+  claim every key: List<u8> { result.latest(key) == start }
+
+  LastWrites { capacity, newer: Map(), older: Map(), horizon: start }
+}
+
+// Returns when the key was last written. Where that isn't known, it's the latest that it could be.
+pub fn LastWrites.latest(self, key: [u8]) -> Moment {
+  max(@horizon, max(@newer.get(key) else @horizon, @older.get(key) else @horizon))
+}
+
+// Writes may be reported in any order.
+pub fn LastWrites.record(edit self, key: [u8], at: Moment) {
+  claim @latest(key) >= at
+  claim every other: List<u8> { @latest(other) >= (old self).latest(other) }
+
+  if @newer.size == @capacity and not @newer.has(key) { @forget_older() }
+  edit latest = @newer.get_or_insert(key, at)
+  latest = max(latest, at)
+}
+
+fn LastWrites.forget_older(edit self) {
+  claim @newer.size == 0 and @capacity == old @capacity
+  claim every key: List<u8> { @latest(key) >= (old self).latest(key) }
+
+  for _, at in @older { @horizon = max(@horizon, at) }
+  @older = replace(edit @newer, Map())
+}

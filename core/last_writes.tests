@@ -1,0 +1,31 @@
+fn second(n: Int) -> Moment { Moment.epoch() + n * 1s }
+
+test "a key that was never reported may have been written just before the start" {
+  expect LastWrites(2, second(5)).latest("a") == second(5)
+}
+
+test "a late report of an earlier write changes nothing" {
+  var writes = LastWrites(2, second(0))
+  writes.record("a", second(9))
+  writes.record("a", second(4))
+  expect writes.latest("a") == second(9)
+}
+
+test "a forgotten key is as recent as the latest write that was forgotten" {
+  var writes = LastWrites(2, second(0))
+  for at, key in ["a", "b", "c", "d"] { writes.record(key, second(at + 1)) }
+  expect writes.latest("a") == second(1)
+
+  writes.record("e", second(5))
+  expect ["a", "b", "c", "d", "e"].map(key => writes.latest(key)) == [2, 2, 3, 4, 5].map(second)
+}
+
+type FewKeys = u8 where it < 8
+
+test "the keys of the latest writes are known exactly" (keys: List<FewKeys>) {
+  var writes = LastWrites(3, second(0))
+  for at, key in keys { writes.record([key], second(at)) }
+  for key in keys.last_items(3) {
+    expect keys.find_last(key) is some(at) and writes.latest([key]) == second(at)
+  }
+}
