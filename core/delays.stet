@@ -1,0 +1,84 @@
+// Learns how long writes take to reach the replicas, and from that how likely a read is to miss
+// one.
+//
+// Each write's delays are kept together, so replicas that tend to lag at the same time, such as two
+// behind one slow link, aren't mistaken for independent chances.
+
+import bitset { BitSet }
+import ./cluster { Replica }
+import ./risk { Risk }
+
+// Names a write whose arrivals will be reported.
+pub type Write { serial: Int }
+
+// A delay is counted from the acknowledgment, and is none until the write arrives.
+type Followed { acknowledged: Moment, delays: List<Duration?>, longest: Duration = 0s }
+
+pub type Delays { replicas: Size, window: Int, writes: Deque<Followed>, first_serial: Int }
+  where window >= 1
+
+// How many writes were judged at one age, and which of them each replica still lacked by then.
+pub type Lateness { judged: Size, lacked_by: List<BitSet> }
+
+pub fn Delays.new(replicas: Size, window: Int) -> Delays {
+  require window >= 1
+
+  Delays { replicas, window, writes: Deque(), first_serial: 0 }
+}
+
+pub fn Delays.follow(edit self, acknowledged: Moment) -> Write {
+  if @writes.size == @window {
+    @writes.pop_front()
+    @first_serial += 1
+  }
+
+  @writes.push_back(Followed { acknowledged, delays: List.filled(@replicas, none) })
+  Write { serial: @first_serial + @writes.size - 1 }
+}
+
+// If a write is delivered twice, the earlier time counts. A write that has left the window no
+// longer affects any estimate, so there's nothing to record for it.
+pub fn Delays.record_arrival(edit self, write: Write, replica: Replica, at: Moment) {
+  edit followed = @writes.get(write.serial - @first_serial) else return
+  delay = at - followed.acknowledged
+  if followed.delays[replica] is some(known) and known <= delay { return }
+  followed.delays[replica] = delay
+  followed.longest = followed.delays.filter_map(each => each).max() else delay
+}
+
+// Finds the writes that a read would have missed, had it come `age` after their acknowledgment.
+pub fn Delays.lateness(self, now: Moment, age: Duration) -> Lateness {
+  // A write that's younger than `age`, and than the longest delay on record, may just be on its
+  // way. It's left out whether or not it has arrived, since judging only the quick ones would
+  // flatter the replicas. The older half always counts, so one very late arrival can't set all of
+  // them aside.
+  var longest = 0s
+  for followed in @writes { longest = max(longest, followed.longest) }
+  settled = now - min(age, longest)
+
+  var judged = 0, lacked_by = List.filled(@replicas, BitSet())
+  for at, followed in @writes {
+    if followed.acknowledged > settled and 2 * at >= @writes.size { continue }
+    for replica, delay in followed.delays {
+      has_arrived = delay is some(known) and known <= age
+      if not has_arrived { lacked_by[replica].add(judged) }
+    }
+
+    judged += 1
+  }
+
+  Lateness { judged, lacked_by }
+}
+
+// The chance that all of these replicas lack a write. It supposes one more miss than was seen, so
+// it starts as certainty, and only gets as low as the number of writes can justify.
+pub fn Lateness.risk(self, replicas: [Replica]) -> Risk {
+  require replicas.size >= 1
+
+  claim result > 0
+  claim result.units * (@judged + 1) >= 1_000_000
+
+  var missed = copy @lacked_by[replicas[0]]
+  for replica in replicas[1..] { missed.retain_all(@lacked_by[replica]) }
+  risk.from_ratio(missed.count() + 1, @judged + 1)
+}

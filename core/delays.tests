@@ -1,0 +1,62 @@
+const start = Moment.epoch()
+const much_later = Moment.epoch() + 1h
+
+fn Delays.add(edit self, at: Moment, delays: [Duration?]) {
+  write = @follow(at)
+  for replica, delay in delays {
+    if delay is some(known) { @record_arrival(write, replica, at + known) }
+  }
+}
+
+test "with no writes to go by, a read is taken to be stale" {
+  expect Delays(2, 9).lateness(start, 1h).risk([0, 1]) == 1
+}
+
+test "the risk falls as a write ages, and an arrival at that very age is in time" {
+  var delays = Delays(1, 9)
+  for ms in 1..=9 { delays.add(start, [ms * 1ms]) }
+  risks = [0ms, 4999us, 5ms, 9ms, 1h].map(age => delays.lateness(much_later, age).risk([0]))
+  expect risks == [1, 0.6, 0.5, 0.1, 0.1]
+}
+
+test "a second replica only helps if it lags at other times" {
+  var delays = Delays(3, 9)
+  for _ in 0..4 { delays.add(start, [9ms, 9ms, -1ms]) }
+  for _ in 0..5 { delays.add(start, [0ms, 0ms, 9ms]) }
+  lateness = delays.lateness(much_later, 1ms)
+  expect lateness.risk([0]) == 0.5 and lateness.risk([0, 1]) == 0.5
+  expect lateness.risk([0, 2]) == 0.1
+}
+
+test "a write that's on its way isn't judged, and one that's overdue is a miss at every age" {
+  var delays = Delays(1, 9)
+  for _ in 0..3 { delays.add(start, [10ms]) }
+  delays.add(start + 1s, [none])
+  expect delays.lateness(start + 1s + 9ms, 1h).risk([0]) == 0.25
+  expect delays.lateness(start + 1s + 10ms, 1h).risk([0]) == 0.4
+}
+
+test "one very late arrival leaves half of the writes to judge by" {
+  var delays = Delays(2, 9)
+  delays.add(start, [0ms, 8s])
+  for n in 1..8 { delays.add(start + n * 1s, [0ms, 0ms]) }
+  expect delays.lateness(start + 8s, 1h).risk([0]) == 0.2
+}
+
+test "the earlier of two arrivals counts, in either order" {
+  var delays = Delays(1, 9)
+  write = delays.follow(start)
+  for delay in each([1ms, 5ms], [5ms, 1ms]) { delays.record_arrival(write, 0, start + delay) }
+  expect delays.lateness(much_later, 1ms).risk([0]) == 0.5
+}
+
+test "an arrival of a write that has left the window isn't credited to another" {
+  var delays = Delays(1, 1)
+  first = delays.follow(start)
+  second = delays.follow(start)
+  delays.record_arrival(first, 0, start)
+  expect delays.lateness(much_later, 1s).risk([0]) == 1
+
+  delays.record_arrival(second, 0, start)
+  expect delays.lateness(much_later, 1s).risk([0]) == 0.5
+}
