@@ -1,6 +1,6 @@
 // Laws that span several calls. This file is only here for its proofs, and users can't import it.
 
-import ./readquorum { Chooser, Replica }
+import ./readquorum { Chooser, Replica, Risk }
 
 // Whichever replicas acknowledged a write, even ones that are down now, a strict read asks one.
 pub fn strict_read_meets_write(chooser: Chooser, acknowledged_by: [Replica]) -> Bool {
@@ -15,4 +15,21 @@ pub fn strict_read_meets_write(chooser: Chooser, acknowledged_by: [Replica]) -> 
   prove every replica in 0..all.size { all[replica] == replica and all.has(replica) }
   proof subsets_overlap(asked, acknowledged_by, all)
   asked.any(replica => acknowledged_by.has(replica))
+}
+
+// If the lower target can be met, so can the higher one, and with no more replicas.
+pub fn lower_risk_never_asks_fewer(
+  chooser: Chooser,
+  key: [u8],
+  now: Moment,
+  low: Risk,
+  high: Risk,
+) -> Bool {
+  require low <= high
+
+  claim result
+
+  careful = chooser.choose(key, now, low) catch _ { return true }
+  relaxed = chooser.choose(key, now, high) catch _ { return false }
+  careful.replicas.size >= relaxed.replicas.size
 }

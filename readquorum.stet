@@ -4,10 +4,21 @@ pub module
 
 import ./core/candidates
 import ./core/cluster { Cluster }
+import ./core/delays { Delays }
+import ./core/ladder { Rung }
+import ./core/last_writes { LastWrites }
 import ./core/latencies { Latencies }
+import ./core/risk
 
 // A replica's number, counted from 0.
 pub type Replica = cluster.Replica
+
+// A chance from 0 to 1, with six decimal places. Write one as a literal, such as 0.01.
+pub type Risk = risk.Risk
+pub type Millionths = risk.Millionths
+
+// Names a write whose arrivals will be reported. Use it only with the Chooser that it came from.
+pub type Write = delays.Write
 
 // How many of the latest reports are kept.
 pub type Window = Size where it >= 1
@@ -17,6 +28,10 @@ pub data Settings {
   replicas: Size,
   // How many of them have a write by the time that it's acknowledged.
   write_quorum: Int,
+  // The followed writes that are kept. Short of a quorum, no risk is below 1 / (write_window + 1).
+  write_window: Window = 2000,
+  // The latest writes whose keys are sure to be remembered. Up to twice as many keys are kept.
+  key_window: Window = 100_000,
   // The reads that are kept for each replica.
   read_window: Window = 64,
   // Every combination of this many of the quickest replicas is weighed, so each one more can double
@@ -48,13 +63,30 @@ TooFewUp is Shown {
 }
 
 // The replicas are listed quickest first.
-pub type Choice { pub readonly replicas: List<Replica> }
+pub type Choice { pub readonly replicas: List<Replica>, pub readonly risk: Risk }
+
+// Even all the replicas that are up can't meet the target. If a riskier answer is better than none,
+// use `safest`, which is none only when every replica is down.
+pub data OutOfReach { safest: Choice? }
+
+OutOfReach is Shown {
+  fn text(self) -> Text {
+    safest = @safest else return "every replica is down"
+    "the replicas that are up can't get the risk below {safest.risk}"
+  }
+}
 
 // Chooses replicas for the keys that share one set of them.
-pub type Chooser { internal readonly cluster: Cluster, latencies: Latencies, search_width: Size }
+pub type Chooser {
+  internal readonly cluster: Cluster,
+  last_writes: LastWrites,
+  delays: Delays,
+  latencies: Latencies,
+  search_width: Size,
+}
 
-// Every replica starts as up.
-pub fn Chooser.new(settings: Settings) -> Chooser fails InvalidQuorum {
+// Every replica starts as up, and any key may have been written just before `now`.
+pub fn Chooser.new(settings: Settings, now: Moment) -> Chooser fails InvalidQuorum {
   claim succeeds == (1 <= settings.write_quorum <= settings.replicas)
   claim if succeeds {
     result.cluster.is_up.size == settings.replicas
@@ -66,6 +98,8 @@ pub fn Chooser.new(settings: Settings) -> Chooser fails InvalidQuorum {
   if not 1 <= write_quorum <= replicas { fail InvalidQuorum { replicas, write_quorum } }
   Chooser {
     cluster: Cluster(replicas, write_quorum),
+    last_writes: LastWrites(settings.key_window, now),
+    delays: Delays(replicas, settings.write_window),
     latencies: Latencies(replicas, settings.read_window),
     search_width: settings.search_width,
   }
@@ -92,6 +126,26 @@ pub fn Chooser.mark_up(edit self, replica: Replica) fails UnknownReplica {
   @cluster.mark(replica, true)
 }
 
+// Reports a write whose arrivals won't be reported. Every write has to go through this or
+// `follow_write`, since a read can't be protected from a write that the Chooser doesn't know of.
+pub fn Chooser.record_write(edit self, key: [u8], acknowledged: Moment) {
+  @last_writes.record(key, acknowledged)
+}
+
+// Reports a write, and starts to learn from it. A replica is taken to lack it until
+// `record_arrival` says otherwise.
+pub fn Chooser.follow_write(edit self, key: [u8], acknowledged: Moment) -> Write {
+  @record_write(key, acknowledged)
+  @delays.follow(acknowledged)
+}
+
+// Reports when a write reached a replica, including one that had it before the acknowledgment.
+pub fn Chooser.record_arrival(edit self, write: Write, replica: Replica, at: Moment)
+    fails UnknownReplica {
+  @check_exists(replica)
+  @delays.record_arrival(write, replica, at)
+}
+
 // Reports how long one replica took to answer a read. If it timed out, report the time spent.
 pub fn Chooser.record_read(edit self, replica: Replica, took: Duration)
     fails UnknownReplica | NegativeWait {
@@ -100,10 +154,24 @@ pub fn Chooser.record_read(edit self, replica: Replica, took: Duration)
   @latencies.record(replica, took)
 }
 
+// Chooses the quickest replicas whose risk of missing the key's last write is at most `target`.
+pub fn Chooser.choose(self, key: [u8], now: Moment, target: Risk) -> Choice fails OutOfReach {
+  claim if @has_quorum_up() { succeeds }
+  claim if succeeds { result.risk <= target }
+  claim if succeeds { @is_sound(result) }
+
+  rungs = @ladder_for(key, now)
+  chosen = rungs.first_where(rung => rung.estimate <= target)
+    else fail OutOfReach { safest: rungs.last().map(choice_of) }
+  choice_of(chosen)
+}
+
+fn choice_of(rung: Rung) -> Choice { Choice { replicas: rung.replicas, risk: rung.estimate } }
+
 // Chooses the quickest replicas that are enough to overlap every acknowledged write.
 pub fn Chooser.choose_strict(self) -> Choice fails TooFewUp {
   claim succeeds == @has_quorum_up()
-  claim if succeeds { @cluster.can_ask(result.replicas) }
+  claim if succeeds { @is_sound(result) and result.risk == 0 }
   claim if succeeds {
     result.replicas.size + @cluster.write_quorum > @cluster.is_up.size
   }
@@ -113,11 +181,47 @@ pub fn Chooser.choose_strict(self) -> Choice fails TooFewUp {
   ranked = candidates.ranked(@cluster, @latencies, @search_width)
   quorum = ranked.first_where(candidate => candidate.replicas.size == needed)
     else fail TooFewUp { up, needed }
-  Choice { replicas: quorum.replicas }
+  Choice { replicas: quorum.replicas, risk: 0 }
+}
+
+fn Chooser.ladder_for(self, key: [u8], now: Moment) -> List<Rung> {
+  claim ladder.is_ladder(result)
+  claim every rung in result { @is_sound_rung(rung) }
+  claim if @has_quorum_up() {
+    any rung in result { rung.estimate == 0 }
+  }
+
+  // A write that seems to be in the future, by another clock, has still been acknowledged.
+  age = max(now - @last_writes.latest(key), 0s)
+  lateness = @delays.lateness(now, age)
+  options = candidates.ranked(@cluster, @latencies, @search_width).map(candidate => Rung {
+    replicas: candidate.replicas,
+    wait: candidate.wait,
+    estimate: if candidate.replicas.size >= @cluster.read_quorum() {
+      0
+    } else {
+      lateness.risk(candidate.replicas)
+    },
+  })
+
+  ladder.build(options)
 }
 
 fn Chooser.check_exists(self, replica: Replica) fails UnknownReplica {
   if not @cluster.has(replica) { fail UnknownReplica { replica } }
+}
+
+// A choice asks at least one replica, has no repeats and none that's down, and is only said to be
+// free of risk if it overlaps every write.
+spec fn Chooser.is_sound(self, choice: Choice) -> Bool {
+  choice.replicas.size >= 1
+    and @cluster.can_ask(choice.replicas)
+    and (choice.risk == 0) == (choice.replicas.size + @cluster.write_quorum > @cluster.is_up.size)
+}
+
+spec fn Chooser.is_sound_rung(self, rung: Rung) -> Bool {
+  candidates.is_allowed(@cluster, rung.replicas)
+    and (rung.estimate == 0) == (rung.replicas.size == @cluster.read_quorum())
 }
 
 // True unless the replicas that are down could have acknowledged a write among themselves.

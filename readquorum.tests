@@ -1,5 +1,7 @@
+const start = Moment.epoch()
+
 fn chooser_of(replicas: Size, write_quorum: Int) -> Chooser {
-  Chooser(Settings { replicas, write_quorum })
+  Chooser(Settings { replicas, write_quorum }, start)
 }
 
 test "a write quorum has to be from 1 to the number of replicas" {
@@ -40,7 +42,7 @@ test "a strict read prefers a steady replica to an erratic one with a lower mean
 }
 
 test "a replica that slows down is passed over" {
-  var chooser = Chooser(Settings { replicas: 2, write_quorum: 2, read_window: 2 })
+  var chooser = Chooser(Settings { replicas: 2, write_quorum: 2, read_window: 2 }, start)
   for _ in 0..100 { chooser.record_read(0, 1ms) }
   chooser.record_read(1, 2ms)
   expect chooser.choose_strict().replicas == [0]
@@ -53,4 +55,71 @@ test "an impossible read is refused" {
   var chooser = chooser_of(3, 2)
   expect chooser.record_read(3, 1ms) fails UnknownReplica { replica: 3 }
   expect chooser.record_read(0, -1ms) fails NegativeWait { took: -1ms }
+}
+
+const written = Moment.epoch() + 1h
+
+// Three replicas that answer in 1, 2 and 3 ms. Of 99 writes, 50 were acknowledged by replica 0, 40
+// by replica 1 and 9 by replica 2, and reached the others 10 ms later. Then "k" was written.
+fn trained() -> Chooser {
+  var chooser = chooser_of(3, 1)
+  for replica in 0..3 { chooser.record_read(replica, (replica + 1) * 1ms) }
+  for n in 0..99 {
+    at = start + n * 1s
+    first = if n < 50 { 0 } else if n < 90 { 1 } else { 2 }
+    write = chooser.follow_write("key {n}", at)
+    for replica in 0..3 {
+      chooser.record_arrival(write, replica, if replica == first { at } else { at + 10ms })
+    }
+  }
+
+  chooser.record_write("k", written)
+  chooser
+}
+
+fn Choice.asks(self, replicas: [Replica], chance: Risk) -> Bool {
+  @replicas == replicas and @risk == chance
+}
+
+test "just after a write, a lower target takes more replicas" {
+  chooser = trained()
+  expect chooser.choose("k", written, 0.5).asks([0], 0.5)
+  expect chooser.choose("k", written, 0.499999).asks([0, 1], 0.1)
+  expect chooser.choose("k", written, each(0.099999, 0)).asks([0, 1, 2], 0)
+}
+
+test "once a write has had time to spread, one replica will do" {
+  chooser = trained()
+  expect chooser.choose("k", written + 9999us, 0.01).asks([0, 1, 2], 0)
+  expect chooser.choose("k", written + 10ms, 0.01).asks([0], 0.01)
+  expect chooser.choose(each("key 7", "never written"), written, 0.01).asks([0], 0.01)
+}
+
+test "a write in the future is taken to be brand new" {
+  expect trained().choose("k", written - 1m, 0.1).asks([0, 1], 0.1)
+}
+
+test "before anything is learned, a read asks a quorum" {
+  expect chooser_of(3, 2).choose("k", written, 0.999999).asks([0, 1], 0)
+}
+
+test "a target that's out of reach fails, and offers the safest choice" {
+  var chooser = trained()
+  chooser.mark_down(2)
+  expect chooser.choose("k", written, 0.1).asks([0, 1], 0.1)
+  offered = chooser.choose("k", written, 0.01) catch e { e.safest else panic("two are up") }
+  expect offered.asks([0, 1], 0.1)
+  expect chooser.choose("k", written, 0.01) fails OutOfReach { .. }
+
+  for replica in 0..2 { chooser.mark_down(replica) }
+  expect chooser.choose("k", written, 1) fails OutOfReach { safest: none }
+}
+
+test "a replica that stops getting writes is soon passed over, even for an old key" {
+  var chooser = trained()
+  expect chooser.choose("key 7", written, 0.015).replicas == [0]
+  write = chooser.follow_write("k", written)
+  for replica in [1, 2] { chooser.record_arrival(write, replica, written) }
+  expect chooser.choose("key 7", written + 10ms, 0.015).replicas == [1]
+  expect chooser.record_arrival(write, 3, written) fails UnknownReplica { replica: 3 }
 }

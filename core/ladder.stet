@@ -1,0 +1,51 @@
+// Orders the choices for one read from quickest to safest.
+//
+// A ladder is built without knowing the target, and no rung is smaller than the one before it. So
+// a lower target, which can only move a read further along, never gives it fewer replicas.
+
+import ./cluster { Replica }
+import ./risk { Risk }
+
+// The wait is in microseconds, and the estimate is the risk that the delays suggest.
+pub data Rung { replicas: List<Replica>, wait: Int, estimate: Risk }
+
+// Goes through the options, quickest first, and keeps each that's safer than the last one that was
+// kept, and no smaller.
+pub fn build(options: [Rung]) -> List<Rung> {
+  claim every rung in result { options.has(rung) }
+  claim is_ladder(result)
+  claim every option in options {
+    any rung in result { rules_out(rung, option) }
+  }
+
+  var rungs = List<Rung>()
+  for at, option in options {
+    invariant every rung in rungs { options[..at].has(rung) }
+    invariant is_ladder(rungs)
+    invariant every done in options[..at] {
+      any rung in rungs { rules_out(rung, done) }
+    }
+
+    if rungs.last() is some(last) {
+      if option.estimate >= last.estimate or option.replicas.size < last.replicas.size { continue }
+    }
+
+    rungs.push(option)
+  }
+
+  rungs
+}
+
+pub spec fn is_ladder(rungs: [Rung]) -> Bool {
+  every later in 0..rungs.size {
+    every earlier in 0..later {
+      rungs[earlier].replicas.size <= rungs[later].replicas.size
+        and rungs[earlier].estimate > rungs[later].estimate
+    }
+  }
+}
+
+// True if there's no need for the option, or it would break the rule of never fewer replicas.
+pub spec fn rules_out(rung: Rung, option: Rung) -> Bool {
+  rung.estimate <= option.estimate or rung.replicas.size > option.replicas.size
+}
