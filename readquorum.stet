@@ -2,6 +2,7 @@
 
 pub module
 
+import ./core/audits { Audit, Audits }
 import ./core/candidates
 import ./core/cluster { Cluster }
 import ./core/delays { Delays }
@@ -16,6 +17,9 @@ pub type Replica = cluster.Replica
 // A chance from 0 to 1, with six decimal places. Write one as a literal, such as 0.01.
 pub type Risk = risk.Risk
 pub type Millionths = risk.Millionths
+
+// The factor, at least 1, by which estimates are raised because of what audits have found.
+pub type Margin = risk.Margin
 
 // Names a write whose arrivals will be reported. Use it only with the Chooser that it came from.
 pub type Write = delays.Write
@@ -34,6 +38,8 @@ pub data Settings {
   key_window: Window = 100_000,
   // The reads that are kept for each replica.
   read_window: Window = 64,
+  // The audits that set the margin.
+  audit_window: Window = 1000,
   // Every combination of this many of the quickest replicas is weighed, so each one more can double
   // the cost of a choice. A slower replica is only asked together with all that are quicker.
   search_width: Size = 8,
@@ -43,6 +49,9 @@ pub data InvalidQuorum { replicas: Size, write_quorum: Int }
 pub data UnknownReplica { replica: Replica }
 pub data NegativeWait { took: Duration }
 pub data TooFewUp { up: Size, needed: Int }
+
+// A whole read quorum was stale, so the store doesn't keep its write quorum, or has lost a write.
+pub data QuorumWasStale {}
 
 InvalidQuorum is Shown {
   fn text(self) -> Text {
@@ -62,8 +71,19 @@ TooFewUp is Shown {
   fn text(self) -> Text { "the read needs {@needed} of the replicas up, and has {@up}" }
 }
 
+QuorumWasStale is Shown {
+  fn text(self) -> Text {
+    "an acknowledged write is on fewer replicas than the write quorum"
+  }
+}
+
 // The replicas are listed quickest first.
-pub type Choice { pub readonly replicas: List<Replica>, pub readonly risk: Risk }
+pub type Choice {
+  pub readonly replicas: List<Replica>,
+  pub readonly risk: Risk,
+  // The prediction that an audit of this read would put to the test.
+  on_trial: Rung?,
+}
 
 // Even all the replicas that are up can't meet the target. If a riskier answer is better than none,
 // use `safest`, which is none only when every replica is down.
@@ -82,6 +102,7 @@ pub type Chooser {
   last_writes: LastWrites,
   delays: Delays,
   latencies: Latencies,
+  audits: Audits,
   search_width: Size,
 }
 
@@ -101,6 +122,7 @@ pub fn Chooser.new(settings: Settings, now: Moment) -> Chooser fails InvalidQuor
     last_writes: LastWrites(settings.key_window, now),
     delays: Delays(replicas, settings.write_window),
     latencies: Latencies(replicas, settings.read_window),
+    audits: Audits(settings.audit_window),
     search_width: settings.search_width,
   }
 }
@@ -154,6 +176,21 @@ pub fn Chooser.record_read(edit self, replica: Replica, took: Duration)
   @latencies.record(replica, took)
 }
 
+// Reports a full comparison, for which every replica that's up was asked at the time of the choice.
+// `stale` lists those that lacked a write acknowledged before then. If this fails with
+// QuorumWasStale, the audit has still been counted.
+pub fn Chooser.record_audit(edit self, choice: Choice, stale: [Replica])
+    fails UnknownReplica | QuorumWasStale {
+  for replica in stale { @check_exists(replica) }
+  if choice.on_trial is some(rung) {
+    @audits.record(Audit { estimate: rung.estimate, was_stale: are_all_in(rung.replicas, stale) })
+  }
+
+  if choice.risk == 0 and are_all_in(choice.replicas, stale) { fail QuorumWasStale {} }
+}
+
+pub fn Chooser.margin(self) -> Margin { @audits.margin }
+
 // Chooses the quickest replicas whose risk of missing the key's last write is at most `target`.
 pub fn Chooser.choose(self, key: [u8], now: Moment, target: Risk) -> Choice fails OutOfReach {
   claim if @has_quorum_up() { succeeds }
@@ -161,12 +198,14 @@ pub fn Chooser.choose(self, key: [u8], now: Moment, target: Risk) -> Choice fail
   claim if succeeds { @is_sound(result) }
 
   rungs = @ladder_for(key, now)
-  chosen = rungs.first_where(rung => rung.estimate <= target)
-    else fail OutOfReach { safest: rungs.last().map(choice_of) }
-  choice_of(chosen)
-}
+  chosen = rungs.first_where(rung => @risk_of(rung) <= target)
+    else fail OutOfReach { safest: rungs.last().map(last => @choice_of(last, last)) }
+  if chosen.estimate > 0 { return @choice_of(chosen, chosen) }
 
-fn choice_of(rung: Rung) -> Choice { Choice { replicas: rung.replicas, risk: rung.estimate } }
+  // An audit of a quorum says nothing about the estimates, so a margin that sent every read to one
+  // would never ease. It tests the last rung that only the margin ruled out instead.
+  @choice_of(chosen, rungs.last_where(rung => 0 < rung.estimate <= target))
+}
 
 // Chooses the quickest replicas that are enough to overlap every acknowledged write.
 pub fn Chooser.choose_strict(self) -> Choice fails TooFewUp {
@@ -181,7 +220,7 @@ pub fn Chooser.choose_strict(self) -> Choice fails TooFewUp {
   ranked = candidates.ranked(@cluster, @latencies, @search_width)
   quorum = ranked.first_where(candidate => candidate.replicas.size == needed)
     else fail TooFewUp { up, needed }
-  Choice { replicas: quorum.replicas, risk: 0 }
+  Choice { replicas: quorum.replicas, risk: 0, on_trial: none }
 }
 
 fn Chooser.ladder_for(self, key: [u8], now: Moment) -> List<Rung> {
@@ -205,6 +244,16 @@ fn Chooser.ladder_for(self, key: [u8], now: Moment) -> List<Rung> {
   })
 
   ladder.build(options)
+}
+
+fn Chooser.risk_of(self, rung: Rung) -> Risk { risk.with_margin(rung.estimate, @audits.margin) }
+
+fn Chooser.choice_of(self, rung: Rung, take on_trial: Rung?) -> Choice {
+  Choice { replicas: rung.replicas, risk: @risk_of(rung), on_trial }
+}
+
+fn are_all_in(replicas: [Replica], others: [Replica]) -> Bool {
+  replicas.all(replica => others.has(replica))
 }
 
 fn Chooser.check_exists(self, replica: Replica) fails UnknownReplica {

@@ -123,3 +123,55 @@ test "a replica that stops getting writes is soon passed over, even for an old k
   expect chooser.choose("key 7", written + 10ms, 0.015).replicas == [1]
   expect chooser.record_arrival(write, 3, written) fails UnknownReplica { replica: 3 }
 }
+
+test "a read is only stale if every replica that it asked is" {
+  var chooser = trained()
+  pair = chooser.choose("k", written, 0.1)
+  chooser.record_audit(pair, [0, 0, 2])
+  expect chooser.margin() == 1
+
+  chooser.record_audit(pair, [1, 0])
+  expect chooser.margin() == 5
+  expect chooser.choose("k", written, 0.5).asks([0, 1], 0.5)
+  expect chooser.choose("k", written, 1).asks([0], 1)
+}
+
+test "a margin that sends reads to a quorum eases as their audits come out clean" {
+  var chooser = trained()
+  chooser.record_audit(chooser.choose("key 7", written, 0.1), [0])
+  for _ in 0..9 {
+    choice = chooser.choose("key 7", written, 0.1)
+    expect choice.asks([0, 1, 2], 0)
+    chooser.record_audit(choice, [])
+  }
+
+  expect chooser.choose("key 7", written, 0.1).asks([0], 0.1)
+}
+
+test "an audit of the safest choice on offer counts too" {
+  var chooser = trained()
+  chooser.mark_down(2)
+  offered = chooser.choose("k", written, 0.01) catch e { e.safest else panic("two are up") }
+  chooser.record_audit(offered, [0, 1])
+  expect chooser.margin() == 10
+}
+
+test "a stale quorum is reported, and still tightens the margin" {
+  var chooser = trained()
+  expect chooser.record_audit(chooser.choose_strict(), [0, 1, 2]) fails QuorumWasStale {}
+
+  chooser.record_audit(chooser.choose("key 7", written, 0.1), [0])
+  chooser.record_audit(chooser.choose("key 7", written, 0.1), [])
+  expect chooser.margin() == 50
+  expect chooser.record_audit(chooser.choose("key 7", written, 0.1), [
+    0, 1, 2,
+  ]) fails QuorumWasStale {}
+  expect chooser.margin() == 66.666667
+}
+
+test "an audit that names an unknown replica changes nothing" {
+  var chooser = trained()
+  choice = chooser.choose("key 7", written, 0.1)
+  expect chooser.record_audit(choice, [0, 3]) fails UnknownReplica { replica: 3 }
+  expect chooser.margin() == 1
+}

@@ -15,3 +15,16 @@ pub fn from_ratio(part: Int, whole: Int) -> Risk {
 
   Millionths.units(part.mul_div(certain, whole, :ceiling) else never)
 }
+
+// How many times riskier reads are than their estimates say.
+pub type Margin = Millionths where it >= 1
+
+// Multiplies an estimate by a margin, rounding up and stopping at certainty.
+pub fn with_margin(estimate: Risk, margin: Margin) -> Risk {
+  claim result >= estimate and (result == 0) == (estimate == 0)
+  claim result == 1 or result.units * 1_000_000 >= estimate.units * margin.units
+  claim (result.units - 1) * 1_000_000 < estimate.units * margin.units
+
+  scaled = margin.units.mul_div(estimate.units, certain, :ceiling) else never
+  Millionths.units(min(scaled, certain))
+}

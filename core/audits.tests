@@ -1,0 +1,39 @@
+fn Audits.add(edit self, count: Int, estimate: Risk, was_stale: Bool) {
+  for _ in 0..count { @record(Audit { estimate, was_stale }) }
+}
+
+test "the margin is 1 until more is found than was predicted, and then it's their ratio" {
+  var audits = Audits(100)
+  audits.add(18, 0.1, false)
+  audits.add(2, 0.1, true)
+  expect audits.margin == 1
+
+  audits.add(1, 0.1, true)
+  expect audits.margin == 1.428572
+}
+
+test "clean audits ease the margin, and a stale one is forgotten when it leaves the window" {
+  var audits = Audits(10)
+  audits.add(1, 0.01, true)
+  expect audits.margin == 100
+
+  audits.add(9, 0.01, false)
+  expect audits.margin == 10
+
+  audits.add(1, 0.01, false)
+  expect audits.margin == 1
+}
+
+test "risky reads that came out well don't hide safe ones that didn't" {
+  var audits = Audits(100)
+  audits.add(50, 0.5, false)
+  audits.add(9, 0.001, false)
+  audits.add(1, 0.001, true)
+  expect audits.margin == 100
+}
+
+test "the greatest surprise makes even the least estimate a certainty" {
+  var audits = Audits(100)
+  audits.add(100, 0.000001, true)
+  expect audits.margin == 1_000_000
+}
