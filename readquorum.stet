@@ -197,14 +197,15 @@ pub fn Chooser.choose(self, key: [u8], now: Moment, target: Risk) -> Choice fail
   claim if succeeds { result.risk <= target }
   claim if succeeds { @is_sound(result) }
 
-  rungs = @ladder_for(key, now)
-  chosen = rungs.first_where(rung => @risk_of(rung) <= target)
-    else fail OutOfReach { safest: rungs.last().map(last => @choice_of(last, last)) }
-  if chosen.estimate > 0 { return @choice_of(chosen, chosen) }
+  options = @options(key, now)
+  rungs = ladder.build(options)
+  chosen = rungs.first_where(rung => rung.risk <= target)
+    else fail OutOfReach { safest: rungs.last().map(last => choice_of(last, last)) }
+  if chosen.risk > 0 { return choice_of(chosen, chosen) }
 
   // An audit of a quorum says nothing about the estimates, so a margin that sent every read to one
-  // would never ease. It tests the last rung that only the margin ruled out instead.
-  @choice_of(chosen, rungs.last_where(rung => 0 < rung.estimate <= target))
+  // would never ease. It tests the quickest option that would have done without the margin instead.
+  choice_of(chosen, options.first_where(option => 0 < option.estimate <= target))
 }
 
 // Chooses the quickest replicas that are enough to overlap every acknowledged write.
@@ -223,33 +224,30 @@ pub fn Chooser.choose_strict(self) -> Choice fails TooFewUp {
   Choice { replicas: quorum.replicas, risk: 0, on_trial: none }
 }
 
-fn Chooser.ladder_for(self, key: [u8], now: Moment) -> List<Rung> {
-  claim ladder.is_ladder(result)
-  claim every rung in result { @is_sound_rung(rung) }
+// Returns the sets of replicas that this read could ask, quickest first, each with its risk.
+fn Chooser.options(self, key: [u8], now: Moment) -> List<Rung> {
+  claim every option in result { @is_sound_option(option) }
   claim if @has_quorum_up() {
-    any rung in result { rung.estimate == 0 }
+    any option in result { option.risk == 0 }
   }
 
   // A write that seems to be in the future, by another clock, has still been acknowledged.
   age = max(now - @last_writes.latest(key), 0s)
   lateness = @delays.lateness(now, age)
-  options = candidates.ranked(@cluster, @latencies, @search_width).map(candidate => Rung {
-    replicas: candidate.replicas,
-    wait: candidate.wait,
-    estimate: if candidate.replicas.size >= @cluster.read_quorum() {
+  candidates.ranked(@cluster, @latencies, @search_width).map(candidate => {
+    replicas = candidate.replicas
+    estimate: Risk = if replicas.size >= @cluster.read_quorum() {
       0
     } else {
-      lateness.risk(candidate.replicas)
-    },
-  })
+      lateness.risk(replicas)
+    }
 
-  ladder.build(options)
+    Rung { replicas, estimate, risk: risk.with_margin(estimate, @margin()) }
+  })
 }
 
-fn Chooser.risk_of(self, rung: Rung) -> Risk { risk.with_margin(rung.estimate, @audits.margin) }
-
-fn Chooser.choice_of(self, rung: Rung, take on_trial: Rung?) -> Choice {
-  Choice { replicas: rung.replicas, risk: @risk_of(rung), on_trial }
+fn choice_of(rung: Rung, take on_trial: Rung?) -> Choice {
+  Choice { replicas: rung.replicas, risk: rung.risk, on_trial }
 }
 
 fn are_all_in(replicas: [Replica], others: [Replica]) -> Bool {
@@ -268,9 +266,10 @@ spec fn Chooser.is_sound(self, choice: Choice) -> Bool {
     and (choice.risk == 0) == (choice.replicas.size + @cluster.write_quorum > @cluster.is_up.size)
 }
 
-spec fn Chooser.is_sound_rung(self, rung: Rung) -> Bool {
-  candidates.is_allowed(@cluster, rung.replicas)
-    and (rung.estimate == 0) == (rung.replicas.size == @cluster.read_quorum())
+spec fn Chooser.is_sound_option(self, option: Rung) -> Bool {
+  candidates.is_allowed(@cluster, option.replicas)
+    and (option.risk == 0) == (option.replicas.size == @cluster.read_quorum())
+    and option.risk >= option.estimate
 }
 
 // True unless the replicas that are down could have acknowledged a write among themselves.

@@ -175,3 +175,19 @@ test "an audit that names an unknown replica changes nothing" {
   expect chooser.record_audit(choice, [0, 3]) fails UnknownReplica { replica: 3 }
   expect chooser.margin() == 1
 }
+
+test "a pair that the margin makes certain to be stale doesn't shut out a safer single replica" {
+  var chooser = chooser_of(3, 1)
+  for replica in 0..3 { chooser.record_read(replica, (replica + 1) * 1ms) }
+  for n in 0..9 {
+    write = chooser.follow_write("k", start)
+    chooser.record_arrival(write, 2, start)
+    if n == 0 { chooser.record_arrival(write, 0, start) }
+    if n == 1 { chooser.record_arrival(write, 1, start) }
+  }
+
+  pair = chooser.choose("k", written, 0.8)
+  expect pair.asks([0, 1], 0.8)
+  chooser.record_audit(pair, [0, 1])
+  expect chooser.choose("k", written, 0.8).asks([2], 0.125)
+}

@@ -6,8 +6,8 @@
 import ./cluster { Replica }
 import ./risk { Risk }
 
-// The wait is in microseconds, and the estimate is the risk that the delays suggest.
-pub data Rung { replicas: List<Replica>, wait: Int, estimate: Risk }
+// The estimate comes from the delays alone, and the risk includes the margin.
+pub data Rung { replicas: List<Replica>, estimate: Risk, risk: Risk }
 
 // Goes through the options, quickest first, and keeps each that's safer than the last one that was
 // kept, and no smaller.
@@ -27,7 +27,7 @@ pub fn build(options: [Rung]) -> List<Rung> {
     }
 
     if rungs.last() is some(last) {
-      if option.estimate >= last.estimate or option.replicas.size < last.replicas.size { continue }
+      if option.risk >= last.risk or option.replicas.size < last.replicas.size { continue }
     }
 
     rungs.push(option)
@@ -40,12 +40,12 @@ pub spec fn is_ladder(rungs: [Rung]) -> Bool {
   every later in 0..rungs.size {
     every earlier in 0..later {
       rungs[earlier].replicas.size <= rungs[later].replicas.size
-        and rungs[earlier].estimate > rungs[later].estimate
+        and rungs[earlier].risk > rungs[later].risk
     }
   }
 }
 
 // True if there's no need for the option, or it would break the rule of never fewer replicas.
 pub spec fn rules_out(rung: Rung, option: Rung) -> Bool {
-  rung.estimate <= option.estimate or rung.replicas.size > option.replicas.size
+  rung.risk <= option.risk or rung.replicas.size > option.replicas.size
 }

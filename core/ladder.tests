@@ -1,18 +1,13 @@
-fn option(take replicas: List<Replica>, wait: Int, estimate: Risk) -> Rung {
-  Rung { replicas, wait, estimate }
+fn option(take replicas: List<Replica>, chance: Risk) -> Rung {
+  Rung { replicas, estimate: chance, risk: chance }
 }
 
 test "an option that's slower and no safer is left out" {
-  options = [option([0], 1, 0.5), option([1], 2, 0.5), option([2], 3, 0.1)]
+  options = [option([0], 0.5), option([1], 0.5), option([2], 0.1)]
   expect build(options) == [options[0], options[2]]
 }
 
 test "a safe single replica is left out once a quicker pair is on the ladder" {
-  options = [
-    option([0], 1, 0.5),
-    option([0, 1], 2, 0.3),
-    option([2], 8, 0.1),
-    option([0, 2], 9, 0.1),
-  ]
+  options = [option([0], 0.5), option([0, 1], 0.3), option([2], 0.1), option([0, 2], 0.1)]
   expect build(options) == [options[0], options[1], options[3]]
 }

@@ -1,0 +1,191 @@
+// Compares a Chooser with a slow model that keeps every report and tries every set of replicas.
+
+import random
+import readquorum { Choice, Chooser, Millionths, Risk, Settings, Write }
+
+const replicas = 4
+const write_window = 12
+const read_window = 2
+const audit_window = 5
+const start = Moment.epoch()
+
+type Written { key: Text, at: Moment, arrivals: List<(Int, Moment)> = [] }
+type Audited { estimate: Int, was_stale: Bool }
+
+// Risks and margins are in millionths.
+type Model {
+  write_quorum: Int,
+  now: Moment = start,
+  down: Set<Int> = Set(),
+  writes: List<Written> = [],
+  reads: List<(Int, Duration)> = [],
+  audits: List<Audited> = [],
+}
+
+fn Model.askable_sets(self) -> List<List<Int>> {
+  var sets = List<List<Int>>()
+  for mask in 1..1 << replicas {
+    set = List.filled_by(replicas, n => Int(n)).filter(n => ((mask >> n) & 1) == 1)
+    if not set.any(replica => @down.has(replica)) { sets.push(set) }
+  }
+
+  sets
+}
+
+fn Model.is_quorum(self, set: [Int]) -> Bool { set.size + @write_quorum > replicas }
+
+// The mean is exact, since each read takes a multiple of 16 microseconds.
+fn Model.wait(self, set: [Int]) -> Int {
+  var slowest: List<Int> = [0]
+  for replica in set {
+    all = @reads.filter(read => read.0 == replica).map(read => read.1.micros())
+    if all.is_empty() { continue }
+    slowest = slowest.flat_map(so_far => all.last_items(read_window).map(took => max(so_far, took)))
+  }
+
+  slowest.sum() / slowest.size
+}
+
+fn Model.estimate(self, key: Str, set: [Int]) -> Int {
+  if @is_quorum(set) { return 0 }
+  age = @now - (@writes.filter(write => write.key == key).map(write => write.at).max() else start)
+  recent = @writes.last_items(write_window)
+
+  var longest = 0s
+  for write in recent {
+    for replica in 0..replicas { longest = max(longest, write.delay(replica) else 0s) }
+  }
+
+  var judged = 0, missed = 0
+  for at, write in recent {
+    if 2 * at < recent.size or @now - write.at >= age or @now - write.at >= longest {
+      judged += 1
+      if not set.any(replica => write.delay(replica) is some(delay) and delay <= age) {
+        missed += 1
+      }
+    }
+  }
+
+  ((missed + 1) * 1_000_000).ceil_div(judged + 1)
+}
+
+fn Written.delay(self, replica: Int) -> Duration? {
+  @arrivals.filter(arrival => arrival.0 == replica).map(arrival => arrival.1 - @at).min()
+}
+
+fn Model.margin(self) -> Int {
+  var margin = 1_000_000
+  for ceiling in [10, 100, 1000, 10_000, 100_000, 1_000_000] {
+    audits = @audits.last_items(audit_window).filter(audit => audit.estimate <= ceiling)
+    if audits.is_empty() { continue }
+    found = audits.count(audit => audit.was_stale) * 1_000_000
+    margin = max(margin, (found * 1_000_000).ceil_div(audits.sum(audit => audit.estimate)))
+  }
+
+  margin
+}
+
+fn Model.risk(self, key: Str, set: [Int]) -> Int {
+  min((@estimate(key, set) * @margin()).ceil_div(1_000_000), 1_000_000)
+}
+
+// Takes one random step in both. Arrivals may be early, late, repeated or lost.
+fn step(edit chooser: Chooser, edit model: Model, edit handles: List<Write>, edit rng: random.Rng) {
+  replica = rng.below(replicas)
+  key = "key {rng.below(3)}"
+  match rng.below(20) {
+    0..=2 => model.now += rng.below(4) * 1ms
+    3..=5 => {
+      handles.push(chooser.follow_write(key, model.now))
+      model.writes.push(Written { key, at: model.now })
+    }
+    6..=14 => {
+      if handles.is_empty() { return }
+      at = max(handles.size - 1 - rng.below(3), 0)
+      arrived = model.now - rng.below(3) * 1ms
+      chooser.record_arrival(handles[at], replica, arrived)
+      model.writes[at].arrivals.push((replica, arrived))
+    }
+    15..=17 => {
+      took = rng.below(8) * 16us
+      chooser.record_read(replica, took)
+      model.reads.push((replica, took))
+    }
+    18 if rng.chance(0.4) => {
+      chooser.mark_down(replica)
+      model.down.add(replica)
+    }
+    18 => {
+      chooser.mark_up(replica)
+      _ = model.down.swap_remove(replica)
+    }
+    else => {
+      choice = chooser.choose(key, model.now, 0.9) catch _ { return }
+      if model.is_quorum(choice.replicas) { return }
+      was_stale = rng.chance(0.4)
+      chooser.record_audit(choice, if was_stale { choice.replicas } else { choice.replicas[1..] })
+      model.audits.push(Audited { estimate: model.estimate(key, choice.replicas), was_stale })
+    }
+  }
+}
+
+type Weighed { size: Int, wait: Int, risk: Int, estimate: Int }
+
+// Tries each target at which the answer could change, from the highest down.
+fn check_choices(chooser: Chooser, model: Model, key: Str) {
+  sets = model.askable_sets()
+  weighed = sets.map(set => Weighed {
+    size: set.size,
+    wait: model.wait(set),
+    risk: model.risk(key, set),
+    estimate: model.estimate(key, set),
+  })
+
+  targets = weighed.flat_map(set => [set.risk, max(set.risk - 1, 0)]) + [0, 1_000_000]
+  var fewest = 1
+  for target in reverse Set.of(targets).keys().sorted() {
+    choice = chooser.choose(key, model.now, Millionths.units(target)) catch e {
+      expect weighed.all(set => set.risk > target)
+      expect e.safest.map(safest => safest.risk.units) == weighed.map(set => set.risk).min()
+      if e.safest is some(safest) {
+        expect sets.has(safest.replicas.sorted()) and safest.replicas.size >= fewest
+      }
+
+      continue
+    }
+
+    expect sets.has(choice.replicas.sorted()) and choice.replicas.size >= fewest
+    expect choice.risk.units == model.risk(key, choice.replicas) and choice.risk.units <= target
+
+    // A quicker set may only be passed over if a higher target was given more replicas than it has.
+    wait = model.wait(choice.replicas)
+    expect weighed.all(set => set.risk > target or set.wait >= wait or set.size < fewest)
+    fewest = choice.replicas.size
+  }
+}
+
+fn check_strict(chooser: Chooser, model: Model) {
+  quorums = model.askable_sets().filter(set => model.is_quorum(set))
+  choice = chooser.choose_strict() catch _ {
+    expect quorums.is_empty()
+    return
+  }
+
+  expect quorums.has(choice.replicas.sorted())
+  expect model.wait(choice.replicas) == quorums.map(set => model.wait(set)).min()
+}
+
+type WriteQuorum = Int where 1 <= it <= replicas
+
+test "every choice agrees with the model" (write_quorum: WriteQuorum, seed: u32) {
+  set_time_limit(120s)
+  settings = Settings { replicas, write_quorum, write_window, read_window, audit_window }
+  var chooser = Chooser(settings, start), model = Model { write_quorum }
+  var handles = List<Write>(), rng = random.new(seed)
+  for _ in 0..6 {
+    check_choices(chooser, model, "key 0")
+    check_strict(chooser, model)
+    for _ in 0..40 { step(edit chooser, edit model, edit handles, edit rng) }
+    expect chooser.margin().units == model.margin()
+  }
+}
