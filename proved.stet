@@ -1,6 +1,6 @@
 // Laws that span several calls. This file is only here for its proofs, and users can't import it.
 
-import ./readquorum { Chooser, Replica, Risk }
+import ./readquorum { Choice, Chooser, Replica, Risk }
 
 // Whichever replicas acknowledged a write, even ones that are down now, a strict read asks one.
 pub fn strict_read_meets_write(chooser: Chooser, acknowledged_by: [Replica]) -> Bool {
@@ -17,8 +17,8 @@ pub fn strict_read_meets_write(chooser: Chooser, acknowledged_by: [Replica]) -> 
   asked.any(replica => acknowledged_by.has(replica))
 }
 
-// If the lower target can be met, so can the higher one, and with no more replicas.
-pub fn lower_risk_never_asks_fewer(
+// If the lower target can be met, so can the higher one.
+pub fn higher_target_is_never_refused_first(
   chooser: Chooser,
   key: [u8],
   now: Moment,
@@ -29,7 +29,42 @@ pub fn lower_risk_never_asks_fewer(
 
   claim result
 
-  careful = chooser.choose(key, now, low) catch _ { return true }
-  relaxed = chooser.choose(key, now, high) catch _ { return false }
-  careful.replicas.size >= relaxed.replicas.size
+  _ = chooser.choose(key, now, low) catch _ { return true }
+  _ = chooser.choose(key, now, high) catch _ { return false }
+  true
+}
+
+// This covers a caller who goes on with the safest choice when a target is out of reach.
+pub fn lower_target_never_asks_fewer(
+  chooser: Chooser,
+  key: [u8],
+  now: Moment,
+  low: Risk,
+  high: Risk,
+) -> Bool {
+  require low <= high
+
+  claim result
+
+  careful = chooser.choose(key, now, low).replicas.size catch e { e.safest?.replicas.size else 0 }
+  relaxed = chooser.choose(key, now, high).replicas.size catch e { e.safest?.replicas.size else 0 }
+  careful >= relaxed
+}
+
+pub fn strict_read_never_asks_fewer(
+  chooser: Chooser,
+  key: [u8],
+  now: Moment,
+  target: Risk,
+) -> Bool {
+  claim if chooser.has_quorum_up() { succeeds and result }
+
+  chooser.choose_strict().replicas.size >= chooser.choose(key, now, target).replicas.size
+}
+
+// What's offered in place of a target that's out of reach is as sound as any other choice.
+pub fn choice_or_safest(chooser: Chooser, key: [u8], now: Moment, target: Risk) -> Choice? {
+  claim if result is some(choice) { chooser.is_sound(choice) }
+
+  chooser.choose(key, now, target) catch e { return e.safest }
 }

@@ -105,6 +105,8 @@ pub type Chooser {
   audits: Audits,
   search_width: Size,
 }
+  claim every pub method { @cluster.write_quorum == old @cluster.write_quorum }
+  claim every pub method except [mark_down, mark_up] { @cluster.is_up == old @cluster.is_up }
 
 // Every replica starts as up, and any key may have been written just before `now`.
 pub fn Chooser.new(settings: Settings, now: Moment) -> Chooser fails InvalidQuorum {
@@ -189,6 +191,7 @@ pub fn Chooser.record_audit(edit self, choice: Choice, stale: [Replica])
   if choice.risk == 0 and are_all_in(choice.replicas, stale) { fail QuorumWasStale {} }
 }
 
+// The factor that's applied to every estimate. It's 1 unless audits found more than was predicted.
 pub fn Chooser.margin(self) -> Margin { @audits.margin }
 
 // Chooses the quickest replicas whose risk of missing the key's last write is at most `target`.
@@ -204,7 +207,7 @@ pub fn Chooser.choose(self, key: [u8], now: Moment, target: Risk) -> Choice fail
   if chosen.risk > 0 { return choice_of(chosen, chosen) }
 
   // An audit of a quorum says nothing about the estimates, so a margin that sent every read to one
-  // would never ease. It tests the quickest option that would have done without the margin instead.
+  // would never ease. It tests the quickest option that meets the target before the margin instead.
   choice_of(chosen, options.first_where(option => 0 < option.estimate <= target))
 }
 
@@ -260,7 +263,7 @@ fn Chooser.check_exists(self, replica: Replica) fails UnknownReplica {
 
 // A choice asks at least one replica, has no repeats and none that's down, and is only said to be
 // free of risk if it overlaps every write.
-spec fn Chooser.is_sound(self, choice: Choice) -> Bool {
+internal spec fn Chooser.is_sound(self, choice: Choice) -> Bool {
   choice.replicas.size >= 1
     and @cluster.can_ask(choice.replicas)
     and (choice.risk == 0) == (choice.replicas.size + @cluster.write_quorum > @cluster.is_up.size)
@@ -273,6 +276,6 @@ spec fn Chooser.is_sound_option(self, option: Rung) -> Bool {
 }
 
 // True unless the replicas that are down could have acknowledged a write among themselves.
-spec fn Chooser.has_quorum_up(self) -> Bool {
+internal spec fn Chooser.has_quorum_up(self) -> Bool {
   @cluster.is_up.count(is_up => is_up) + @cluster.write_quorum > @cluster.is_up.size
 }

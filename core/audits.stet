@@ -8,6 +8,7 @@ pub data Audit { estimate: Risk, was_stale: Bool } where estimate > 0
 pub type Audits { window: Int, pub readonly recent: List<Audit>, pub readonly margin: Margin }
   where window >= 1
   claim covers(@margin, @recent, 1)
+  claim (@margin > 1) == any ceiling in ceilings { is_surprising(@recent, ceiling) }
 
 // Reads that were expected to be risky could hide any number of surprises among those that were
 // expected to be safe. So the audits at or under each of these estimates are also judged alone.
@@ -22,7 +23,7 @@ pub fn Audits.new(window: Int) -> Audits {
 }
 
 pub fn Audits.record(edit self, audit: Audit) {
-  claim @recent.last() == audit
+  claim @recent == (old @recent)[if old @recent.size == @window { 1 } else { 0 }..] + [audit]
 
   if @recent.size == @window { _ = @recent.remove(0) }
   @recent.push(audit)
@@ -33,7 +34,7 @@ pub fn Audits.record(edit self, audit: Audit) {
 // Returns the least margin that would have predicted as many stale reads as were found.
 fn margin_under(audits: [Audit], ceiling: Risk) -> Margin {
   claim covers(result, audits, ceiling)
-  claim (result > 1) == (found(audits, ceiling) * 1_000_000 > predicted(audits, ceiling))
+  claim (result > 1) == is_surprising(audits, ceiling)
 
   var stale: Millionths = 0, expected: Millionths = 0
   for at, audit in audits {
@@ -58,6 +59,10 @@ pub spec fn found(audits: [Audit], ceiling: Risk) -> Int {
 // This is in millionths of a read.
 pub spec fn predicted(audits: [Audit], ceiling: Risk) -> Int {
   audits.sum(audit => if audit.estimate <= ceiling { audit.estimate.units } else { 0 })
+}
+
+pub spec fn is_surprising(audits: [Audit], ceiling: Risk) -> Bool {
+  found(audits, ceiling) * 1_000_000 > predicted(audits, ceiling)
 }
 
 pub spec fn covers(margin: Margin, audits: [Audit], ceiling: Risk) -> Bool {
