@@ -160,7 +160,7 @@ pub fn Chooser.record_write(edit self, key: [u8], acknowledged: Moment) {
 // `record_arrival` says otherwise.
 pub fn Chooser.follow_write(edit self, key: [u8], acknowledged: Moment) -> Write {
   @record_write(key, acknowledged)
-  @delays.follow(acknowledged)
+  @delays.follow(key, acknowledged)
 }
 
 // Reports when a write reached a replica, including one that had it before the acknowledgment.
@@ -235,8 +235,12 @@ fn Chooser.options(self, key: [u8], now: Moment) -> List<Rung> {
   }
 
   // A write that seems to be in the future, by another clock, has still been acknowledged.
-  age = max(now - @last_writes.latest(key), 0s)
-  lateness = @delays.lateness(now, age)
+  written = @last_writes.latest(key)
+  var lateness = @delays.lateness(now, max(now - written, 0s))
+
+  // A lost write is rare among writes, but it would spoil every read of its own key.
+  for replica in @delays.overdue(key, written, now) { lateness.assume_stale(replica) }
+
   candidates.ranked(@cluster, @latencies, @search_width).map(candidate => {
     replicas = candidate.replicas
     estimate: Risk = if replicas.size >= @cluster.read_quorum() {

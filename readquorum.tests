@@ -180,7 +180,7 @@ test "a pair that the margin makes certain to be stale doesn't shut out a safer 
   var chooser = chooser_of(3, 1)
   for replica in 0..3 { chooser.record_read(replica, (replica + 1) * 1ms) }
   for n in 0..9 {
-    write = chooser.follow_write("k", start)
+    write = chooser.follow_write("key {n}", start)
     chooser.record_arrival(write, 2, start)
     if n == 0 { chooser.record_arrival(write, 0, start) }
     if n == 1 { chooser.record_arrival(write, 1, start) }
@@ -190,4 +190,15 @@ test "a pair that the margin makes certain to be stale doesn't shut out a safer 
   expect pair.asks([0, 1], 0.8)
   chooser.record_audit(pair, [0, 1])
   expect chooser.choose("k", written, 0.8).asks([2], 0.125)
+}
+
+test "a key isn't read from a replica that's overdue with its last write, however rare that is" {
+  var chooser = trained()
+  write = chooser.follow_write("k", written)
+  for replica in [1, 2] { chooser.record_arrival(write, replica, written) }
+  expect chooser.choose("k", written + 1m, 0.1).replicas == [1]
+  expect chooser.choose("key 7", written + 1m, 0.1).replicas == [0]
+
+  chooser.record_arrival(write, 0, written + 1m)
+  expect chooser.choose("k", written + 1m, 0.1).replicas == [0]
 }

@@ -12,7 +12,12 @@ import ./risk { Risk }
 pub type Write { serial: Int }
 
 // A delay is counted from the acknowledgment, and is none until the write arrives.
-type Followed { acknowledged: Moment, delays: List<Duration?>, longest: Duration = 0s }
+type Followed {
+  key: List<u8>,
+  acknowledged: Moment,
+  delays: List<Duration?>,
+  longest: Duration = 0s,
+}
 
 pub type Delays { replicas: Size, window: Int, writes: Deque<Followed>, first_serial: Int }
   where window >= 1
@@ -26,13 +31,13 @@ pub fn Delays.new(replicas: Size, window: Int) -> Delays {
   Delays { replicas, window, writes: Deque(), first_serial: 0 }
 }
 
-pub fn Delays.follow(edit self, acknowledged: Moment) -> Write {
+pub fn Delays.follow(edit self, key: [u8], acknowledged: Moment) -> Write {
   if @writes.size == @window {
     @writes.pop_front()
     @first_serial += 1
   }
 
-  @writes.push_back(Followed { acknowledged, delays: List.filled(@replicas, none) })
+  @writes.push_back(Followed { key, acknowledged, delays: List.filled(@replicas, none) })
   Write { serial: @first_serial + @writes.size - 1 }
 }
 
@@ -52,9 +57,7 @@ pub fn Delays.lateness(self, now: Moment, age: Duration) -> Lateness {
   // way. It's left out whether or not it has arrived, since judging only the quick ones would
   // flatter the replicas. The older half always counts, so one very late arrival can't set all of
   // them aside.
-  var longest = 0s
-  for followed in @writes { longest = max(longest, followed.longest) }
-  settled = now - min(age, longest)
+  settled = now - min(age, @longest())
 
   var judged = 0, lacked_by = List.filled(@replicas, BitSet())
   for at, followed in @writes {
@@ -68,6 +71,34 @@ pub fn Delays.lateness(self, now: Moment, age: Duration) -> Lateness {
   }
 
   Lateness { judged, lacked_by }
+}
+
+// Returns the replicas that still lack one write, although every arrival on record was quicker.
+// There are none if that write isn't being followed.
+pub fn Delays.overdue(self, key: [u8], acknowledged: Moment, now: Moment) -> List<Replica> {
+  for at in reverse 0..@writes.size {
+    followed = @writes[at]
+    if followed.acknowledged != acknowledged or followed.key != key { continue }
+    var lacking = List<Replica>()
+    for replica, delay in followed.delays {
+      if delay is none { lacking.push(replica) }
+    }
+
+    return if lacking.is_empty() or now - acknowledged < @longest() { [] } else { lacking }
+  }
+
+  []
+}
+
+fn Delays.longest(self) -> Duration {
+  var longest = 0s
+  for followed in @writes { longest = max(longest, followed.longest) }
+  longest
+}
+
+// From here on, the replica does nothing to lower a risk.
+pub fn Lateness.assume_stale(edit self, replica: Replica) {
+  _ = @lacked_by[replica].add_range(0, @judged)
 }
 
 // The chance that all of these replicas lack a write. It supposes one more miss than was seen, so

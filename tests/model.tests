@@ -48,7 +48,7 @@ fn Model.wait(self, set: [Int]) -> Int {
 
 fn Model.estimate(self, key: Str, set: [Int]) -> Int {
   if @is_quorum(set) { return 0 }
-  age = @now - (@writes.filter(write => write.key == key).map(write => write.at).max() else start)
+  age = @now - (@writes.last_where(write => write.key == key)?.at else start)
   recent = @writes.last_items(write_window)
 
   var longest = 0s
@@ -56,11 +56,16 @@ fn Model.estimate(self, key: Str, set: [Int]) -> Int {
     for replica in 0..replicas { longest = max(longest, write.delay(replica) else 0s) }
   }
 
+  own = recent.last_where(write => write.key == key)
+  useful = set.filter(
+    replica => not (own is some(last) and last.delay(replica) is none and age >= longest)
+  )
+
   var judged = 0, missed = 0
   for at, write in recent {
     if 2 * at < recent.size or @now - write.at >= age or @now - write.at >= longest {
       judged += 1
-      if not set.any(replica => write.delay(replica) is some(delay) and delay <= age) {
+      if not useful.any(replica => write.delay(replica) is some(delay) and delay <= age) {
         missed += 1
       }
     }
