@@ -202,3 +202,25 @@ test "a key isn't read from a replica that's overdue with its last write, howeve
   chooser.record_arrival(write, 0, written + 1m)
   expect chooser.choose("k", written + 1m, 0.1).replicas == [0]
 }
+
+test "a cluster far larger than the search width is served from its quickest replicas" {
+  var chooser = chooser_of(200, 51)
+  for replica in 0..200 { chooser.record_read(replica, (200 - replica) * 1ms) }
+  chooser.mark_down(199)
+  expect chooser.choose("k", written, 1).replicas == [198]
+  quickest = List.filled_by(150, n => 198 - n)
+  expect chooser.choose("k", written, 0.5).asks(quickest, 0)
+  expect chooser.choose_strict().asks(quickest, 0)
+}
+
+test "times at the ends of their range are taken as they come" {
+  times = [
+    Moment.epoch() - Duration.from_ms(Int.max_value()),
+    start,
+    Moment.epoch() + Duration.from_ms(Int.max_value()),
+  ]
+  var chooser = chooser_of(3, 2)
+  write = chooser.follow_write("", times[each(0..3)])
+  chooser.record_arrival(write, 0, times[each(0..3)])
+  expect chooser.choose("", times[each(0..3)], 0.01).asks([0, 1], 0)
+}
