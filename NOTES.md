@@ -3,12 +3,23 @@
 ## Open questions
 - **What if too few replicas are up to meet an ordinary read's target?** SPEC.md only speaks of refusing strict reads. An answer that silently misses its target seemed worse, so the call fails, and the failure holds the safest choice for a caller who would go on.
 - **Which wins when the lowest wait needs fewer replicas?** One slow, fresh replica can be the quickest way to meet a low target, while two quick ones meet a higher one. "Never fewer" wins, so the low target gets two replicas.
+- **Is the target for each read, or for reads on average?** Each read's estimated risk has to meet it, so the share of stale answers is usually well under it.
 
 ## Rules that must always hold
 1. A strict read of mine meets every acknowledged write, or is refused. It's refused only when too few replicas are up.
 2. If I ask for a lower risk, I'm never given fewer replicas.
 3. I'm never told to ask a replica twice, or one that's marked down.
-4. The risk that comes with a choice is never above the target that I set.
-5. What the package hasn't seen, or has forgotten, never makes a read look safer.
+4. The risk that comes with a choice is never above the target that I set, unless I'm told that the target is out of reach.
+5. A read is only called free of risk if it can't be stale, and forgetting a key never makes its last write seem older.
 6. When audits find more stale reads than were predicted, the margin tightens. No audit makes a risk lower than the delays alone suggest.
 7. I don't wait longer than my target and these rules need.
+
+## Other rules
+- Of two sets with the same expected wait, to the microsecond, the smaller is chosen.
+- A replica that has never been timed is taken to add no wait, so that it gets asked.
+- An arrival at exactly the age in question is in time. If one is reported twice, the earlier time counts. One for a write that has left the window is ignored.
+- A followed write isn't judged while it's younger than both the key's last write and the longest delay in the window, unless it's in the window's older half.
+- A key whose last write is in the future is treated as just written. Once such a key is forgotten, every key is, until that time comes.
+- Writes that a replica missed while it was down count against it until they arrive or leave the window.
+- The margin is the highest ratio of stale reads found to those predicted, among the audits with an estimate of at most 1, 0.1, and so on down to 0.00001. Clean audits lower it again, but never below 1.
+- An audit of an ordinary read that went to a quorum judges the quickest smaller set whose estimate met the target before the margin. If there's none, or the read was strict, it only checks that the quorum wasn't stale.

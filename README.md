@@ -1,2 +1,80 @@
 # readquorum
-A Stet package that chooses which replicas each read should ask, so that stale answers stay under a target at the lowest expected wait.
+A Stet package that chooses which replicas each read should ask, so that stale answers stay under a target at the lowest expected wait. You report writes, read times and occasional audits, and it returns the replicas and the estimated risk. It uses no clock, network or files, so every call that needs the time is given it.
+
+Add it with `stet add PATH/TO/readquorum local/readquorum`.
+
+```stet
+import local/readquorum { Chooser, Settings }
+
+fn main() {
+  var now = Clock.now()
+  var chooser = Chooser(Settings { replicas: 3, write_quorum: 2 }, now)
+  for replica, took in [1ms, 2ms, 9ms] { chooser.record_read(replica, took) }
+
+  // Replicas 1 and 2 acknowledge each write, and it reaches replica 0 after 20 ms.
+  for _ in 0..199 {
+    now += 1s
+    write = chooser.follow_write("cart", now)
+    for replica, delay in [20ms, 0ms, 0ms] { chooser.record_arrival(write, replica, now + delay) }
+  }
+
+  soon = chooser.choose("cart", now + 5ms, 0.01)
+  later = chooser.choose("cart", now + 50ms, 0.01)
+  Console.print("{soon.replicas} at {soon.risk}")    // [1] at 0.005000
+  Console.print("{later.replicas} at {later.risk}")  // [0] at 0.005000
+  Console.print("{chooser.choose_strict().replicas}")  // [0, 1]
+
+  // A full comparison finds that replica 0 was stale after all.
+  chooser.record_audit(later, [0])
+  Console.print("{chooser.choose("cart", now + 50ms, 0.01).replicas}")  // [0, 1]
+}
+```
+
+Ask all the replicas in a choice at once, and use the newest answer. demo/main.stet is a whole client for a simulated store, which you can build with `stet build demo/main.stet -o tmp/demo`.
+
+| Call | What it does |
+|-|-|
+| `Chooser(settings, now)` | Starts with every replica up. Replicas are numbered from 0. |
+| `choose(key, now, target)` | Returns the `replicas` to ask and their `risk`. If too few are up to meet the target, it fails with `OutOfReach`, whose `safest` is the best that's left. |
+| `choose_strict()` | Returns the quickest read quorum, which is `replicas - write_quorum + 1` of them, or fails with `TooFewUp`. |
+| `follow_write(key, acknowledged)` | Reports a write, and returns a handle for its arrivals. |
+| `record_arrival(write, replica, at)` | Reports when that write reached a replica. Report the ones that acknowledged it too. |
+| `record_write(key, acknowledged)` | Reports a write without following it. |
+| `record_read(replica, took)` | Reports how long one replica took to answer, or to time out. |
+| `record_audit(choice, stale)` | Reports which replicas were stale, when all that are up were asked at the time of a choice. It fails with `QuorumWasStale` if that shows that the store broke its write quorum. |
+| `mark_down(replica)`, `mark_up(replica)` | Leaves a replica out of all choices, or brings it back. |
+| `margin()` | Returns the factor by which audits have raised the estimates. |
+
+## How it chooses
+- **The estimate** for a set of replicas is the share of recent writes that none of them had at the age of the key's last write, counting one extra miss. So it starts at 1, and reads go to a quorum until enough is known. A replica that's overdue with the key's own last write is taken to be stale, while that write is in the window. A quorum's risk is 0.
+- **The risk** is the estimate times the margin, which rises when audits find more stale reads than were estimated.
+- **The expected wait** is the mean time until the slowest of the set answers, from each replica's recent reads.
+- **The choice** is the quickest set that meets the target and is no smaller than the choice for any higher target.
+
+| Setting | Default | What it limits |
+|-|-|-|
+| `write_window` | 2,000 | The followed writes that are kept. A target below 1 / (write_window + 1) always takes a quorum. |
+| `key_window` | 100,000 | The latest writes whose keys are sure to be remembered. Any other key is taken to be as recent as the last write that was forgotten, or as the start. |
+| `read_window` | 64 | The reads that are kept for each replica. |
+| `audit_window` | 1,000 | The audits that set the margin. |
+| `search_width` | 8 | The quickest replicas of which every combination is weighed. A slower one is only asked together with all that are quicker. |
+
+With those defaults, bench/main.stet measured 20 to 40 µs for a choice among 3 or 5 replicas, and up to 0.4 ms among 25.
+
+## What it needs from you
+- Use one Chooser for each group of replicas that holds the same keys.
+- Report every write as soon as it's acknowledged, even one from another process, and take all times from one clock. A write that the Chooser doesn't know of is only seen by strict reads for sure.
+- If `write_window` writes take less than several times the slowest delay, follow a random sample and use `record_write` for the rest. Otherwise late writes look lost, and reads ask more replicas than they need.
+- A strict read relies on each acknowledged write staying on at least `write_quorum` of these replicas. Sloppy quorums and wiped disks break that.
+
+## What's proved
+These hold for every call that returns, whatever has been reported.
+- A strict read shares a replica with any `write_quorum` replicas. It's refused exactly when fewer than a read quorum are up.
+- For the same key, time and reports, a lower target never gets fewer replicas, even counting `safest`, and a strict read never gets fewer than any target does.
+- A choice, `safest` included, has at least one replica, no repeats and none that's marked down. Only `mark_down` and `mark_up` change the marks.
+- The risk that `choose` returns is at most the target, and is 0 exactly for a quorum. It's never refused while a quorum is up.
+
+## What's only tested
+- The estimate, the margin that's applied, and that no quicker choice was allowed. These are compared with a model that tries every set of four replicas. Some parts have proofs of their own: a key's last write never seems older for being forgotten, and the margin covers the stale reads in the audits that are kept.
+- That stale answers really stay under the target, with and without a lag that only audits can see. That's tested on the demo's store. The risk is an estimate from the recent past, so it takes some writes or audits to catch up with a sudden change.
+- That no call panics. Indexes and sums that aren't proved are checked at run time.

@@ -1,4 +1,6 @@
-// Chooses which replicas each read should ask.
+// Chooses which replicas each read should ask, so that stale answers stay under a target at the
+// lowest expected wait. It learns from the writes, reads and audits that its caller reports, and
+// uses no clock or network of its own.
 
 pub module
 
@@ -16,6 +18,8 @@ pub type Replica = cluster.Replica
 
 // A chance from 0 to 1, with six decimal places. Write one as a literal, such as 0.01.
 pub type Risk = risk.Risk
+
+// The number type of risks and margins. `Millionths.read(text)` parses one for `Risk.of`.
 pub type Millionths = risk.Millionths
 
 // The factor, at least 1, by which estimates are raised because of what audits have found.
@@ -136,6 +140,8 @@ pub fn Chooser.mark_down(edit self, replica: Replica) fails UnknownReplica {
     @cluster.is_up == (old @cluster.is_up).with_item_at(replica, false)
   }
 
+  claim if fails { @cluster.is_up == old @cluster.is_up }
+
   @check_exists(replica)
   @cluster.mark(replica, false)
 }
@@ -145,6 +151,8 @@ pub fn Chooser.mark_up(edit self, replica: Replica) fails UnknownReplica {
   claim if succeeds {
     @cluster.is_up == (old @cluster.is_up).with_item_at(replica, true)
   }
+
+  claim if fails { @cluster.is_up == old @cluster.is_up }
 
   @check_exists(replica)
   @cluster.mark(replica, true)
