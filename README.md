@@ -35,7 +35,7 @@ Ask all the replicas in a choice at once, and use the newest answer. demo/main.s
 | Call | What it does |
 |-|-|
 | `Chooser(settings, now)` | Starts with every replica up. Replicas are numbered from 0. |
-| `choose(key, now, target)` | Returns the `replicas` to ask and their `risk`. If too few are up to meet the target, it fails with `OutOfReach`, whose `safest` is the best that's left. |
+| `choose(key, now, target)` | Returns the `replicas` to ask and their `risk`. If too few are up to meet the target, it fails with `OutOfReach`, whose `safest` asks all that are up. |
 | `choose_strict()` | Returns the quickest read quorum, which is `replicas - write_quorum + 1` of them, or fails with `TooFewUp`. |
 | `follow_write(key, acknowledged)` | Reports a write, and returns a handle for its arrivals. |
 | `record_arrival(write, replica, at)` | Reports when that write reached a replica. Report the ones that acknowledged it too. |

@@ -90,7 +90,7 @@ pub type Choice {
 }
 
 // Even all the replicas that are up can't meet the target. If a riskier answer is better than none,
-// use `safest`, which is none only when every replica is down.
+// use `safest`, which asks them all, and is none only when every replica is down.
 pub data OutOfReach { safest: Choice? }
 
 OutOfReach is Shown {
@@ -210,8 +210,11 @@ pub fn Chooser.choose(self, key: [u8], now: Moment, target: Risk) -> Choice fail
 
   options = @options(key, now)
   rungs = ladder.build(options)
-  chosen = rungs.first_where(rung => rung.risk <= target)
-    else fail OutOfReach { safest: rungs.last().map(last => choice_of(last, last)) }
+  chosen = rungs.first_where(rung => rung.risk <= target) else {
+    all_up = options.first_where(option => option.replicas.size == @cluster.up_count())
+    fail OutOfReach { safest: all_up.map(option => choice_of(option, option)) }
+  }
+
   if chosen.risk > 0 { return choice_of(chosen, chosen) }
 
   // An audit of a quorum says nothing about the estimates, so a margin that sent every read to one
@@ -238,6 +241,8 @@ pub fn Chooser.choose_strict(self) -> Choice fails TooFewUp {
 // Returns the sets of replicas that this read could ask, quickest first, each with its risk.
 fn Chooser.options(self, key: [u8], now: Moment) -> List<Rung> {
   claim every option in result { @is_sound_option(option) }
+  claim @cluster.up_count() == 0
+    or any widest in result { widest.replicas.size == candidates.most_useful(@cluster) }
   claim if @has_quorum_up() {
     any option in result { option.risk == 0 }
   }

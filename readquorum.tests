@@ -224,3 +224,10 @@ test "times at the ends of their range are taken as they come" {
   chooser.record_arrival(write, 0, times[each(0..3)])
   expect chooser.choose("", times[each(0..3)], 0.01).asks([0, 1], 0)
 }
+
+test "the safest choice asks every replica that's up, even if the estimates can't tell them apart" {
+  var chooser = chooser_of(3, 1)
+  chooser.mark_down(0)
+  offered = chooser.choose("k", written, 0.01) catch e { e.safest else panic("two are up") }
+  expect offered.asks([1, 2], 1)
+}

@@ -153,7 +153,8 @@ fn check_choices(chooser: Chooser, model: Model, key: Str) {
       expect weighed.all(set => set.risk > target)
       expect e.safest.map(safest => safest.risk.units) == weighed.map(set => set.risk).min()
       if e.safest is some(safest) {
-        expect sets.has(safest.replicas.sorted()) and safest.replicas.size >= fewest
+        expect sets.has(safest.replicas.sorted())
+          and safest.replicas.size == replicas - model.down.size
       }
 
       continue
