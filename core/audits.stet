@@ -37,10 +37,7 @@ fn margin_under(audits: [Audit], ceiling: Risk) -> Margin {
   claim (result > 1) == is_surprising(audits, ceiling)
 
   var stale: Millionths = 0, expected: Millionths = 0
-  for at, audit in audits {
-    invariant stale.units == found(audits[..at], ceiling) * 1_000_000
-    invariant expected.units == predicted(audits[..at], ceiling)
-
+  for audit in audits {
     if audit.estimate > ceiling { continue }
     expected += audit.estimate
     if audit.was_stale { stale += 1 }

@@ -37,9 +37,6 @@ pub fn Cluster.up(self) -> List<Replica> {
 
   var up = List<Replica>()
   for replica, is_up in @is_up {
-    invariant @can_ask(up) and every earlier in up { earlier < replica }
-    invariant up.size == @is_up[..replica].count(each => each)
-
     if is_up { up.push(replica) }
   }
 

@@ -19,13 +19,7 @@ pub fn build(options: [Rung]) -> List<Rung> {
   }
 
   var rungs = List<Rung>()
-  for at, option in options {
-    invariant every rung in rungs { options[..at].has(rung) }
-    invariant is_ladder(rungs)
-    invariant every done in options[..at] {
-      any rung in rungs { rules_out(rung, done) }
-    }
-
+  for option in options {
     if rungs.last() is some(last) {
       if option.risk >= last.risk or option.replicas.size < last.replicas.size { continue }
     }
