@@ -231,3 +231,93 @@ test "the safest choice asks every replica that's up, even if the estimates can'
   offered = chooser.choose("k", written, 0.01) catch e { e.safest else panic("two are up") }
   expect offered.asks([1, 2], 1)
 }
+
+// Starts at `from`, knowing of ten earlier writes that took 10 ms to reach both replicas. So one
+// replica has a risk of 1 for a younger write, and 1 in 11 for any other. Replica 0 is quicker.
+fn taking_10ms(settings: Settings, from: Moment) -> Chooser {
+  var chooser = Chooser(settings, from)
+  for replica in 0..2 { chooser.record_read(replica, (replica + 1) * 1ms) }
+  for n in 0..10 {
+    write = chooser.follow_write("key {n}", from - 1s)
+    for replica in 0..2 { chooser.record_arrival(write, replica, from - 1s + 10ms) }
+  }
+
+  chooser
+}
+
+test "a key that was never reported may have been written just before the start" {
+  chooser = taking_10ms(Settings { replicas: 2, write_quorum: 1 }, written)
+  expect chooser.choose("k", written + 9ms, 0.1).asks([0, 1], 0)
+  expect chooser.choose("k", written + 10ms, 0.1).asks([0], 0.09091)
+}
+
+test "a key stays old while it's in the key window, and seems recent once it's forgotten" {
+  settings = Settings { replicas: 2, write_quorum: 1, write_window: 10, key_window: 50 }
+  var chooser = taking_10ms(settings, start)
+  chooser.record_write("k", start)
+  for n in 0..49 { chooser.record_write("other {n}", written) }
+  expect chooser.choose("k", written, 0.1).replicas == [0]
+
+  for n in 49..100 { chooser.record_write("other {n}", written) }
+  expect chooser.choose("k", written, 0.1).replicas == [0, 1]
+}
+
+test "a key that has just been written isn't trusted to one replica for being forgotten" {
+  var chooser = taking_10ms(Settings { replicas: 2, write_quorum: 1, key_window: 2 }, start)
+  chooser.record_write("k", written)
+  for n in 0..10 {
+    chooser.record_write("reported late {n}", start)
+    expect chooser.choose("k", written + 9ms, 0.1).replicas == [0, 1]
+  }
+}
+
+test "a replica is only asked alone if it's within the search width" {
+  (search_width, asked) = each((0, 6), (5, 6), (6, 1), (8, 1))
+  var chooser = Chooser(Settings { replicas: 7, write_quorum: 1, search_width }, start)
+  for replica in 0..7 { chooser.record_read(replica, (replica + 1) * 1ms) }
+  for n in 0..9 {
+    chooser.record_arrival(chooser.follow_write("key {n}", start), 5, start)
+  }
+
+  choice = chooser.choose("k", written, 0.1)
+  expect choice.replicas.size == asked and choice.replicas.last() == 5
+}
+
+test "an audit of a quorum judges the quickest set that met the target before the margin" {
+  var chooser = trained()
+  chooser.record_audit(chooser.choose("k", written, 0.1), [0, 1])
+  expect chooser.margin() == 10
+
+  // Replica 0 is quicker, but its estimate of 0.5 misses the target, so the pair is on trial.
+  quorum = chooser.choose("k", written, 0.1)
+  expect quorum.asks([0, 1, 2], 0)
+  chooser.record_audit(quorum, [0])
+  expect chooser.margin() == 5
+
+  chooser.record_audit(quorum, [0, 1])
+  expect chooser.margin() == 6.666667
+}
+
+test "an audit of a quorum judges nothing if no smaller set met the target, or the read was strict" {
+  var chooser = trained()
+  quorum = if each(true, false) {
+    chooser.choose_strict()
+  } else {
+    chooser.choose("k", written, 0.09)
+  }
+
+  chooser.record_audit(quorum, [0, 1])
+  expect chooser.margin() == 1
+}
+
+test "the settings have the defaults that README.md gives" {
+  expect Settings { replicas: 3, write_quorum: 2 } == Settings {
+    replicas: 3,
+    write_quorum: 2,
+    write_window: 2000,
+    key_window: 100_000,
+    read_window: 64,
+    audit_window: 1000,
+    search_width: 8,
+  }
+}
