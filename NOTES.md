@@ -20,6 +20,8 @@
 - An arrival at exactly the age in question is in time. If one is reported twice, the earlier time counts. One for a write that has left the window is ignored.
 - A followed write isn't judged while it's younger than both the key's last write and the longest delay in the window, unless it's in the window's older half.
 - A key whose last write is in the future is treated as just written. Once such a key is forgotten, every key is, until that time comes.
+- Overdue replicas are found from the key's latest followed write, unless a later write of that key is remembered. So a replica stays overdue when its key is forgotten. Of two followed writes at the same time, the one that was reported later is the last.
+- Until some arrival in the window has come after its acknowledgment, the longest delay is 0, so a replica that lacks a write is overdue at once.
 - Writes that a replica missed while it was down count against it until they arrive or leave the window.
 - The margin is the highest ratio of stale reads found to those predicted, among the audits with an estimate of at most 1, 0.1, and so on down to 0.00001. Clean audits lower it again, but never below 1.
 - An audit of an ordinary read that went to a quorum judges the quickest smaller set whose estimate met the target before the margin. If there's none, or the read was strict, it only checks that the quorum wasn't stale.

@@ -46,7 +46,8 @@ Ask all the replicas in a choice at once, and use the newest answer. demo/main.s
 | `margin()` | Returns the factor by which audits have raised the estimates. |
 
 ## How it chooses
-- **The estimate** for a set of replicas is the share of recent writes that none of them had at the age of the key's last write, counting one extra miss. So it starts at 1, and reads go to a quorum until enough is known. A replica that's overdue with the key's own last write is taken to be stale, while that write is in the window. A quorum's risk is 0.
+- **The estimate** for a set of replicas is the share of recent writes that none of them had at the age of the key's last write, counting one extra miss. So it starts at 1, and reads go to a quorum until enough is known. A quorum's risk is 0.
+- **A replica is overdue** with a key's last write if no arrival has been reported for it, and the write is at least as old as the longest delay of any write in the window, to any replica. It's then taken to be stale for that key, until the arrival is reported or the write leaves the window. Only a followed write can be overdue.
 - **The risk** is the estimate times the margin, which rises when audits find more stale reads than were estimated.
 - **The expected wait** is the mean time until the slowest of the set answers, from each replica's recent reads.
 - **The choice** is the quickest set that meets the target and is no smaller than the choice for any higher target.

@@ -248,8 +248,8 @@ fn Chooser.options(self, key: [u8], now: Moment) -> List<Rung> {
   }
 
   // A write that seems to be in the future, by another clock, has still been acknowledged.
-  written = @last_writes.latest(key)
-  var lateness = @delays.lateness(now, max(now - written, 0s))
+  written = @last_writes.bounds(key)
+  var lateness = @delays.lateness(now, max(now - written.latest, 0s))
 
   // A lost write is rare among writes, but it would spoil every read of its own key.
   for replica in @delays.overdue(key, written, now) { lateness.assume_stale(replica) }

@@ -321,3 +321,25 @@ test "the settings have the defaults that README.md gives" {
     search_width: 8,
   }
 }
+
+test "a replica stays overdue when its key is forgotten" {
+  var chooser = taking_10ms(Settings { replicas: 2, write_quorum: 1, key_window: 2 }, start)
+  chooser.record_arrival(chooser.follow_write("k", written), 1, written)
+  for n in 0..10 {
+    chooser.record_write("other {n}", written + 1s)
+    expect chooser.choose("k", written + 1m, 0.2).replicas == [1]
+  }
+}
+
+test "a replica can be overdue with a write that was acknowledged before the start" {
+  var chooser = taking_10ms(Settings { replicas: 2, write_quorum: 1 }, written)
+  chooser.record_arrival(chooser.follow_write("k", written - 1ms), 1, written - 1ms)
+  expect chooser.choose("k", written + 1m, 0.2).replicas == [1]
+}
+
+test "a replica isn't overdue with a write that's known to have been replaced" {
+  var chooser = taking_10ms(Settings { replicas: 2, write_quorum: 1 }, start)
+  chooser.record_arrival(chooser.follow_write("k", written), 1, written)
+  chooser.record_write("k", written + 1s)
+  expect chooser.choose("k", written + 1m, 0.2).replicas == [0]
+}

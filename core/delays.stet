@@ -6,6 +6,7 @@
 
 import bitset { BitSet }
 import ./cluster { Replica }
+import ./last_writes { Bounds }
 import ./risk { Risk }
 
 // Names a write whose arrivals will be reported.
@@ -73,21 +74,31 @@ pub fn Delays.lateness(self, now: Moment, age: Duration) -> Lateness {
   Lateness { judged, lacked_by }
 }
 
-// Returns the replicas that still lack one write, although every arrival on record was quicker.
-// There are none if that write isn't being followed.
-pub fn Delays.overdue(self, key: [u8], acknowledged: Moment, now: Moment) -> List<Replica> {
-  for at in reverse 0..@writes.size {
-    followed = @writes[at]
-    if followed.acknowledged != acknowledged or followed.key != key { continue }
-    var lacking = List<Replica>()
-    for replica, delay in followed.delays {
-      if delay is none { lacking.push(replica) }
-    }
-
-    return if lacking.is_empty() or now - acknowledged < @longest() { [] } else { lacking }
+// Returns the replicas that still lack a key's last write, although every arrival on record was
+// quicker. There are none if that write isn't being followed.
+pub fn Delays.overdue(self, key: [u8], written: Bounds, now: Moment) -> List<Replica> {
+  followed = @writes[@find_last_write(key, written) else return []]
+  var lacking = List<Replica>()
+  for replica, delay in followed.delays {
+    if delay is none { lacking.push(replica) }
   }
 
-  []
+  if lacking.is_empty() or now - followed.acknowledged < @longest() { [] } else { lacking }
+}
+
+// Finds the latest followed write that could be the key's last. Of two at the same time, it's the
+// one that was reported later.
+fn Delays.find_last_write(self, key: [u8], written: Bounds) -> Int? {
+  var last: Int? = none
+  for at in reverse 0..@writes.size {
+    followed = @writes[at]
+    if not written.has(followed.acknowledged) or followed.key != key { continue }
+    if followed.acknowledged == written.latest { return at }
+    if last is some(found) and @writes[found].acknowledged >= followed.acknowledged { continue }
+    last = at
+  }
+
+  last
 }
 
 fn Delays.longest(self) -> Duration {

@@ -61,11 +61,22 @@ test "an arrival of a write that has left the window isn't credited to another" 
   expect delays.lateness(much_later, 1s).risk([0]) == 0.5
 }
 
+fn exactly(at: Moment) -> Bounds { Bounds { earliest: at, latest: at } }
+
 test "a replica is overdue once it has taken as long as the slowest arrival, and only for that write" {
   var delays = Delays(3, 9)
   delays.add(start, [10ms, none, 0ms])
-  expect delays.overdue("k", start, start + 9ms).is_empty()
-  expect delays.overdue("k", start, start + 10ms) == [1]
-  expect delays.overdue("other", start, much_later).is_empty()
-  expect delays.overdue("k", start + 1s, much_later).is_empty()
+  expect delays.overdue("k", exactly(start), start + 9ms).is_empty()
+  expect delays.overdue("k", exactly(start), start + 10ms) == [1]
+  expect delays.overdue("other", exactly(start), much_later).is_empty()
+  expect delays.overdue("k", exactly(start + 1s), much_later).is_empty()
+}
+
+test "a forgotten key is judged by its latest followed write, and of two at once, the last reported" {
+  var delays = Delays(3, 9)
+  delays.add(start + 1s, [none, 0ms, 0ms])
+  delays.add(start + 1s, [0ms, none, 0ms])
+  delays.add(start, [0ms, 0ms, none])
+  written = Bounds { earliest: each(none, start), latest: start + each(1s, 2s) }
+  expect delays.overdue("k", written, much_later) == [1]
 }

@@ -10,6 +10,12 @@ pub type LastWrites {
 }
   claim 1 <= @capacity and @newer.size <= @capacity and @older.size <= @capacity
 
+// The times between which a key was last written. There's no earliest if none of its writes is
+// remembered.
+pub data Bounds { earliest: Moment?, latest: Moment }
+
+pub fn Bounds.has(self, at: Moment) -> Bool { (@earliest else at) <= at <= @latest }
+
 pub fn LastWrites.new(capacity: Int, start: Moment) -> LastWrites {
   require capacity >= 1
 
@@ -21,6 +27,12 @@ pub fn LastWrites.new(capacity: Int, start: Moment) -> LastWrites {
 // Returns when the key was last written. Where that isn't known, it's the latest that it could be.
 pub fn LastWrites.latest(self, key: [u8]) -> Moment {
   max(@horizon, max(@newer.get(key) else @horizon, @older.get(key) else @horizon))
+}
+
+pub fn LastWrites.bounds(self, key: [u8]) -> Bounds {
+  var earliest: Moment? = @newer.get(key)
+  if @older.get(key) is some(at) { earliest = max(earliest else at, at) }
+  Bounds { earliest, latest: @latest(key) }
 }
 
 // Writes may be reported in any order.

@@ -20,6 +20,17 @@ test "a forgotten key is as recent as the latest write that was forgotten" {
   expect ["a", "b", "c", "d", "e"].map(key => writes.latest(key)) == [2, 2, 3, 4, 5].map(second)
 }
 
+test "only a key's own writes, while they're remembered, say how early its last one can be" {
+  var writes = LastWrites(1, second(0))
+  writes.record("a", second(5))
+  writes.record("b", second(6))
+  expect writes.bounds("a") == Bounds { earliest: second(5), latest: second(5) }
+
+  writes.record("a", second(3))
+  expect writes.bounds("a") == Bounds { earliest: second(3), latest: second(5) }
+  expect writes.bounds("c") == Bounds { earliest: none, latest: second(5) }
+}
+
 type FewKeys = u8 where it < 8
 
 test "the keys of the latest writes are known exactly" (keys: List<FewKeys>) {
