@@ -7,14 +7,16 @@ const replicas = 4
 const write_window = 12
 const read_window = 2
 const audit_window = 5
-const start = Moment.epoch()
+const keys = 5
+const start = Moment.epoch() + 1h
 
-type Written { key: Text, at: Moment, arrivals: List<(Int, Moment)> = [] }
+type Written { key: Text, at: Moment, is_followed: Bool, arrivals: List<(Int, Moment)> = [] }
 type Audited { estimate: Int, was_stale: Bool }
 
 // Risks and margins are in millionths.
 type Model {
   write_quorum: Int,
+  key_window: Int,
   now: Moment = start,
   down: Set<Int> = Set(),
   writes: List<Written> = [],
@@ -46,19 +48,42 @@ fn Model.wait(self, set: [Int]) -> Int {
   slowest.sum() / slowest.size
 }
 
+// The writes fall into runs of `key_window` different keys, and all but the last two are forgotten.
+fn Model.forgotten_count(self) -> Int {
+  var forgotten = 0, run_start = 0, run = Set<Text>()
+  for at, write in @writes {
+    if run.size == @key_window and not run.has(write.key) {
+      forgotten = run_start
+      run_start = at
+      run = Set()
+    }
+
+    run.add(write.key)
+  }
+
+  forgotten
+}
+
 fn Model.estimate(self, key: Str, set: [Int]) -> Int {
   if @is_quorum(set) { return 0 }
-  age = @now - (@writes.last_where(write => write.key == key)?.at else start)
-  recent = @writes.last_items(write_window)
+  forgotten = @writes[..@forgotten_count()].map(write => write.at)
+  remembered = @writes[forgotten.size..].filter(write => write.key == key).map(write => write.at)
+  age = max(@now - ((forgotten + remembered + [start]).max() else start), 0s)
+  followed = @writes.filter(write => write.is_followed)
+  recent = followed.last_items(write_window)
 
   var longest = 0s
   for write in recent {
     for replica in 0..replicas { longest = max(longest, write.delay(replica) else 0s) }
   }
 
-  own = recent.last_where(write => write.key == key)
+  own = recent
+    .filter(write => write.key == key and remembered.all(at => at <= write.at))
+    .sorted_by(write => write.at)
   useful = set.filter(
-    replica => not (own is some(last) and last.delay(replica) is none and age >= longest)
+    replica => not (own.last() is some(last)
+      and last.delay(replica) is none
+      and @now - last.at >= longest)
   )
 
   var judged = 0, missed = 0
@@ -94,22 +119,41 @@ fn Model.risk(self, key: Str, set: [Int]) -> Int {
   min((@estimate(key, set) * @margin()).ceil_div(1_000_000), 1_000_000)
 }
 
+// Most writes are reported at once, but some come out of order, and some from a clock that's ahead.
+fn write_time(now: Moment, edit rng: random.Rng) -> Moment {
+  match rng.below(8) {
+    0 | 1 => now - rng.below(8) * 1ms
+    2 => now + rng.below(4) * 1ms
+    else => now
+  }
+}
+
+// A followed write, and its place among the model's writes.
+type Handle { write: Write, at: Int }
+
 // Takes one random step in both. Arrivals may be early, late, repeated or lost.
-fn step(edit chooser: Chooser, edit model: Model, edit handles: List<Write>, edit rng: random.Rng) {
+fn step(
+  edit chooser: Chooser,
+  edit model: Model,
+  edit handles: List<Handle>,
+  edit rng: random.Rng,
+) {
   replica = rng.below(replicas)
-  key = "key {rng.below(3)}"
-  match rng.below(20) {
+  key = "key {rng.below(keys)}"
+  match rng.below(21) {
     0..=2 => model.now += rng.below(4) * 1ms
     3..=5 => {
-      handles.push(chooser.follow_write(key, model.now))
-      model.writes.push(Written { key, at: model.now })
+      at = write_time(model.now, edit rng)
+      handles.push(Handle { write: chooser.follow_write(key, at), at: model.writes.size })
+      model.writes.push(Written { key, at, is_followed: true })
     }
     6..=14 => {
       if handles.is_empty() { return }
-      at = max(handles.size - 1 - rng.below(3), 0)
+      back = rng.below(if rng.chance(0.9) { 3 } else { 2 * write_window })
+      handle = handles[max(handles.size - 1 - back, 0)]
       arrived = model.now - rng.below(3) * 1ms
-      chooser.record_arrival(handles[at], replica, arrived)
-      model.writes[at].arrivals.push((replica, arrived))
+      chooser.record_arrival(handle.write, replica, arrived)
+      model.writes[handle.at].arrivals.push((replica, arrived))
     }
     15..=17 => {
       took = rng.below(8) * 16us
@@ -123,6 +167,11 @@ fn step(edit chooser: Chooser, edit model: Model, edit handles: List<Write>, edi
     18 => {
       chooser.mark_up(replica)
       _ = model.down.swap_remove(replica)
+    }
+    19 => {
+      at = write_time(model.now, edit rng)
+      chooser.record_write(key, at)
+      model.writes.push(Written { key, at, is_followed: false })
     }
     else => {
       choice = chooser.choose(key, model.now, 0.9) catch _ { return }
@@ -183,15 +232,30 @@ fn check_strict(chooser: Chooser, model: Model) {
 
 type WriteQuorum = Int where 1 <= it <= replicas
 
-test "every choice agrees with the model" (write_quorum: WriteQuorum, seed: u32) {
+// The largest never forgets a key.
+type KeyWindow = Int where 1 <= it <= keys
+
+test "every choice agrees with the model" (
+  write_quorum: WriteQuorum,
+  key_window: KeyWindow,
+  seed: u32,
+) {
   set_time_limit(120s)
-  settings = Settings { replicas, write_quorum, write_window, read_window, audit_window }
-  var chooser = Chooser(settings, start), model = Model { write_quorum }
-  var handles = List<Write>(), rng = random.new(seed)
+  settings = Settings {
+    replicas,
+    write_quorum,
+    write_window,
+    key_window,
+    read_window,
+    audit_window,
+  }
+
+  var chooser = Chooser(settings, start), model = Model { write_quorum, key_window }
+  var handles = List<Handle>(), rng = random.new(seed)
   for _ in 0..6 {
-    check_choices(chooser, model, "key 0")
+    for key in 0..keys { check_choices(chooser, model, "key {key}") }
     check_strict(chooser, model)
-    for _ in 0..40 { step(edit chooser, edit model, edit handles, edit rng) }
+    for _ in 0..42 { step(edit chooser, edit model, edit handles, edit rng) }
     expect chooser.margin().units == model.margin()
   }
 }
