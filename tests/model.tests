@@ -1,9 +1,9 @@
 // Compares a Chooser with a slow model that keeps every report and tries every set of replicas.
 
 import random
-import readquorum { Choice, Chooser, Millionths, Risk, Settings, Write }
+import readquorum { Choice, Chooser, Millionths, QuorumWasStale, Risk, Settings, Write }
 
-const replicas = 4
+const most_replicas = 6
 const write_window = 12
 const read_window = 2
 const audit_window = 5
@@ -15,8 +15,10 @@ type Audited { estimate: Int, was_stale: Bool }
 
 // Risks and margins are in millionths.
 type Model {
+  replicas: Size,
   write_quorum: Int,
   key_window: Int,
+  search_width: Int,
   now: Moment = start,
   down: Set<Int> = Set(),
   writes: List<Written> = [],
@@ -24,19 +26,25 @@ type Model {
   audits: List<Audited> = [],
 }
 
+// Returns the sets that are weighed, each with its quickest replica first. A replica beyond the
+// search width only comes with all that are quicker.
 fn Model.askable_sets(self) -> List<List<Int>> {
+  all = List.filled_by(@replicas, n => Int(n))
+  up = all.filter(replica => not @down.has(replica)).sorted_by(replica => @wait([replica]))
   var sets = List<List<Int>>()
-  for mask in 1..1 << replicas {
-    set = List.filled_by(replicas, n => Int(n)).filter(n => ((mask >> n) & 1) == 1)
-    if not set.any(replica => @down.has(replica)) { sets.push(set) }
+  for mask in 1..1 << up.size {
+    places = all.filter(n => ((mask >> n) & 1) == 1)
+    if places.all(n => n < @search_width) or places == all[..places.size] {
+      sets.push(places.map(n => up[n]))
+    }
   }
 
   sets
 }
 
-fn Model.is_quorum(self, set: [Int]) -> Bool { set.size + @write_quorum > replicas }
+fn Model.is_quorum(self, set: [Int]) -> Bool { set.size + @write_quorum > @replicas }
 
-// The mean is exact, since each read takes a multiple of 16 microseconds.
+// The mean is exact, since each read takes a multiple of 64 microseconds.
 fn Model.wait(self, set: [Int]) -> Int {
   var slowest: List<Int> = [0]
   for replica in set {
@@ -74,7 +82,7 @@ fn Model.estimate(self, key: Str, set: [Int]) -> Int {
 
   var longest = 0s
   for write in recent {
-    for replica in 0..replicas { longest = max(longest, write.delay(replica) else 0s) }
+    for replica in 0..@replicas { longest = max(longest, write.delay(replica) else 0s) }
   }
 
   own = recent
@@ -119,6 +127,13 @@ fn Model.risk(self, key: Str, set: [Int]) -> Int {
   min((@estimate(key, set) * @margin()).ceil_div(1_000_000), 1_000_000)
 }
 
+// Returns the quickest and then smallest sets, short of a quorum, whose estimate meets the target.
+fn Model.trials(self, key: Str, target: Int) -> List<List<Int>> {
+  sets = @askable_sets().filter(set => not @is_quorum(set) and @estimate(key, set) <= target)
+  best = sets.map(set => (@wait(set), set.size)).min()
+  sets.filter(set => (@wait(set), set.size) == best)
+}
+
 // Most writes are reported at once, but some come out of order, and some from a clock that's ahead.
 fn write_time(now: Moment, edit rng: random.Rng) -> Moment {
   match rng.below(8) {
@@ -138,9 +153,9 @@ fn step(
   edit handles: List<Handle>,
   edit rng: random.Rng,
 ) {
-  replica = rng.below(replicas)
+  replica = rng.below(model.replicas)
   key = "key {rng.below(keys)}"
-  match rng.below(21) {
+  match rng.below(22) {
     0..=2 => model.now += rng.below(4) * 1ms
     3..=5 => {
       at = write_time(model.now, edit rng)
@@ -156,7 +171,7 @@ fn step(
       model.writes[handle.at].arrivals.push((replica, arrived))
     }
     15..=17 => {
-      took = rng.below(8) * 16us
+      took = rng.below(8) * 64us
       chooser.record_read(replica, took)
       model.reads.push((replica, took))
     }
@@ -173,14 +188,50 @@ fn step(
       chooser.record_write(key, at)
       model.writes.push(Written { key, at, is_followed: false })
     }
-    else => {
-      choice = chooser.choose(key, model.now, 0.9) catch _ { return }
-      if model.is_quorum(choice.replicas) { return }
-      was_stale = rng.chance(0.4)
-      chooser.record_audit(choice, if was_stale { choice.replicas } else { choice.replicas[1..] })
-      model.audits.push(Audited { estimate: model.estimate(key, choice.replicas), was_stale })
-    }
+    else => audit(edit chooser, edit model, key, edit rng)
   }
+}
+
+// Audits a strict read, an ordinary one, or the safest choice in place of a target that's out of
+// reach.
+fn audit(edit chooser: Chooser, edit model: Model, key: Str, edit rng: random.Rng) {
+  is_strict = rng.chance(0.1)
+  target = if rng.chance(0.5) { 900_000 } else { rng.below(11) * 100_000 }
+  choice = if is_strict {
+    chooser.choose_strict() catch _ { return }
+  } else {
+    chooser.choose(key, model.now, Millionths.units(target)) catch e { e.safest else return }
+  }
+
+  var stale = List<Int>()
+  for replica in 0..model.replicas {
+    if rng.chance(0.5) { stale.push(replica) }
+  }
+
+  is_quorum = model.is_quorum(choice.replicas)
+  trials = if is_strict {
+    []
+  } else if is_quorum {
+    model.trials(key, target)
+  } else {
+    [choice.replicas]
+  }
+
+  outcomes = trials.map(set => Audited {
+    estimate: model.estimate(key, set),
+    was_stale: set.all(replica => stale.has(replica)),
+  })
+
+  // Nothing says which of two sets of the same wait and size goes on trial.
+  if outcomes.any(outcome => outcome != outcomes[0]) { return }
+  model.audits.extend(outcomes.first_items(1))
+  if is_quorum and choice.replicas.all(replica => stale.has(replica)) {
+    expect chooser.record_audit(choice, stale) fails QuorumWasStale {}
+  } else {
+    chooser.record_audit(choice, stale)
+  }
+
+  expect chooser.margin().units == model.margin()
 }
 
 type Weighed { size: Int, wait: Int, risk: Int, estimate: Int }
@@ -202,19 +253,22 @@ fn check_choices(chooser: Chooser, model: Model, key: Str) {
       expect weighed.all(set => set.risk > target)
       expect e.safest.map(safest => safest.risk.units) == weighed.map(set => set.risk).min()
       if e.safest is some(safest) {
-        expect sets.has(safest.replicas.sorted())
-          and safest.replicas.size == replicas - model.down.size
+        expect sets.has(safest.replicas)
+          and safest.replicas.size == model.replicas - model.down.size
       }
 
       continue
     }
 
-    expect sets.has(choice.replicas.sorted()) and choice.replicas.size >= fewest
+    expect sets.has(choice.replicas) and choice.replicas.size >= fewest
     expect choice.risk.units == model.risk(key, choice.replicas) and choice.risk.units <= target
 
-    // A quicker set may only be passed over if a higher target was given more replicas than it has.
-    wait = model.wait(choice.replicas)
-    expect weighed.all(set => set.risk > target or set.wait >= wait or set.size < fewest)
+    // A set that's quicker, or as quick and smaller, may only be passed over if a higher target was
+    // given more replicas than it has.
+    cost = (model.wait(choice.replicas), choice.replicas.size)
+    expect weighed.all(
+      set => set.risk > target or (set.wait, set.size) >= cost or set.size < fewest
+    )
     fewest = choice.replicas.size
   }
 }
@@ -226,14 +280,45 @@ fn check_strict(chooser: Chooser, model: Model) {
     return
   }
 
-  expect quorums.has(choice.replicas.sorted())
+  expect quorums.has(choice.replicas)
+    and choice.replicas.size + model.write_quorum == model.replicas + 1
   expect model.wait(choice.replicas) == quorums.map(set => model.wait(set)).min()
 }
 
-type WriteQuorum = Int where 1 <= it <= replicas
+// The largest key window never forgets a key, and the largest search width weighs every set.
+type Shape {
+  replicas: Size where 1 <= it <= most_replicas,
+  write_quorum: Size where 1 <= it <= most_replicas,
+  key_window: Size where 1 <= it <= keys,
+  search_width: Size where it <= most_replicas,
+} where write_quorum <= replicas
 
-// The largest never forgets a key.
-type KeyWindow = Int where 1 <= it <= keys
+fn compare(shape: Shape, seed: u32) {
+  Shape { replicas, write_quorum, key_window, search_width } = shape
+  var chooser = Chooser(
+    Settings {
+      replicas,
+      write_quorum,
+      write_window,
+      key_window,
+      read_window,
+      audit_window,
+      search_width,
+    },
+    start,
+  )
+  var model = Model { replicas, write_quorum, key_window, search_width }
+  var handles = List<Handle>(), rng = random.new(seed)
+  for _ in 0..6 {
+    for key in 0..keys { check_choices(chooser, model, "key {key}") }
+    check_strict(chooser, model)
+    for _ in 0..44 { step(edit chooser, edit model, edit handles, edit rng) }
+    expect chooser.margin().units == model.margin()
+  }
+}
+
+type WriteQuorum = Size where 1 <= it <= 4
+type KeyWindow = Size where 1 <= it <= keys
 
 test "every choice agrees with the model" (
   write_quorum: WriteQuorum,
@@ -241,21 +326,13 @@ test "every choice agrees with the model" (
   seed: u32,
 ) {
   set_time_limit(120s)
-  settings = Settings {
-    replicas,
-    write_quorum,
-    write_window,
-    key_window,
-    read_window,
-    audit_window,
-  }
+  compare(Shape { replicas: 4, write_quorum, key_window, search_width: 4 }, seed)
+}
 
-  var chooser = Chooser(settings, start), model = Model { write_quorum, key_window }
-  var handles = List<Handle>(), rng = random.new(seed)
-  for _ in 0..6 {
-    for key in 0..keys { check_choices(chooser, model, "key {key}") }
-    check_strict(chooser, model)
-    for _ in 0..42 { step(edit chooser, edit model, edit handles, edit rng) }
-    expect chooser.margin().units == model.margin()
-  }
+test "so does every choice in a cluster of any size, even beyond the search width" (
+  shape: Shape,
+  seed: u32,
+) {
+  set_time_limit(120s)
+  compare(shape, seed)
 }
