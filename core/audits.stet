@@ -7,7 +7,8 @@ pub data Audit { estimate: Risk, was_stale: Bool } where estimate > 0
 
 pub type Audits { window: Int, pub readonly recent: List<Audit>, pub readonly margin: Margin }
   where window >= 1
-  claim covers(@margin, @recent, 1)
+  claim @recent.size <= @window
+  claim is_least_margin(@margin, @recent)
   claim (@margin > 1) == any ceiling in ceilings { is_surprising(@recent, ceiling) }
 
 // Reads that were expected to be risky could hide any number of surprises among those that were
@@ -27,13 +28,33 @@ pub fn Audits.record(edit self, audit: Audit) {
 
   if @recent.size == @window { _ = @recent.remove(0) }
   @recent.push(audit)
-  @margin = 1
-  for ceiling in ceilings { @margin = max(@margin, margin_under(@recent, ceiling)) }
+  @margin = margin_for(@recent)
+}
+
+fn margin_for(audits: [Audit]) -> Margin {
+  claim is_least_margin(result, audits)
+  claim (result > 1) == any ceiling in ceilings { is_surprising(audits, ceiling) }
+
+  var margin: Margin = 1
+  for at, ceiling in ceilings {
+    invariant every done in 0..at { covers(margin.units, audits, ceilings[done]) }
+    invariant margin == 1
+      or any done in 0..at { not covers(margin.units - 1, audits, ceilings[done]) }
+    invariant (margin > 1) == any done in 0..at { is_surprising(audits, ceilings[done]) }
+
+    needed = margin_under(audits, ceiling)
+    proof higher_margin_covers(needed.units, margin.units, audits)
+    proof higher_margin_covers(margin.units, needed.units, audits)
+    margin = max(margin, needed)
+  }
+
+  margin
 }
 
 // Returns the least margin that would have predicted as many stale reads as were found.
 fn margin_under(audits: [Audit], ceiling: Risk) -> Margin {
-  claim covers(result, audits, ceiling)
+  claim covers(result.units, audits, ceiling)
+  claim result == 1 or not covers(result.units - 1, audits, ceiling)
   claim (result > 1) == is_surprising(audits, ceiling)
 
   var stale: Millionths = 0, expected: Millionths = 0
@@ -62,6 +83,29 @@ pub spec fn is_surprising(audits: [Audit], ceiling: Risk) -> Bool {
   found(audits, ceiling) * 1_000_000 > predicted(audits, ceiling)
 }
 
-pub spec fn covers(margin: Margin, audits: [Audit], ceiling: Risk) -> Bool {
-  margin.units * predicted(audits, ceiling) >= found(audits, ceiling) * 1_000_000 * 1_000_000
+// The margin is in millionths.
+pub spec fn covers(margin: Int, audits: [Audit], ceiling: Risk) -> Bool {
+  margin * predicted(audits, ceiling) >= found(audits, ceiling) * 1_000_000 * 1_000_000
+}
+
+// This spells the ceilings out, so that a slip in the code's list can't change the rule too.
+pub spec fn covers_every_ceiling(margin: Int, audits: [Audit]) -> Bool {
+  covers(margin, audits, 1)
+    and covers(margin, audits, 0.1)
+    and covers(margin, audits, 0.01)
+    and covers(margin, audits, 0.001)
+    and covers(margin, audits, 0.0001)
+    and covers(margin, audits, 0.00001)
+}
+
+// A lower margin would let too many stale reads through, and a higher one would waste time.
+pub spec fn is_least_margin(margin: Margin, audits: [Audit]) -> Bool {
+  covers_every_ceiling(margin.units, audits)
+    and (margin == 1 or not covers_every_ceiling(margin.units - 1, audits))
+}
+
+proof fn higher_margin_covers(low: Int, high: Int, audits: [Audit]) {
+  claim every ceiling in ceilings {
+    if low <= high and covers(low, audits, ceiling) { covers(high, audits, ceiling) }
+  }
 }

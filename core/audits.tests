@@ -37,3 +37,13 @@ test "the greatest surprise makes even the least estimate a certainty" {
   audits.add(100, 0.000001, true)
   expect audits.margin == 1_000_000
 }
+
+test "each ceiling is judged alone, and includes the estimates that are right on it" {
+  (ceiling, margin) =
+    each((Risk(0.1), 5), (0.01, 50), (0.001, 500), (0.0001, 5000), (0.00001, 50_000))
+  var audits = Audits(100)
+  audits.add(1, ceiling, true)
+  audits.add(1, ceiling, false)
+  audits.add(50, ceiling + 0.000001, false)
+  expect audits.margin.units == margin * 1_000_000
+}
