@@ -17,6 +17,27 @@ pub fn strict_read_meets_write(chooser: Chooser, acknowledged_by: [Replica]) -> 
   asked.any(replica => acknowledged_by.has(replica))
 }
 
+// However many writes are reported afterward, and in whatever order, no read is judged as if the
+// key's last write were older than this one.
+pub fn write_never_seems_older(
+  edit chooser: Chooser,
+  key: [u8],
+  acknowledged: Moment,
+  later_reports: [(List<u8>, Moment)],
+  now: Moment,
+) -> Bool {
+  claim result
+
+  chooser.record_write(key, acknowledged)
+  for (other, at) in later_reports {
+    invariant chooser.last_write(key) >= acknowledged
+
+    chooser.record_write(other, at)
+  }
+
+  chooser.lateness(key, now).age <= max(now - acknowledged, 0s)
+}
+
 // If the lower target can be met, so can the higher one.
 pub fn higher_target_is_never_refused_first(
   chooser: Chooser,

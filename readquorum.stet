@@ -7,7 +7,7 @@ pub module
 import ./core/audits { Audit, Audits }
 import ./core/candidates
 import ./core/cluster { Cluster }
-import ./core/delays { Delays }
+import ./core/delays { Delays, Lateness }
 import ./core/ladder { Rung }
 import ./core/last_writes { LastWrites }
 import ./core/latencies { Latencies }
@@ -111,6 +111,9 @@ pub type Chooser {
 }
   claim every pub method { @cluster.write_quorum == old @cluster.write_quorum }
   claim every pub method except [mark_down, mark_up] { @cluster.is_up == old @cluster.is_up }
+  claim every pub method {
+    every key: List<u8> { @last_write(key) >= (old self).last_write(key) }
+  }
 
 // Every replica starts as up, and any key may have been written just before `now`.
 pub fn Chooser.new(settings: Settings, now: Moment) -> Chooser fails InvalidQuorum {
@@ -119,6 +122,18 @@ pub fn Chooser.new(settings: Settings, now: Moment) -> Chooser fails InvalidQuor
     result.cluster.is_up.size == settings.replicas
       and result.cluster.write_quorum == settings.write_quorum
       and every is_up in result.cluster.is_up { is_up }
+  }
+
+  claim if succeeds {
+    every key: List<u8> { result.last_write(key) == now }
+  }
+
+  claim if succeeds {
+    result.last_writes.capacity == settings.key_window
+      and result.delays.window == settings.write_window
+      and result.latencies.window == settings.read_window
+      and result.audits.window == settings.audit_window
+      and result.search_width == settings.search_width
   }
 
   Settings { replicas, write_quorum, .. } = settings
@@ -161,12 +176,16 @@ pub fn Chooser.mark_up(edit self, replica: Replica) fails UnknownReplica {
 // Reports a write whose arrivals won't be reported. Every write has to go through this or
 // `follow_write`, since a read can't be protected from a write that the Chooser doesn't know of.
 pub fn Chooser.record_write(edit self, key: [u8], acknowledged: Moment) {
+  claim @last_write(key) >= acknowledged
+
   @last_writes.record(key, acknowledged)
 }
 
 // Reports a write, and starts to learn from it. A replica is taken to lack it until
 // `record_arrival` says otherwise.
 pub fn Chooser.follow_write(edit self, key: [u8], acknowledged: Moment) -> Write {
+  claim @last_write(key) >= acknowledged
+
   @record_write(key, acknowledged)
   @delays.follow(key, acknowledged)
 }
@@ -207,6 +226,9 @@ pub fn Chooser.choose(self, key: [u8], now: Moment, target: Risk) -> Choice fail
   claim if @has_quorum_up() { succeeds }
   claim if succeeds { result.risk <= target }
   claim if succeeds { @is_sound(result) }
+  claim if succeeds {
+    result.risk == risk.with_margin(@estimate(@lateness(key, now), result.replicas), @margin())
+  }
 
   options = @options(key, now)
   rungs = ladder.build(options)
@@ -247,23 +269,37 @@ fn Chooser.options(self, key: [u8], now: Moment) -> List<Rung> {
     any option in result { option.risk == 0 }
   }
 
+  claim every option in result {
+    option.estimate == @estimate(@lateness(key, now), option.replicas)
+      and option.risk == risk.with_margin(option.estimate, @margin())
+  }
+
+  lateness = @lateness(key, now)
+  candidates.ranked(@cluster, @latencies, @search_width).map(candidate => {
+    replicas = candidate.replicas
+    estimate = @estimate(lateness, replicas)
+    Rung { replicas, estimate, risk: risk.with_margin(estimate, @margin()) }
+  })
+}
+
+// Finds the followed writes that a read would have missed at the age of this key's last write.
+internal fn Chooser.lateness(self, key: [u8], now: Moment) -> Lateness {
+  claim result.age == max(now - @last_write(key), 0s)
+
   // A write that seems to be in the future, by another clock, has still been acknowledged.
   written = @last_writes.bounds(key)
   var lateness = @delays.lateness(now, max(now - written.latest, 0s))
 
   // A lost write is rare among writes, but it would spoil every read of its own key.
   for replica in @delays.overdue(key, written, now) { lateness.assume_stale(replica) }
+  lateness
+}
 
-  candidates.ranked(@cluster, @latencies, @search_width).map(candidate => {
-    replicas = candidate.replicas
-    estimate: Risk = if replicas.size >= @cluster.read_quorum() {
-      0
-    } else {
-      lateness.risk(replicas)
-    }
+// The chance that these replicas are all stale, from the delays alone.
+internal fn Chooser.estimate(self, lateness: Lateness, replicas: [Replica]) -> Risk {
+  require replicas.size >= 1
 
-    Rung { replicas, estimate, risk: risk.with_margin(estimate, @margin()) }
-  })
+  if replicas.size >= @cluster.read_quorum() { 0 } else { lateness.risk(replicas) }
 }
 
 fn choice_of(rung: Rung, take on_trial: Rung?) -> Choice {
@@ -277,6 +313,9 @@ fn are_all_in(replicas: [Replica], others: [Replica]) -> Bool {
 fn Chooser.check_exists(self, replica: Replica) fails UnknownReplica {
   if not @cluster.has(replica) { fail UnknownReplica { replica } }
 }
+
+// When the key is taken to have been last written.
+internal spec fn Chooser.last_write(self, key: [u8]) -> Moment { @last_writes.latest(key) }
 
 // A choice asks at least one replica, has no repeats and none that's down, and is only said to be
 // free of risk if it overlaps every write.

@@ -5,8 +5,11 @@ import ./risk { Margin, Millionths, Risk }
 // The estimate is the one from before any margin, so that a margin isn't judged by its own effect.
 pub data Audit { estimate: Risk, was_stale: Bool } where estimate > 0
 
-pub type Audits { window: Int, pub readonly recent: List<Audit>, pub readonly margin: Margin }
-  where window >= 1
+pub type Audits {
+  pub readonly window: Int,
+  pub readonly recent: List<Audit>,
+  pub readonly margin: Margin,
+} where window >= 1
   claim @recent.size <= @window
   claim is_least_margin(@margin, @recent)
   claim (@margin > 1) == any ceiling in ceilings { is_surprising(@recent, ceiling) }

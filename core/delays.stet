@@ -20,11 +20,15 @@ type Followed {
   longest: Duration = 0s,
 }
 
-pub type Delays { replicas: Size, window: Int, writes: Deque<Followed>, first_serial: Int }
-  where window >= 1
+pub type Delays {
+  replicas: Size,
+  pub readonly window: Int,
+  writes: Deque<Followed>,
+  first_serial: Int,
+} where window >= 1
 
 // How many writes were judged at one age, and which of them each replica still lacked by then.
-pub type Lateness { judged: Size, lacked_by: List<BitSet> }
+pub type Lateness { pub readonly age: Duration, judged: Size, lacked_by: List<BitSet> }
 
 pub fn Delays.new(replicas: Size, window: Int) -> Delays {
   require window >= 1
@@ -71,7 +75,7 @@ pub fn Delays.lateness(self, now: Moment, age: Duration) -> Lateness {
     judged += 1
   }
 
-  Lateness { judged, lacked_by }
+  Lateness { age, judged, lacked_by }
 }
 
 // Returns the replicas that still lack a key's last write, although every arrival on record was

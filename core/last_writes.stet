@@ -2,7 +2,7 @@
 
 // Keys are kept in two generations. When the newer one is full, the older one is dropped.
 pub type LastWrites {
-  capacity: Int,
+  pub readonly capacity: Int,
   newer: Map<List<u8>, Moment>,
   older: Map<List<u8>, Moment>,
   // No write that's been forgotten, or that came before the start, is later than this.

@@ -5,7 +5,7 @@ import ./cluster { Replica }
 type Sample { took: Duration, replica: Replica }
 
 pub type Latencies {
-  window: Int,
+  pub readonly window: Int,
   // Each replica's latest reads, oldest first.
   recent: List<Deque<Duration>>,
   // The same reads, all together and quickest first.
