@@ -38,6 +38,23 @@ pub fn write_never_seems_older(
   chooser.lateness(key, now).age <= max(now - acknowledged, 0s)
 }
 
+// Whatever an audit finds, it leaves the estimates alone, and no risk is put below its estimate.
+pub fn audit_never_lowers_an_estimate(
+  edit chooser: Chooser,
+  audited: Choice,
+  stale: [Replica],
+  key: [u8],
+  now: Moment,
+  target: Risk,
+) -> Bool {
+  claim result
+
+  before = chooser.lateness(key, now)
+  chooser.record_audit(audited, stale) catch _ {}
+  choice = choice_or_safest(chooser, key, now, target) else return true
+  choice.risk >= chooser.estimate(before, choice.replicas)
+}
+
 // If the lower target can be met, so can the higher one.
 pub fn higher_target_is_never_refused_first(
   chooser: Chooser,

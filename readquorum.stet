@@ -111,6 +111,7 @@ pub type Chooser {
 }
   claim every pub method { @cluster.write_quorum == old @cluster.write_quorum }
   claim every pub method except [mark_down, mark_up] { @cluster.is_up == old @cluster.is_up }
+  claim every pub method except [record_audit] { identical(@audits, old @audits) }
   claim every pub method {
     every key: List<u8> { @last_write(key) >= (old self).last_write(key) }
   }
@@ -128,6 +129,7 @@ pub fn Chooser.new(settings: Settings, now: Moment) -> Chooser fails InvalidQuor
     every key: List<u8> { result.last_write(key) == now }
   }
 
+  claim if succeeds { result.audits.recent.is_empty() }
   claim if succeeds {
     result.last_writes.capacity == settings.key_window
       and result.delays.window == settings.write_window
@@ -210,6 +212,19 @@ pub fn Chooser.record_read(edit self, replica: Replica, took: Duration)
 // QuorumWasStale, the audit has still been counted.
 pub fn Chooser.record_audit(edit self, choice: Choice, stale: [Replica])
     fails UnknownReplica | QuorumWasStale {
+  spec are_known = every replica in stale { 0 <= replica < old @cluster.is_up.size }
+
+  claim identical(self, Chooser { ..old self, audits: @audits })
+  claim fails == (not are_known or (choice.risk == 0 and were_all_stale(choice.replicas, stale)))
+  claim if are_known and choice.on_trial is some(rung) {
+    @audits.recent.last() is some(audit)
+      and audit.estimate == rung.estimate
+      and audit.was_stale == were_all_stale(rung.replicas, stale)
+      and @audits.recent == (old @audits.recent + [audit]).last_items(@audits.window)
+  } else {
+    identical(@audits, old @audits)
+  }
+
   for replica in stale { @check_exists(replica) }
   if choice.on_trial is some(rung) {
     @audits.record(Audit { estimate: rung.estimate, was_stale: are_all_in(rung.replicas, stale) })
@@ -219,7 +234,11 @@ pub fn Chooser.record_audit(edit self, choice: Choice, stale: [Replica])
 }
 
 // The factor that's applied to every estimate. It's 1 unless audits found more than was predicted.
-pub fn Chooser.margin(self) -> Margin { @audits.margin }
+pub fn Chooser.margin(self) -> Margin {
+  claim audits.is_least_margin(result, @audits.recent)
+
+  @audits.margin
+}
 
 // Chooses the quickest replicas whose risk of missing the key's last write is at most `target`.
 pub fn Chooser.choose(self, key: [u8], now: Moment, target: Risk) -> Choice fails OutOfReach {
@@ -228,6 +247,20 @@ pub fn Chooser.choose(self, key: [u8], now: Moment, target: Risk) -> Choice fail
   claim if succeeds { @is_sound(result) }
   claim if succeeds {
     result.risk == risk.with_margin(@estimate(@lateness(key, now), result.replicas), @margin())
+  }
+
+  // An audit judges a set that met the target by its estimate from before the margin. Short of a
+  // quorum, that's the set that was asked.
+  claim if succeeds and result.on_trial is some(rung) {
+    0 < rung.estimate <= target and rung.estimate == @estimate(@lateness(key, now), rung.replicas)
+  }
+
+  claim if succeeds and result.risk > 0 {
+    result.on_trial is some(rung) and rung.replicas == result.replicas
+  }
+
+  claim if succeeds and result.on_trial is none {
+    every option in @options(key, now) { option.estimate == 0 or option.estimate > target }
   }
 
   options = @options(key, now)
@@ -247,7 +280,10 @@ pub fn Chooser.choose(self, key: [u8], now: Moment, target: Risk) -> Choice fail
 // Chooses the quickest replicas that are enough to overlap every acknowledged write.
 pub fn Chooser.choose_strict(self) -> Choice fails TooFewUp {
   claim succeeds == @has_quorum_up()
-  claim if succeeds { @is_sound(result) and result.risk == 0 }
+  claim if succeeds {
+    @is_sound(result) and result.risk == 0 and result.on_trial is none
+  }
+
   claim if succeeds {
     result.replicas.size + @cluster.write_quorum > @cluster.is_up.size
   }
@@ -312,6 +348,10 @@ fn are_all_in(replicas: [Replica], others: [Replica]) -> Bool {
 
 fn Chooser.check_exists(self, replica: Replica) fails UnknownReplica {
   if not @cluster.has(replica) { fail UnknownReplica { replica } }
+}
+
+spec fn were_all_stale(replicas: [Replica], stale: [Replica]) -> Bool {
+  every replica in replicas { stale.has(replica) }
 }
 
 // When the key is taken to have been last written.
