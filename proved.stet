@@ -1,5 +1,6 @@
 // Laws that span several calls. This file is only here for its proofs, and users can't import it.
 
+import ./core/ladder
 import ./readquorum { Choice, Chooser, Replica, Risk }
 
 // Whichever replicas acknowledged a write, even ones that are down now, a strict read asks one.
@@ -98,6 +99,40 @@ pub fn strict_read_never_asks_fewer(
   claim if chooser.has_quorum_up() { succeeds and result }
 
   chooser.choose_strict().replicas.size >= chooser.choose(key, now, target).replicas.size
+}
+
+// Take any set that was weighed and meets the target. The read is only given a slower set if some
+// higher target gets more replicas than this one has. That it isn't refused while no quorum is up
+// depends on the counts behind the estimates, so tests/model.tests checks that.
+pub fn read_never_waits_needlessly(
+  chooser: Chooser,
+  key: [u8],
+  now: Moment,
+  target: Risk,
+  at: Size,
+) -> Bool {
+  claim if succeeds { result }
+
+  options = chooser.options(key, now)
+  other = options.get(at) else return true
+  if other.risk > target { return true }
+  rungs = ladder.build(options)
+  asked = chooser.choose(key, now, target).replicas
+  chosen = rungs.find_where(rung => rung.risk <= target) else return false
+  prove rungs[chosen].replicas == asked
+  prove options.has(rungs[chosen])
+  if options.any(option => option.replicas == asked and option.wait <= other.wait) { return true }
+
+  prove rungs[chosen].wait > other.wait
+  prove every later in chosen..rungs.size { rungs[later].wait > other.wait }
+  prove options.has(other)
+  prove any rung in rungs { rung.wait <= other.wait and ladder.rules_out(rung, other) }
+  prove any before in 0..chosen { rungs[before].replicas.size > other.replicas.size }
+  larger = rungs.find_where(rung => rung.replicas.size > other.replicas.size) else return false
+  higher = rungs[larger].risk
+  prove larger < chosen and higher > target
+  prove rungs.find_where(rung => rung.risk <= higher) == larger
+  higher > target and chooser.choose(key, now, higher).replicas.size > other.replicas.size
 }
 
 // What's offered in place of a target that's out of reach is as sound as any other choice.

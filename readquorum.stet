@@ -249,6 +249,11 @@ pub fn Chooser.choose(self, key: [u8], now: Moment, target: Risk) -> Choice fail
     result.risk == risk.with_margin(@estimate(@lateness(key, now), result.replicas), @margin())
   }
 
+  claim if succeeds {
+    ladder.build(@options(key, now)).first_where(rung => rung.risk <= target)?.replicas
+      == result.replicas
+  }
+
   // An audit judges a set that met the target by its estimate from before the margin. Short of a
   // quorum, that's the set that was asked.
   claim if succeeds and result.on_trial is some(rung) {
@@ -297,8 +302,9 @@ pub fn Chooser.choose_strict(self) -> Choice fails TooFewUp {
 }
 
 // Returns the sets of replicas that this read could ask, quickest first, each with its risk.
-fn Chooser.options(self, key: [u8], now: Moment) -> List<Rung> {
+internal fn Chooser.options(self, key: [u8], now: Moment) -> List<Rung> {
   claim every option in result { @is_sound_option(option) }
+  claim ladder.is_quickest_first(result)
   claim @cluster.up_count() == 0
     or any widest in result { widest.replicas.size == candidates.most_useful(@cluster) }
   claim if @has_quorum_up() {
@@ -314,7 +320,7 @@ fn Chooser.options(self, key: [u8], now: Moment) -> List<Rung> {
   candidates.ranked(@cluster, @latencies, @search_width).map(candidate => {
     replicas = candidate.replicas
     estimate = @estimate(lateness, replicas)
-    Rung { replicas, estimate, risk: risk.with_margin(estimate, @margin()) }
+    Rung { replicas, wait: candidate.wait, estimate, risk: risk.with_margin(estimate, @margin()) }
   })
 }
 

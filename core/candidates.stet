@@ -14,6 +14,10 @@ pub fn ranked(cluster: Cluster, latencies: Latencies, search_width: Size) -> Lis
   claim cluster.up_count() == 0
     or any widest in result { widest.replicas.size == most_useful(cluster) }
 
+  claim every later in 0..result.size {
+    every earlier in 0..later { result[earlier].wait <= result[later].wait }
+  }
+
   sets = sets_of(quickest_first(cluster, latencies), cluster.read_quorum(), search_width)
   waits = latencies.expected_waits(sets)
   var candidates =

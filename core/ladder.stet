@@ -6,16 +6,19 @@
 import ./cluster { Replica }
 import ./risk { Risk }
 
-// The estimate comes from the delays alone, and the risk includes the margin.
-pub data Rung { replicas: List<Replica>, estimate: Risk, risk: Risk }
+// The wait is in microseconds. The estimate comes from the delays alone, and the risk includes the
+// margin.
+pub data Rung { replicas: List<Replica>, wait: Int, estimate: Risk, risk: Risk }
 
 // Goes through the options, quickest first, and keeps each that's safer than the last one that was
 // kept, and no smaller.
 pub fn build(options: [Rung]) -> List<Rung> {
+  proved require is_quickest_first(options)
+
   claim every rung in result { options.has(rung) }
-  claim is_ladder(result)
+  claim is_ladder(result) and is_quickest_first(result)
   claim every option in options {
-    any rung in result { rules_out(rung, option) }
+    any rung in result { rung.wait <= option.wait and rules_out(rung, option) }
   }
 
   var rungs = List<Rung>()
@@ -28,6 +31,12 @@ pub fn build(options: [Rung]) -> List<Rung> {
   }
 
   rungs
+}
+
+pub spec fn is_quickest_first(rungs: [Rung]) -> Bool {
+  every later in 0..rungs.size {
+    every earlier in 0..later { rungs[earlier].wait <= rungs[later].wait }
+  }
 }
 
 pub spec fn is_ladder(rungs: [Rung]) -> Bool {
