@@ -18,6 +18,28 @@ pub fn strict_read_meets_write(chooser: Chooser, acknowledged_by: [Replica]) -> 
   asked.any(replica => acknowledged_by.has(replica))
 }
 
+// An ordinary read that's called free of risk is as safe as a strict one.
+pub fn riskless_read_meets_write(
+  chooser: Chooser,
+  key: [u8],
+  now: Moment,
+  target: Risk,
+  acknowledged_by: [Replica],
+) -> Bool {
+  require acknowledged_by.size >= chooser.cluster.write_quorum
+  proved require acknowledged_by.all_distinct(replica => replica)
+  require every replica in acknowledged_by { 0 <= replica < chooser.cluster.is_up.size }
+
+  claim result
+
+  choice = choice_or_safest(chooser, key, now, target) else return true
+  if choice.risk > 0 { return true }
+  spec all = range_list(0, chooser.cluster.is_up.size)
+  prove every replica in 0..all.size { all[replica] == replica and all.has(replica) }
+  proof subsets_overlap(choice.replicas, acknowledged_by, all)
+  choice.replicas.any(replica => acknowledged_by.has(replica))
+}
+
 // However many writes are reported afterward, and in whatever order, no read is judged as if the
 // key's last write were older than this one.
 pub fn write_never_seems_older(
@@ -135,9 +157,14 @@ pub fn read_never_waits_needlessly(
   higher > target and chooser.choose(key, now, higher).replicas.size > other.replicas.size
 }
 
-// What's offered in place of a target that's out of reach is as sound as any other choice.
+// What's offered in place of a target that's out of reach is as sound as any other choice, and asks
+// every replica that's up.
 pub fn choice_or_safest(chooser: Chooser, key: [u8], now: Moment, target: Risk) -> Choice? {
   claim if result is some(choice) { chooser.is_sound(choice) }
+  claim (result is none) == (chooser.cluster.up_count() == 0)
+  claim if result is some(choice) {
+    choice.risk <= target or choice.replicas.size == chooser.cluster.up_count()
+  }
 
   chooser.choose(key, now, target) catch e { return e.safest }
 }
