@@ -52,11 +52,7 @@ pub fn write_never_seems_older(
   claim result
 
   chooser.record_write(key, acknowledged)
-  for (other, at) in later_reports {
-    invariant chooser.last_write(key) >= acknowledged
-
-    chooser.record_write(other, at)
-  }
+  for (other, at) in later_reports { chooser.record_write(other, at) }
 
   chooser.lateness(key, now).age <= max(now - acknowledged, 0s)
 }
@@ -141,19 +137,12 @@ pub fn read_never_waits_needlessly(
   rungs = ladder.build(options)
   asked = chooser.choose(key, now, target).replicas
   chosen = rungs.find_where(rung => rung.risk <= target) else return false
-  prove rungs[chosen].replicas == asked
-  prove options.has(rungs[chosen])
   if options.any(option => option.replicas == asked and option.wait <= other.wait) { return true }
 
   prove rungs[chosen].wait > other.wait
   prove every later in chosen..rungs.size { rungs[later].wait > other.wait }
-  prove options.has(other)
-  prove any rung in rungs { rung.wait <= other.wait and ladder.rules_out(rung, other) }
-  prove any before in 0..chosen { rungs[before].replicas.size > other.replicas.size }
   larger = rungs.find_where(rung => rung.replicas.size > other.replicas.size) else return false
   higher = rungs[larger].risk
-  prove larger < chosen and higher > target
-  prove rungs.find_where(rung => rung.risk <= higher) == larger
   higher > target and chooser.choose(key, now, higher).replicas.size > other.replicas.size
 }
 

@@ -47,7 +47,6 @@ fn margin_for(audits: [Audit]) -> Margin {
 
     needed = margin_under(audits, ceiling)
     proof higher_margin_covers(needed.units, margin.units, audits)
-    proof higher_margin_covers(margin.units, needed.units, audits)
     margin = max(margin, needed)
   }
 
