@@ -215,6 +215,7 @@ pub fn Chooser.record_audit(edit self, choice: Choice, stale: [Replica])
   spec are_known = every replica in stale { 0 <= replica < old @cluster.is_up.size }
 
   claim identical(self, Chooser { ..old self, audits: @audits })
+  claim @audits.window == old @audits.window
   claim fails == (not are_known or (choice.risk == 0 and were_all_stale(choice.replicas, stale)))
   claim if are_known and choice.on_trial is some(rung) {
     @audits.recent.last() is some(audit)
