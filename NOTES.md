@@ -4,6 +4,7 @@
 - **What if too few replicas are up to meet an ordinary read's target?** SPEC.md only speaks of refusing strict reads. An answer that silently misses its target seemed worse, so the call fails, and the failure holds a choice of every replica that's up, for a caller who would go on.
 - **Which wins when the lowest wait needs fewer replicas?** One slow, fresh replica can be the quickest way to meet a low target, while two quick ones meet a higher one. "Never fewer" wins, so the low target gets two replicas.
 - **Is the target for each read, or for reads on average?** Each read's estimated risk has to meet it, so the share of stale answers is usually well under it.
+- **Should any audit report a broken write quorum?** An audit of a smaller choice can also find a whole read quorum stale. Today that only counts toward the margin, and `QuorumWasStale` is kept for a choice that was itself a quorum.
 
 ## Rules that must always hold
 1. A strict read of mine meets every acknowledged write, or is refused. It's refused only when too few replicas are up.

@@ -41,7 +41,7 @@ Ask all the replicas in a choice at once, and use the newest answer. demo/main.s
 | `record_arrival(write, replica, at)` | Reports when that write reached a replica. Report the ones that acknowledged it too. |
 | `record_write(key, acknowledged)` | Reports a write without following it. |
 | `record_read(replica, took)` | Reports how long one replica took to answer, or to time out. |
-| `record_audit(choice, stale)` | Reports which replicas were stale, when all that are up were asked at the time of a choice. It fails with `QuorumWasStale` if that shows that the store broke its write quorum. |
+| `record_audit(choice, stale)` | Reports which replicas were stale, when all that are up were asked at the time of a choice. It fails with `QuorumWasStale` if the choice was a quorum and all of it was stale, which means that the store broke its write quorum. |
 | `mark_down(replica)`, `mark_up(replica)` | Leaves a replica out of all choices, or brings it back. |
 | `margin()` | Returns the factor by which audits have raised the estimates. |
 
@@ -55,7 +55,7 @@ Ask all the replicas in a choice at once, and use the newest answer. demo/main.s
 | Setting | Default | What it limits |
 |-|-|-|
 | `write_window` | 2,000 | The followed writes that are kept. A target below 1 / (write_window + 1) always takes a quorum. |
-| `key_window` | 100,000 | The latest writes whose keys are sure to be remembered. Any other key is taken to be as recent as the last write that was forgotten, or as the start. |
+| `key_window` | 100,000 | The latest writes whose keys are sure to be remembered. No key is taken to be older than the latest write that was forgotten, or than the start. |
 | `read_window` | 64 | The reads that are kept for each replica. |
 | `audit_window` | 1,000 | The audits that set the margin. |
 | `search_width` | 8 | The quickest replicas of which every combination is weighed. A slower one is only asked together with all that are quicker. |
@@ -69,13 +69,18 @@ With those defaults, bench/main.stet measured 20 to 40 µs for a choice among 3 
 - A strict read relies on each acknowledged write staying on at least `write_quorum` of these replicas. Sloppy quorums and wiped disks break that.
 
 ## What's proved
-These hold for every call that returns, whatever has been reported.
-- A strict read shares a replica with any `write_quorum` replicas. It's refused exactly when fewer than a read quorum are up.
-- For the same key, time and reports, a lower target never gets fewer replicas, even counting `safest`, and a strict read never gets fewer than any target does.
-- A choice, `safest` included, has at least one replica, no repeats and none that's marked down. Only `mark_down` and `mark_up` change the marks.
-- The risk that `choose` returns is at most the target, and is 0 exactly for a quorum. It's never refused while a quorum is up.
+These hold for every call that returns, whatever has been reported. Each says where its proof stops.
+- **Strict reads.** A strict read shares a replica with any `write_quorum` replicas. It's refused exactly when fewer than a read quorum are up.
+- **Never fewer.** For the same key, time and reports, a lower target never gets fewer replicas, even counting `safest`, and a strict read never gets fewer than any target does.
+- **The list.** A choice, `safest` included, has at least one replica, no repeats and none that's marked down. `safest` asks all that are up. Only `mark_down` and `mark_up` change the marks.
+- **The risk** that `choose` returns is at most the target, and is the estimate times the margin, rounded up and at most 1. It's 0 exactly for a quorum, which shares a replica with any `write_quorum` replicas. `choose` is never refused while a quorum is up. The estimate itself is only tested.
+- **Last writes.** Every key starts as written at the start time. Reporting a write makes its key at least that recent, and no call makes any key seem older, even by forgetting it. So the age that `choose` asks an estimate for is never more than the time since any reported write of the key, or 0 for one in the future. That the estimate is right for that age is only tested.
+- **The margin** is the least, from 1 up, that would have predicted the stale reads in the latest `audit_window` audits that judged a set. That holds for all of them together, and for those with an estimate of at most 0.1, 0.01 and so on down to 0.00001. Only `record_audit` changes it. An audit changes no estimate, and no risk is below its estimate.
+- **Audits.** An audit of a choice that `choose` returned judges the replicas that were asked, by their estimate from before the margin. For a quorum, it judges a set whose estimate was above 0 and met the target, if any that was weighed did. That it's the quickest such set, and what an audit of `safest` judges, are only tested.
+- **The wait.** If a set that was weighed meets the target, `choose` returns a slower one only when some higher target gets more replicas than that set has. Which sets are weighed, and their expected waits, are only tested.
+- **Settings.** Each is handed to the part that it limits. Only `audit_window` is proved to have its full effect.
 
 ## What's only tested
-- The estimate, the margin that's applied, and that no quicker choice was allowed. These are compared with a model that tries every set of four replicas. Some parts have proofs of their own: a key's last write never seems older for being forgotten, and the margin covers the stale reads in the audits that are kept.
+- The parts named above, which replicas are overdue, that a strict read gets the quickest quorum, and that `OutOfReach` only comes when no set meets the target. tests/model.tests compares all of these with a slow model that keeps every report. It covers 1 to 6 replicas with every search width, small windows, forgotten keys, writes that are unfollowed, out of order or in the future, and audits of every kind of choice.
 - That stale answers really stay under the target, with and without a lag that only audits can see. That's tested on the demo's store. The risk is an estimate from the recent past, so it takes some writes or audits to catch up with a sudden change.
-- That no call panics. Indexes and sums that aren't proved are checked at run time.
+- That no call panics, which tests/extremes.tests tries with calls in any order and extreme times. Indexes and sums that aren't proved are checked at run time.
