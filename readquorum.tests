@@ -343,3 +343,15 @@ test "a replica isn't overdue with a write that's known to have been replaced" {
   chooser.record_write("k", written + 1s)
   expect chooser.choose("k", written + 1m, 0.2).replicas == [0]
 }
+
+// Replica 1 takes 2437.5 µs on average, and replica 0 is never slower, so the pair takes the same.
+test "a replica that adds nothing isn't asked when the wait ends in half a microsecond" {
+  var chooser = chooser_of(3, 1)
+  for _ in 0..7 { chooser.record_read(1, 3ms) }
+  for _ in 0..7 { chooser.record_read(1, 2ms) }
+  for took in [2ms, 2ms, 1ms] { chooser.record_read(0, took) }
+  for _ in 0..2 { chooser.record_read(1, 2ms) }
+  chooser.record_read(2, 9ms)
+  chooser.record_arrival(chooser.follow_write("k", start), 1, start)
+  expect chooser.choose("k", written, 0.5).replicas == [1]
+}
