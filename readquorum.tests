@@ -1,3 +1,5 @@
+import random
+
 const start = Moment.epoch()
 
 fn chooser_of(replicas: Size, write_quorum: Int) -> Chooser {
@@ -354,4 +356,15 @@ test "a replica that adds nothing isn't asked when the wait ends in half a micro
   chooser.record_read(2, 9ms)
   chooser.record_arrival(chooser.follow_write("k", start), 1, start)
   expect chooser.choose("k", written, 0.5).replicas == [1]
+}
+
+test "the one replica that gets writes is asked alone, however the reads were timed" (seed: u32) {
+  var rng = random.new(seed), chooser = chooser_of(3, 1)
+  fresh = rng.below(3)
+  chooser.record_arrival(chooser.follow_write("k", start), fresh, start)
+  for _ in 0..200 {
+    replica = rng.below(3)
+    chooser.record_read(replica, (replica + rng.below(2)) * 1ms)
+    expect chooser.choose("k", written, 0.5).replicas == [fresh]
+  }
 }

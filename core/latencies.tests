@@ -1,3 +1,5 @@
+import random
+
 test "two replicas that are sometimes slow are slower together than apart" {
   var latencies = Latencies(2, 8)
   for replica in 0..2 {
@@ -20,25 +22,37 @@ test "the longest Duration doesn't overflow" {
   expect latencies.expected_waits([[0]])[0] > 1 << 59
 }
 
-type OneOfThree = Int where 0 <= it < 3
-
-test "a wait is the mean over every way to draw recent reads" (reads: List<(OneOfThree, u8)>) {
-  var latencies = Latencies(3, 4), history = List.filled(3, List<Int>())
-  for (replica, ms) in reads {
-    latencies.record(replica, Int(ms) * 1ms)
-    history[replica].push(Int(ms) * 1000)
+// Checks every set of three replicas against the exact mean over every way to draw recent reads.
+fn check_waits(window: Int, reads: [(Replica, Duration)]) {
+  var latencies = Latencies(3, window), history = List.filled(3, List<Int>())
+  for (replica, took) in reads {
+    latencies.record(replica, took)
+    history[replica].push(took.micros())
   }
 
   sets: List<List<Replica>> = [[0], [1], [2], [0, 1], [2, 0], [1, 2], [0, 1, 2]]
   for at, wait in latencies.expected_waits(sets) {
     var slowest: List<Int> = [0]
     for replica in sets[at] {
-      recent = history[replica].last_items(4)
+      recent = history[replica].last_items(window)
       if recent.is_empty() { continue }
       slowest = slowest.flat_map(so_far => recent.map(took => max(so_far, took)))
     }
 
-    // The wait is rounded to the nearest microsecond.
-    expect 2 * (wait * slowest.size - slowest.sum()).abs() <= slowest.size
+    // A half always rounds up, or two sets with the same mean wouldn't tie.
+    expect wait == (2 * slowest.sum() + slowest.size) / (2 * slowest.size)
+  }
+}
+
+type OneOfThree = Int where 0 <= it < 3
+
+test "a wait is the mean over every way to draw recent reads" (reads: List<(OneOfThree, u8)>) {
+  check_waits(4, reads.map(((replica, ms)) => (replica, Int(ms) * 1ms)))
+}
+
+test "so it is when many reads tie, and many means end in half a microsecond" (seed: u32) {
+  var rng = random.new(seed)
+  for base in [0s, 1ms, 1s, 1m] {
+    check_waits(12, List.filled_by(rng.below(40), _ => (rng.below(3), base + rng.below(4) * 1us)))
   }
 }
