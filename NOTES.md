@@ -16,7 +16,7 @@
 7. I don't wait longer than my target and these rules need.
 
 ## Other rules
-- Of two sets with the same expected wait, to the microsecond, the smaller is chosen.
+- Of two sets with the same expected wait, to the microsecond, the smaller is chosen. Half a microsecond rounds up.
 - A replica that has never been timed is taken to add no wait, so that it gets asked.
 - An arrival at exactly the age in question is in time. If one is reported twice, the earlier time counts. One for a write that has left the window is ignored.
 - A followed write isn't judged while it's younger than both the key's last write and the longest delay in the window, unless it's in the window's older half.

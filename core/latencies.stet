@@ -54,5 +54,12 @@ pub fn Latencies.expected_waits(self, sets: [List<Replica>]) -> List<Int> {
     }
   }
 
-  waits.map(wait => wait.round().to_int() else panic("a mean of Durations fits in an Int"))
+  waits.map(round_half_up)
+}
+
+// A mean often ends in exactly a half, and the error in its sum can leave it just under. Two sets
+// with the same mean would then round apart, and a pair could seem quicker than one of its members.
+// So it's first raised by one part in a trillion, which is more than that error.
+fn round_half_up(wait: F64) -> Int {
+  (wait * (1.0 + 1e-12)).round().to_int() else panic("a mean of Durations fits in an Int")
 }
