@@ -1,9 +1,14 @@
 # Notes
 
 ## Open questions
+- **Should one margin serve every kind of read?** It does today, so clean audits of many reads can hide a few that are always stale. Say that 1 read in 200 has a target of 0.01, and follows its own write into a lag that isn't reported, while the rest read old keys at 0.5. Even if all are audited, the margin stops at 10, and every careful read stays stale at a stated risk of 0.005. A margin for each target or each age would catch that, but each would have fewer audits to go by.
+- **Should a lost write be remembered after it leaves the window?** Today it isn't. A replica that comes back without repair is trusted with the keys that it missed after `write_window` more writes, at a stated risk of 0.0005, and only audits can notice. Keeping each key's missing replicas would take more memory, and an arrival report that's lost would then never be forgiven.
+- **Whose delays say that a replica is overdue?** Today it's the longest to any replica. So if one replica gets a write 10 minutes late, another that has lacked a key's write for 9 minutes is still asked for it alone, at a stated risk near 0.001. Each replica's own longest delay would be safer, but would pass over more replicas whose reports are only slow.
+- **Should a slow replica be tried again?** Today one 5 s timeout can keep the quickest replica from ever being chosen, even after `mark_up`, unless the caller times it some other way. Its reads could expire, or `mark_up` could clear them.
 - **What if too few replicas are up to meet an ordinary read's target?** SPEC.md only speaks of refusing strict reads. An answer that silently misses its target seemed worse, so the call fails, and the failure holds a choice of every replica that's up, for a caller who would go on.
 - **Which wins when the lowest wait needs fewer replicas?** One slow, fresh replica can be the quickest way to meet a low target, while two quick ones meet a higher one. "Never fewer" wins, so the low target gets two replicas.
 - **Is the target for each read, or for reads on average?** Each read's estimated risk has to meet it, so the share of stale answers is usually well under it.
+- **Should the search go beyond the quickest replicas by mean?** Today it weighs combinations of `search_width` of them. With 8 erratic replicas that average 10 ms and 5 steady ones at 11 ms, a strict read of 5 waits 38 ms where 11 would do. A wider search finds that, at up to twice the cost for each replica.
 - **Should any audit report a broken write quorum?** An audit of a smaller choice can also find a whole read quorum stale. Today that only counts toward the margin, and `QuorumWasStale` is kept for a choice that was itself a quorum.
 
 ## Rules that must always hold
@@ -13,7 +18,7 @@
 4. The risk that comes with a choice is never above the target that I set, unless I'm told that the target is out of reach.
 5. A read is only called free of risk if it can't be stale, and forgetting a key never makes its last write seem older.
 6. When audits find more stale reads than were predicted, the margin tightens. No audit makes a risk lower than the delays alone suggest.
-7. I don't wait longer than my target and these rules need.
+7. Among the sets that are weighed, I don't wait longer than my target and these rules need.
 
 ## Other rules
 - Of two sets with the same expected wait, to the microsecond, the smaller is chosen. Half a microsecond rounds up.

@@ -36,7 +36,7 @@ Ask all the replicas in a choice at once, and use the newest answer. demo/main.s
 |-|-|
 | `Chooser(settings, now)` | Starts with every replica up. Replicas are numbered from 0. |
 | `choose(key, now, target)` | Returns the `replicas` to ask and their `risk`. If too few are up to meet the target, it fails with `OutOfReach`, whose `safest` asks all that are up. |
-| `choose_strict()` | Returns the quickest read quorum, which is `replicas - write_quorum + 1` of them, or fails with `TooFewUp`. |
+| `choose_strict()` | Returns the quickest read quorum that's weighed, which is `replicas - write_quorum + 1` of them, or fails with `TooFewUp`. |
 | `follow_write(key, acknowledged)` | Reports a write, and returns a handle for its arrivals. |
 | `record_arrival(write, replica, at)` | Reports when that write reached a replica. Report the ones that acknowledged it too. |
 | `record_write(key, acknowledged)` | Reports a write without following it. |
@@ -50,7 +50,7 @@ Ask all the replicas in a choice at once, and use the newest answer. demo/main.s
 - **A replica is overdue** with a key's last write if no arrival has been reported for it, and the write is at least as old as the longest delay of any write in the window, to any replica. It's then taken to be stale for that key, until the arrival is reported or the write leaves the window. Only a followed write can be overdue.
 - **The risk** is the estimate times the margin, which rises when audits find more stale reads than were estimated.
 - **The expected wait** is the mean time until the slowest of the set answers, from each replica's recent reads.
-- **The choice** is the quickest set that meets the target and is no smaller than the choice for any higher target.
+- **The choice** is the quickest set that meets the target and is no smaller than the choice for any higher target. With more than `search_width` replicas up, not every set is weighed.
 
 | Setting | Default | What it limits |
 |-|-|-|
@@ -63,9 +63,11 @@ Ask all the replicas in a choice at once, and use the newest answer. demo/main.s
 With those defaults, bench/main.stet measured 20 to 40 µs for a choice among 3 or 5 replicas, and up to 0.4 ms among 25.
 
 ## What it needs from you
-- Use one Chooser for each group of replicas that holds the same keys.
+- Use one Chooser for each group of replicas that holds the same keys. Give a write's handle or a choice only to the Chooser that it came from, since another can't tell, and would learn the wrong thing.
 - Report every write as soon as it's acknowledged, even one from another process, and take all times from one clock. A write that the Chooser doesn't know of is only seen by strict reads for sure.
-- If `write_window` writes take less than several times the slowest delay, follow a random sample and use `record_write` for the rest. Otherwise late writes look lost, and reads ask more replicas than they need.
+- If `write_window` writes take less than several times the slowest delay, follow a random sample and use `record_write` for the rest. Otherwise late writes look lost, and reads ask more replicas than they need. The smaller the sample, the longer it takes to notice a replica that has stopped getting writes.
+- Repair a replica before you mark it up. A write that it missed is forgotten after `write_window` more have been followed.
+- Time every replica now and then, as by reporting an audit's reads too. Otherwise one that was slow once may never be chosen again.
 - A strict read relies on each acknowledged write staying on at least `write_quorum` of these replicas. Sloppy quorums and wiped disks break that.
 
 ## What's proved
@@ -78,9 +80,9 @@ These hold for every call that returns, whatever has been reported. Each says wh
 - **The margin** is the least, from 1 up, that would have predicted the stale reads in the latest `audit_window` audits that judged a set. That holds for all of them together, and for those with an estimate of at most 0.1, 0.01 and so on down to 0.00001. Only `record_audit` changes it. An audit changes no estimate, and no risk is below its estimate.
 - **Audits.** An audit of a choice that `choose` returned judges the replicas that were asked, by their estimate from before the margin. For a quorum, it judges a set whose estimate was above 0 and met the target, if any that was weighed did. That it's the quickest such set, and what an audit of `safest` judges, are only tested.
 - **The wait.** If a set that was weighed meets the target, `choose` returns a slower one only when some higher target gets more replicas than that set has. Which sets are weighed, and their expected waits, are only tested.
-- **Settings.** Each is handed to the part that it limits. Only `audit_window` is proved to have its full effect.
+- **Settings.** A new Chooser keeps each one as it was given. Only `audit_window` is proved to have its effect.
 
 ## What's only tested
-- The parts named above, which replicas are overdue, that a strict read gets the quickest quorum, and that `OutOfReach` only comes when no set meets the target. tests/model.tests compares all of these with a slow model that keeps every report. It covers 1 to 6 replicas with every search width, small windows, forgotten keys, writes that are unfollowed, out of order or in the future, and audits of every kind of choice.
-- That stale answers really stay under the target, with and without a lag that only audits can see. That's tested on the demo's store. The risk is an estimate from the recent past, so it takes some writes or audits to catch up with a sudden change.
+- The parts named above, that arrivals and read times are accepted and learned from, which replicas are overdue, that a strict read gets the quickest quorum, and that `OutOfReach` only comes when no set meets the target. tests/model.tests compares all of these with a slow model that keeps every report. It covers 1 to 6 replicas with every search width, small windows, forgotten keys, writes that are unfollowed, out of order or in the future, and audits of every kind of choice.
+- That stale answers really stay under the target, with and without a lag that only audits can see. That's tested on the demo's store. The risk is an estimate from the recent past, so it takes some writes or audits to catch up with a sudden change. All reads share one margin, so a small group of them can stay over its target if the rest are clean.
 - That no call panics, which tests/extremes.tests tries with calls in any order and extreme times. Indexes and sums that aren't proved are checked at run time.
