@@ -1,0 +1,66 @@
+// Checks that no answer goes against what the caller has reported.
+
+import readquorum { Chooser, Replica, Risk, Settings, Write }
+
+const write_window = 199
+
+// `now` is the time of the latest write, unless a test has moved it on.
+type Store { chooser: Chooser, now: Moment }
+
+// Three replicas that answer in 1, 2 and 9 ms, with a window full of usual writes. So one replica
+// has an estimate of 0.005 for a key that's at least 20 ms old.
+fn Store.new() -> Store {
+  now = Moment.epoch()
+  settings = Settings { replicas: 3, write_quorum: 1, write_window }
+  var store = Store { chooser: Chooser(settings, now), now }
+  for replica, took in [1ms, 2ms, 9ms] { store.chooser.record_read(replica, took) }
+  store.fill_window()
+  store
+}
+
+// Follows a write that comes 1 s after the last, and reaches each replica after its delay, if ever.
+fn Store.follow(edit self, key: Str, delays: [Duration?]) -> Write {
+  @now += 1s
+  write = @chooser.follow_write(key, @now)
+  for replica, delay in delays {
+    if delay is some(known) { @chooser.record_arrival(write, replica, @now + known) }
+  }
+
+  write
+}
+
+fn Store.write_as_usual(edit self, key: Str) { _ = @follow(key, [20ms, 20ms, 0ms]) }
+
+fn Store.fill_window(edit self) {
+  for _ in 0..write_window { @write_as_usual("other") }
+}
+
+fn Store.answer(
+  self,
+  key: Str,
+  after: Duration = 1s,
+  target: Risk = 0.01,
+) -> (List<Replica>, Risk) {
+  choice = @chooser.choose(key, @now + after, target)
+  (choice.replicas, choice.risk)
+}
+
+fn Store.audit(edit self, key: Str, after: Duration, stale: [Replica]) {
+  @chooser.record_audit(@chooser.choose(key, @now + after, 0.01), stale)
+}
+
+test "clean audits of an old key don't hide stale reads of a new one" {
+  var store = Store()
+  store.now += 1s
+  store.chooser.record_write("old", store.now)
+  store.now += 4950ms
+  store.chooser.record_write("cart", store.now)
+  for _ in 0..995 { store.audit("old", 50ms, []) }
+  for _ in 0..5 { store.audit("cart", 50ms, [0]) }
+
+  expect store.answer("cart", 50ms) == ([0, 1, 2], 0)
+  expect store.answer("old", 50ms) == ([0], 0.005)
+  expect store.chooser.margin() == 1
+  expect store.answer("cart", 1s) == ([0, 1, 2], 0)
+  expect store.answer("cart", 1s + 1us) == ([0], 0.005)
+}
