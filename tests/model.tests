@@ -11,7 +11,7 @@ const keys = 5
 const start = Moment.epoch() + 1h
 
 type Written { key: Text, at: Moment, is_followed: Bool, arrivals: List<(Int, Moment)> = [] }
-type Audited { estimate: Int, was_stale: Bool }
+type Audited { age: Duration, estimate: Int, was_stale: Bool }
 
 // Risks and margins are in millionths.
 type Model {
@@ -72,11 +72,19 @@ fn Model.forgotten_count(self) -> Int {
   forgotten
 }
 
+fn Model.remembered(self, key: Str) -> List<Moment> {
+  @writes[@forgotten_count()..].filter(write => write.key == key).map(write => write.at)
+}
+
+fn Model.age(self, key: Str) -> Duration {
+  forgotten = @writes[..@forgotten_count()].map(write => write.at)
+  max(@now - ((forgotten + @remembered(key) + [start]).max() else start), 0s)
+}
+
 fn Model.estimate(self, key: Str, set: [Int]) -> Int {
   if @is_quorum(set) { return 0 }
-  forgotten = @writes[..@forgotten_count()].map(write => write.at)
-  remembered = @writes[forgotten.size..].filter(write => write.key == key).map(write => write.at)
-  age = max(@now - ((forgotten + remembered + [start]).max() else start), 0s)
+  remembered = @remembered(key)
+  age = @age(key)
   followed = @writes.filter(write => write.is_followed)
   recent = followed.last_items(write_window)
 
@@ -111,10 +119,10 @@ fn Written.delay(self, replica: Int) -> Duration? {
   @arrivals.filter(arrival => arrival.0 == replica).map(arrival => arrival.1 - @at).min()
 }
 
-fn Model.margin(self) -> Int {
+fn margin_of(all: [Audited]) -> Int {
   var margin = 1_000_000
   for ceiling in [10, 100, 1000, 10_000, 100_000, 1_000_000] {
-    audits = @audits.last_items(audit_window).filter(audit => audit.estimate <= ceiling)
+    audits = all.filter(audit => audit.estimate <= ceiling)
     if audits.is_empty() { continue }
     found = audits.count(audit => audit.was_stale) * 1_000_000
     margin = max(margin, (found * 1_000_000).ceil_div(audits.sum(audit => audit.estimate)))
@@ -123,8 +131,21 @@ fn Model.margin(self) -> Int {
   margin
 }
 
+fn Model.margin(self) -> Int { margin_of(@audits.last_items(audit_window)) }
+
+fn Model.margin_at(self, age: Duration) -> Int {
+  var margin = @margin()
+  for limit in [1ms, 10ms, 100ms, 1s, 10s, 100s] {
+    if age > limit { continue }
+    audits = @audits.last_items(audit_window).filter(audit => audit.age <= limit)
+    margin = max(margin, margin_of(audits))
+  }
+
+  margin
+}
+
 fn Model.risk(self, key: Str, set: [Int]) -> Int {
-  min((@estimate(key, set) * @margin()).ceil_div(1_000_000), 1_000_000)
+  min((@estimate(key, set) * @margin_at(@age(key))).ceil_div(1_000_000), 1_000_000)
 }
 
 // Returns the quickest and then smallest sets, short of a quorum, whose estimate meets the target.
@@ -218,6 +239,7 @@ fn audit(edit chooser: Chooser, edit model: Model, key: Str, edit rng: random.Rn
   }
 
   outcomes = trials.map(set => Audited {
+    age: model.age(key),
     estimate: model.estimate(key, set),
     was_stale: set.all(replica => stale.has(replica)),
   })

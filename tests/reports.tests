@@ -1,5 +1,6 @@
 // Checks that no answer goes against what the caller has reported.
 
+import random
 import readquorum { Chooser, Replica, Risk, Settings, Write }
 
 const write_window = 199
@@ -63,4 +64,24 @@ test "clean audits of an old key don't hide stale reads of a new one" {
   expect store.chooser.margin() == 1
   expect store.answer("cart", 1s) == ([0, 1, 2], 0)
   expect store.answer("cart", 1s + 1us) == ([0], 0.005)
+}
+
+// Returns either end of the range, or anything between.
+fn draw(least: Duration, most: Duration, edit rng: random.Rng) -> Duration {
+  match rng.below(3) {
+    0 => least
+    1 => most
+    else => least + rng.below((most - least).micros()) * 1us
+  }
+}
+
+test "after a stale read, no clean audit of a key over a limit eases a read under it" (seed: u32) {
+  var rng = random.new(seed), store = Store()
+  for _ in 0..write_window { _ = store.follow("cart", [0ms, 0ms, 0ms]) }
+  limit = 1ms * Int(10).pow(rng.below(6))
+  store.audit("cart", draw(0s, limit, edit rng), [0])
+  for _ in 0..20 {
+    store.audit("cart", draw(limit + 1us, 20 * limit, edit rng), [])
+    expect store.answer("cart", draw(0s, limit, edit rng), 0.999999) == ([0, 1, 2], 0)
+  }
 }
