@@ -1,7 +1,6 @@
 # Notes
 
 ## Open questions
-- **Should one margin serve every kind of read?** It does today, so clean audits of many reads can hide a few that are always stale. Say that 1 read in 200 has a target of 0.01, and follows its own write into a lag that isn't reported, while the rest read old keys at 0.5. Even if all are audited, the margin stops at 10, and every careful read stays stale at a stated risk of 0.005. A margin for each target or each age would catch that, but each would have fewer audits to go by.
 - **Should a lost write be remembered after it leaves the window?** Today it isn't. A replica that comes back without repair is trusted with the keys that it missed after `write_window` more writes, at a stated risk of 0.0005, and only audits can notice. Keeping each key's missing replicas would take more memory, and an arrival report that's lost would then never be forgiven.
 - **Whose delays say that a replica is overdue?** Today it's the longest to any replica. So if one replica gets a write 10 minutes late, another that has lacked a key's write for 9 minutes is still asked for it alone, at a stated risk near 0.001. Each replica's own longest delay would be safer, but would pass over more replicas whose reports are only slow.
 - **Should a slow replica be tried again?** Today one 5 s timeout can keep the quickest replica from ever being chosen, even after `mark_up`, unless the caller times it some other way. Its reads could expire, or `mark_up` could clear them.
@@ -19,6 +18,7 @@
 5. A read is only called free of risk if it can't be stale, and forgetting a key never makes its last write seem older.
 6. When audits find more stale reads than were predicted, the margin tightens. No audit makes a risk lower than the delays alone suggest.
 7. Among the sets that are weighed, I don't wait longer than my target and these rules need.
+8. Clean audits of keys older than a limit never lower that limit's margin, except by pushing audits out of the window.
 
 ## Other rules
 - Of two sets with the same expected wait, to the microsecond, the smaller is chosen. Half a microsecond rounds up.
@@ -29,5 +29,6 @@
 - Overdue replicas are found from the key's latest followed write, unless a later write of that key is remembered. So a replica stays overdue when its key is forgotten. Of two followed writes at the same time, the one that was reported later is the last.
 - Until some arrival in the window has come after its acknowledgment, the longest delay is 0, so a replica that lacks a write is overdue at once.
 - Writes that a replica missed while it was down count against it until they arrive or leave the window.
-- The margin is the highest ratio of stale reads found to those predicted, among the audits with an estimate of at most 1, 0.1, and so on down to 0.00001. Clean audits lower it again, but never below 1.
+- A margin is the highest ratio of stale reads found to those predicted, among the audits with an estimate of at most 1, 0.1, and so on down to 0.00001. Clean audits lower it again, but never below 1.
+- A read and its audit go by the age that the key is taken to have. So a key that's forgotten, or was never written, counts as no older than the latest write that was forgotten, or than the start.
 - An audit of an ordinary read that went to a quorum judges the quickest smaller set whose estimate met the target before the margin. If there's none, or the read was strict, it only checks that the quorum wasn't stale.

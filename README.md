@@ -43,12 +43,14 @@ Ask all the replicas in a choice at once, and use the newest answer. demo/main.s
 | `record_read(replica, took)` | Reports how long one replica took to answer, or to time out. |
 | `record_audit(choice, stale)` | Reports which replicas were stale, when all that are up were asked at the time of a choice. It fails with `QuorumWasStale` if the choice was a quorum and all of it was stale, which means that the store broke its write quorum. |
 | `mark_down(replica)`, `mark_up(replica)` | Leaves a replica out of all choices, or brings it back. |
-| `margin()` | Returns the factor by which audits have raised the estimates. |
+| `margin()` | Returns the factor by which all the audits together have raised the estimates. |
+| `margin_at(age)` | Returns the factor that a read takes when its key's last write is that old. It's at least `margin()`. |
 
 ## How it chooses
 - **The estimate** for a set of replicas is the share of recent writes that none of them had at the age of the key's last write, counting one extra miss. So it starts at 1, and reads go to a quorum until enough is known. A quorum's risk is 0.
 - **A replica is overdue** with a key's last write if no arrival has been reported for it, and the write is at least as old as the longest delay of any write in the window, to any replica. It's then taken to be stale for that key, until the arrival is reported or the write leaves the window. Only a followed write can be overdue.
-- **The risk** is the estimate times the margin, which rises when audits find more stale reads than were estimated.
+- **The risk** is the estimate times the read's margin, which rises when audits find more stale reads than were estimated.
+- **The margin** is worked out from all audits, and again for each limit of 1 ms, 10 ms, 100 ms, 1 s, 10 s and 100 s, from the audits whose key was at most that old at the time of the choice. A read takes the highest of the first and those of the limits that its own key's age is at or under. A few keys that are always stale can still hide among clean ones of their age.
 - **The expected wait** is the mean time until the slowest of the set answers, from each replica's recent reads.
 - **The choice** is the quickest set that meets the target and is no smaller than the choice for any higher target. With more than `search_width` replicas up, not every set is weighed.
 
@@ -57,7 +59,7 @@ Ask all the replicas in a choice at once, and use the newest answer. demo/main.s
 | `write_window` | 2,000 | The followed writes that are kept. A target below 1 / (write_window + 1) always takes a quorum. |
 | `key_window` | 100,000 | The latest writes whose keys are sure to be remembered. No key is taken to be older than the latest write that was forgotten, or than the start. |
 | `read_window` | 64 | The reads that are kept for each replica. |
-| `audit_window` | 1,000 | The audits that set the margin. |
+| `audit_window` | 1,000 | The audits that set the margins. |
 | `search_width` | 8 | The quickest replicas of which every combination is weighed. A slower one is only asked together with all that are quicker. |
 
 With those defaults, bench/main.stet measured 20 to 40 µs for a choice among 3 or 5 replicas, and up to 0.4 ms among 25.
@@ -75,14 +77,14 @@ These hold for every call that returns, whatever has been reported. Each says wh
 - **Strict reads.** A strict read shares a replica with any `write_quorum` replicas. It's refused exactly when fewer than a read quorum are up.
 - **Never fewer.** For the same key, time and reports, a lower target never gets fewer replicas, even counting `safest`, and a strict read never gets fewer than any target does.
 - **The list.** A choice, `safest` included, has at least one replica, no repeats and none that's marked down. `safest` asks all that are up. Only `mark_down` and `mark_up` change the marks.
-- **The risk** that `choose` returns is at most the target, and is the estimate times the margin, rounded up and at most 1. It's 0 exactly for a quorum, which shares a replica with any `write_quorum` replicas. `choose` is never refused while a quorum is up. The estimate itself is only tested.
+- **The risk** that `choose` returns is at most the target, and is the estimate times `margin_at` the key's age, rounded up and at most 1. It's 0 exactly for a quorum, which shares a replica with any `write_quorum` replicas. `choose` is never refused while a quorum is up. The estimate itself is only tested.
 - **Last writes.** Every key starts as written at the start time. Reporting a write makes its key at least that recent, and no call makes any key seem older, even by forgetting it. So the age that `choose` asks an estimate for is never more than the time since any reported write of the key, or 0 for one in the future. That the estimate is right for that age is only tested.
-- **The margin** is the least, from 1 up, that would have predicted the stale reads in the latest `audit_window` audits that judged a set. That holds for all of them together, and for those with an estimate of at most 0.1, 0.01 and so on down to 0.00001. Only `record_audit` changes it. An audit changes no estimate, and no risk is below its estimate.
-- **Audits.** An audit of a choice that `choose` returned judges the replicas that were asked, by their estimate from before the margin. For a quorum, it judges a set whose estimate was above 0 and met the target, if any that was weighed did. That it's the quickest such set, and what an audit of `safest` judges, are only tested.
+- **The margins.** `margin()` is the least, from 1 up, that would have predicted the stale reads in the latest `audit_window` audits that judged a set. That holds for all of them together, and for those with an estimate of at most 0.1, 0.01 and so on down to 0.00001. `margin_at(age)` is the least that also does so for the audits within each limit that `age` is at or under. An audit of a key that's over a limit leaves that limit's margin as it was, unless it pushes an audit within the limit out of the window. Only `record_audit` changes a margin. An audit changes no estimate, and no risk is below its estimate.
+- **Audits.** An audit of a choice that `choose` returned judges the replicas that were asked, by their estimate from before the margin, and keeps the key's age at the time of the choice. For a quorum, it judges a set whose estimate was above 0 and met the target, if any that was weighed did. That it's the quickest such set, and what an audit of `safest` judges, are only tested.
 - **The wait.** If a set that was weighed meets the target, `choose` returns a slower one only when some higher target gets more replicas than that set has. Which sets are weighed, and their expected waits, are only tested.
 - **Settings.** A new Chooser keeps each one as it was given. Only `audit_window` is proved to have its effect.
 
 ## What's only tested
 - The parts named above, that arrivals and read times are accepted and learned from, which replicas are overdue, that a strict read gets the quickest quorum, and that `OutOfReach` only comes when no set meets the target. tests/model.tests compares all of these with a slow model that keeps every report. It covers 1 to 6 replicas with every search width, small windows, forgotten keys, writes that are unfollowed, out of order or in the future, and audits of every kind of choice.
-- That stale answers really stay under the target, with and without a lag that only audits can see. That's tested on the demo's store. The risk is an estimate from the recent past, so it takes some writes or audits to catch up with a sudden change. All reads share one margin, so a small group of them can stay over its target if the rest are clean.
+- That stale answers really stay under the target, with and without a lag that only audits can see. That's tested on the demo's store. The risk is an estimate from the recent past, so it takes some writes or audits to catch up with a sudden change.
 - That no call panics, which tests/extremes.tests tries with calls in any order and extreme times. Indexes and sums that aren't proved are checked at run time.

@@ -42,7 +42,7 @@ pub data Settings {
   key_window: Window = 100_000,
   // The reads that are kept for each replica.
   read_window: Window = 64,
-  // The audits that set the margin.
+  // The audits that set the margins.
   audit_window: Window = 1000,
   // Every combination of this many of the quickest replicas is weighed, so each one more can double
   // the cost of a choice. A slower replica is only asked together with all that are quicker.
@@ -86,8 +86,11 @@ pub type Choice {
   pub readonly replicas: List<Replica>,
   pub readonly risk: Risk,
   // The prediction that an audit of this read would put to the test.
-  on_trial: Rung?,
+  on_trial: Trial?,
 }
+
+// The age is that of the key's last write when the choice was made.
+type Trial { rung: Rung, age: Duration }
 
 // Even all the replicas that are up can't meet the target. If a riskier answer is better than none,
 // use `safest`, which asks them all, and is none only when every replica is down.
@@ -217,8 +220,9 @@ pub fn Chooser.record_audit(edit self, choice: Choice, stale: [Replica])
   claim identical(self, Chooser { ..old self, audits: @audits })
   claim @audits.window == old @audits.window
   claim fails == (not are_known or (choice.risk == 0 and were_all_stale(choice.replicas, stale)))
-  claim if are_known and choice.on_trial is some(rung) {
+  claim if are_known and choice.on_trial is some(Trial { rung, age }) {
     @audits.recent.last() is some(audit)
+      and audit.age == age
       and audit.estimate == rung.estimate
       and audit.was_stale == were_all_stale(rung.replicas, stale)
       and @audits.recent == (old @audits.recent + [audit]).last_items(@audits.window)
@@ -227,18 +231,29 @@ pub fn Chooser.record_audit(edit self, choice: Choice, stale: [Replica])
   }
 
   for replica in stale { @check_exists(replica) }
-  if choice.on_trial is some(rung) {
-    @audits.record(Audit { estimate: rung.estimate, was_stale: are_all_in(rung.replicas, stale) })
+  if choice.on_trial is some(Trial { rung, age }) {
+    was_stale = are_all_in(rung.replicas, stale)
+    @audits.record(Audit { age, estimate: rung.estimate, was_stale })
   }
 
   if choice.risk == 0 and are_all_in(choice.replicas, stale) { fail QuorumWasStale {} }
 }
 
-// The factor that's applied to every estimate. It's 1 unless audits found more than was predicted.
+// The margin of all audits together, which is the least that any read takes. It's 1 unless they
+// found more than was predicted.
 pub fn Chooser.margin(self) -> Margin {
   claim audits.is_least_margin(result, @audits.recent)
 
   @audits.margin
+}
+
+// The factor that's applied to the estimates for a key whose last write is this old. It's above
+// `margin()` if the audits of young keys found more than the rest.
+pub fn Chooser.margin_at(self, age: Duration) -> Margin {
+  claim audits.is_least_margin_at(result, @audits.recent, age)
+  claim result >= @margin()
+
+  @audits.margin_at(age)
 }
 
 // Chooses the quickest replicas whose risk of missing the key's last write is at most `target`.
@@ -247,7 +262,10 @@ pub fn Chooser.choose(self, key: [u8], now: Moment, target: Risk) -> Choice fail
   claim if succeeds { result.risk <= target }
   claim if succeeds { @is_sound(result) }
   claim if succeeds {
-    result.risk == risk.with_margin(@estimate(@lateness(key, now), result.replicas), @margin())
+    result.risk == risk.with_margin(
+      @estimate(@lateness(key, now), result.replicas),
+      @margin_at(@age(key, now)),
+    )
   }
 
   claim if succeeds {
@@ -257,30 +275,33 @@ pub fn Chooser.choose(self, key: [u8], now: Moment, target: Risk) -> Choice fail
 
   // An audit judges a set that met the target by its estimate from before the margin. Short of a
   // quorum, that's the set that was asked.
-  claim if succeeds and result.on_trial is some(rung) {
-    0 < rung.estimate <= target and rung.estimate == @estimate(@lateness(key, now), rung.replicas)
+  claim if succeeds and result.on_trial is some(Trial { rung, age }) {
+    0 < rung.estimate <= target
+      and rung.estimate == @estimate(@lateness(key, now), rung.replicas)
+      and age == @age(key, now)
   }
 
   claim if succeeds and result.risk > 0 {
-    result.on_trial is some(rung) and rung.replicas == result.replicas
+    result.on_trial is some(trial) and trial.rung.replicas == result.replicas
   }
 
   claim if succeeds and result.on_trial is none {
     every option in @options(key, now) { option.estimate == 0 or option.estimate > target }
   }
 
+  age = @age(key, now)
   options = @options(key, now)
   rungs = ladder.build(options)
   chosen = rungs.first_where(rung => rung.risk <= target) else {
     all_up = options.first_where(option => option.replicas.size == @cluster.up_count())
-    fail OutOfReach { safest: all_up.map(option => choice_of(option, option)) }
+    fail OutOfReach { safest: all_up.map(option => choice_of(option, option, age)) }
   }
 
-  if chosen.risk > 0 { return choice_of(chosen, chosen) }
+  if chosen.risk > 0 { return choice_of(chosen, chosen, age) }
 
   // An audit of a quorum says nothing about the estimates, so a margin that sent every read to one
   // would never ease. It tests the quickest option that meets the target before the margin instead.
-  choice_of(chosen, options.first_where(option => 0 < option.estimate <= target))
+  choice_of(chosen, options.first_where(option => 0 < option.estimate <= target), age)
 }
 
 // Chooses the quickest replicas that are enough to overlap every acknowledged write.
@@ -314,24 +335,31 @@ internal fn Chooser.options(self, key: [u8], now: Moment) -> List<Rung> {
 
   claim every option in result {
     option.estimate == @estimate(@lateness(key, now), option.replicas)
-      and option.risk == risk.with_margin(option.estimate, @margin())
+      and option.risk == risk.with_margin(option.estimate, @margin_at(@age(key, now)))
   }
 
   lateness = @lateness(key, now)
+  margin = @margin_at(lateness.age)
   candidates.ranked(@cluster, @latencies, @search_width).map(candidate => {
     replicas = candidate.replicas
     estimate = @estimate(lateness, replicas)
-    Rung { replicas, wait: candidate.wait, estimate, risk: risk.with_margin(estimate, @margin()) }
+    Rung { replicas, wait: candidate.wait, estimate, risk: risk.with_margin(estimate, margin) }
   })
+}
+
+// A write that seems to be in the future, by another clock, has still been acknowledged.
+internal fn Chooser.age(self, key: [u8], now: Moment) -> Duration {
+  claim result == max(now - @last_write(key), 0s)
+
+  max(now - @last_writes.latest(key), 0s)
 }
 
 // Finds the followed writes that a read would have missed at the age of this key's last write.
 internal fn Chooser.lateness(self, key: [u8], now: Moment) -> Lateness {
   claim result.age == max(now - @last_write(key), 0s)
 
-  // A write that seems to be in the future, by another clock, has still been acknowledged.
   written = @last_writes.bounds(key)
-  var lateness = @delays.lateness(now, max(now - written.latest, 0s))
+  var lateness = @delays.lateness(now, @age(key, now))
 
   // A lost write is rare among writes, but it would spoil every read of its own key.
   for replica in @delays.overdue(key, written, now) { lateness.assume_stale(replica) }
@@ -345,7 +373,8 @@ internal fn Chooser.estimate(self, lateness: Lateness, replicas: [Replica]) -> R
   if replicas.size >= @cluster.read_quorum() { 0 } else { lateness.risk(replicas) }
 }
 
-fn choice_of(rung: Rung, take on_trial: Rung?) -> Choice {
+fn choice_of(rung: Rung, take tried: Rung?, age: Duration) -> Choice {
+  on_trial = tried.map(each => Trial { rung: each, age })
   Choice { replicas: rung.replicas, risk: rung.risk, on_trial }
 }
 

@@ -1,37 +1,81 @@
-// Compares what audits found with what was predicted, and sets the margin from that.
+// Compares what audits found with what was predicted, and sets the margins from that.
 
+import arrays
 import ./risk { Margin, Millionths, Risk }
 
-// The estimate is the one from before any margin, so that a margin isn't judged by its own effect.
-pub data Audit { estimate: Risk, was_stale: Bool } where estimate > 0
+// The age is that of the key's last write when the read was chosen. The estimate is the one from
+// before any margin, so that a margin isn't judged by its own effect.
+pub data Audit { age: Duration, estimate: Risk, was_stale: Bool } where estimate > 0
 
 pub type Audits {
   pub readonly window: Int,
   pub readonly recent: List<Audit>,
   pub readonly margin: Margin,
+  margin_by_limit: [Margin; 6],
 } where window >= 1
   claim @recent.size <= @window
   claim is_least_margin(@margin, @recent)
   claim (@margin > 1) == any ceiling in ceilings { is_surprising(@recent, ceiling) }
+  claim every at, limit in age_limits {
+    is_least_margin(@margin_by_limit[at], no_older_than(@recent, limit))
+  }
 
 // Reads that were expected to be risky could hide any number of surprises among those that were
 // expected to be safe. So the audits at or under each of these estimates are also judged alone.
 const ceilings: [Risk; 6] = [0.00001, 0.0001, 0.001, 0.01, 0.1, 1]
+
+// Reads of old keys could hide stale reads of new ones in the same way. So the audits at or under
+// each of these ages also set a margin of their own.
+const age_limits: [Duration; 6] = [1ms, 10ms, 100ms, 1s, 10s, 100s]
 
 pub fn Audits.new(window: Int) -> Audits {
   require window >= 1
 
   claim result.margin == 1 and result.recent.is_empty()
 
-  Audits { window, recent: [], margin: 1 }
+  Audits { window, recent: [], margin: 1, margin_by_limit: [1; 6] }
 }
 
 pub fn Audits.record(edit self, audit: Audit) {
   claim @recent == (old @recent)[if old @recent.size == @window { 1 } else { 0 }..] + [audit]
 
+  // An audit of a key that's over a limit only moves its margin by pushing another audit out.
+  claim every at, limit in age_limits {
+    if audit.age > limit and (old @recent.size < @window or (old @recent)[0].age > limit) {
+      @margin_by_limit[at] == (old @margin_by_limit)[at]
+    }
+  } by {
+    least_margin_is_unique(
+      @margin_by_limit[at],
+      (old @margin_by_limit)[at],
+      no_older_than(@recent, limit),
+    )
+  }
+
   if @recent.size == @window { _ = @recent.remove(0) }
   @recent.push(audit)
   @margin = margin_for(@recent)
+  @margin_by_limit =
+    arrays.map(age_limits, limit => margin_for(@recent.filter(each => each.age <= limit)))
+
+  prove every limit in age_limits {
+    if audit.age > limit and (old @recent.size < @window or (old @recent)[0].age > limit) {
+      no_older_than(@recent, limit) == no_older_than(old @recent, limit)
+    }
+  }
+}
+
+// Returns the highest of the margin of all audits and those of the limits that `age` is within.
+pub fn Audits.margin_at(self, age: Duration) -> Margin {
+  claim is_least_margin_at(result, @recent, age)
+  claim result >= @margin
+
+  var margin = @margin
+  for at, limit in age_limits {
+    if age <= limit { margin = max(margin, @margin_by_limit[at]) }
+  }
+
+  margin
 }
 
 fn margin_for(audits: [Audit]) -> Margin {
@@ -106,8 +150,35 @@ pub spec fn is_least_margin(margin: Margin, audits: [Audit]) -> Bool {
     and (margin == 1 or not covers_every_ceiling(margin.units - 1, audits))
 }
 
+pub spec fn no_older_than(audits: [Audit], limit: Duration) -> [Audit] {
+  audits.filter(audit => audit.age <= limit)
+}
+
+// This spells the limits out, for the same reason as the ceilings.
+pub spec fn covers_at(margin: Int, audits: [Audit], age: Duration) -> Bool {
+  covers_every_ceiling(margin, audits)
+    and (age > 100s or covers_every_ceiling(margin, no_older_than(audits, 100s)))
+    and (age > 10s or covers_every_ceiling(margin, no_older_than(audits, 10s)))
+    and (age > 1s or covers_every_ceiling(margin, no_older_than(audits, 1s)))
+    and (age > 100ms or covers_every_ceiling(margin, no_older_than(audits, 100ms)))
+    and (age > 10ms or covers_every_ceiling(margin, no_older_than(audits, 10ms)))
+    and (age > 1ms or covers_every_ceiling(margin, no_older_than(audits, 1ms)))
+}
+
+pub spec fn is_least_margin_at(margin: Margin, audits: [Audit], age: Duration) -> Bool {
+  covers_at(margin.units, audits, age)
+    and (margin == 1 or not covers_at(margin.units - 1, audits, age))
+}
+
 proof fn higher_margin_covers(low: Int, high: Int, audits: [Audit]) {
   claim every ceiling in ceilings {
     if low <= high and covers(low, audits, ceiling) { covers(high, audits, ceiling) }
   }
+}
+
+proof fn least_margin_is_unique(a: Margin, b: Margin, audits: [Audit]) {
+  claim if is_least_margin(a, audits) and is_least_margin(b, audits) { a == b }
+
+  higher_margin_covers(a.units, b.units - 1, audits)
+  higher_margin_covers(b.units, a.units - 1, audits)
 }

@@ -1,5 +1,5 @@
-fn Audits.add(edit self, count: Int, estimate: Risk, was_stale: Bool) {
-  for _ in 0..count { @record(Audit { estimate, was_stale }) }
+fn Audits.add(edit self, count: Int, estimate: Risk, was_stale: Bool, age: Duration = 1h) {
+  for _ in 0..count { @record(Audit { age, estimate, was_stale }) }
 }
 
 test "the margin is 1 until more is found than was predicted, and then it's their ratio" {
@@ -46,4 +46,24 @@ test "each ceiling is judged alone, and includes the estimates that are right on
   audits.add(1, ceiling, false)
   audits.add(50, ceiling + 0.000001, false)
   expect audits.margin.units == margin * 1_000_000
+}
+
+test "each age limit is judged alone, and includes the ages that are right on it" {
+  limit = each(1ms, 10ms, 100ms, 1s, 10s, 100s)
+  var audits = Audits(100)
+  audits.add(1, 0.01, true, limit)
+  audits.add(1, 0.01, false, 0s)
+  audits.add(48, 0.01, false, limit + 1us)
+  expect [0s, limit, limit + 1us].map(age => audits.margin_at(age)) == [50, 50, 2]
+  expect audits.margin == 2
+}
+
+test "a limit's margin forgets an audit that older keys have pushed out of the window" {
+  var audits = Audits(10)
+  audits.add(1, 0.01, true, 0s)
+  audits.add(9, 0.01, false)
+  expect audits.margin_at(0s) == 100
+
+  audits.add(1, 0.01, false)
+  expect audits.margin_at(0s) == 1
 }

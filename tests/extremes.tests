@@ -54,6 +54,7 @@ test "no call panics, whatever it's given" (
   search_width: Size,
   start: Moment,
   calls: List<Call>,
+  age: Duration,
 ) {
   (write_window, key_window, read_window, audit_window) = windows
   settings = Settings {
@@ -71,5 +72,5 @@ test "no call panics, whatever it's given" (
     caller.make(call) catch _ {}
   }
 
-  expect caller.chooser.margin() <= 1_000_000
+  expect caller.chooser.margin() <= caller.chooser.margin_at(age) <= 1_000_000
 }

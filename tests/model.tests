@@ -254,6 +254,7 @@ fn audit(edit chooser: Chooser, edit model: Model, key: Str, edit rng: random.Rn
   }
 
   expect chooser.margin().units == model.margin()
+  expect chooser.margin_at(model.age(key)).units == model.margin_at(model.age(key))
 }
 
 type Weighed { size: Int, wait: Int, risk: Int, estimate: Int }

@@ -62,6 +62,7 @@ test "clean audits of an old key don't hide stale reads of a new one" {
   expect store.answer("cart", 50ms) == ([0, 1, 2], 0)
   expect store.answer("old", 50ms) == ([0], 0.005)
   expect store.chooser.margin() == 1
+  expect [0s, 50ms, 1s, 1s + 1us].map(age => store.chooser.margin_at(age)) == [200, 200, 200, 1]
   expect store.answer("cart", 1s) == ([0, 1, 2], 0)
   expect store.answer("cart", 1s + 1us) == ([0], 0.005)
 }
