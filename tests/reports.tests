@@ -32,6 +32,8 @@ fn Store.follow(edit self, key: Str, delays: [Duration?]) -> Write {
 
 fn Store.write_as_usual(edit self, key: Str) { _ = @follow(key, [20ms, 20ms, 0ms]) }
 
+fn Store.lose_write(edit self, key: Str) -> Write { @follow(key, [none, 20ms, 0ms]) }
+
 fn Store.fill_window(edit self) {
   for _ in 0..write_window { @write_as_usual("other") }
 }
@@ -85,4 +87,28 @@ test "after a stale read, no clean audit of a key over a limit eases a read unde
     store.audit("cart", draw(limit + 1us, 20 * limit, edit rng), [])
     expect store.answer("cart", draw(0s, limit, edit rng), 0.999999) == ([0, 1, 2], 0)
   }
+}
+
+test "a replica isn't trusted with a lost write that has left the window, until it arrives" {
+  var store = Store()
+  lost = store.lose_write("cart")
+  store.fill_window()
+  expect store.answer("cart") == ([1], 0.005)
+  expect store.answer("never written") == ([0], 0.005)
+
+  store.chooser.record_arrival(lost, 0, store.now)
+  expect store.answer("cart") == ([0], 0.005)
+}
+
+test "a later write makes up for a lost one, and the arrival of an earlier one doesn't" {
+  var store = Store()
+  first = store.lose_write("cart")
+  store.fill_window()
+  _ = store.lose_write("cart")
+  store.fill_window()
+  store.chooser.record_arrival(first, 0, store.now)
+  expect store.answer("cart") == ([1], 0.005)
+
+  store.write_as_usual("cart")
+  expect store.answer("cart") == ([0], 0.005)
 }
