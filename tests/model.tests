@@ -4,7 +4,7 @@ import random
 import readquorum { Choice, Chooser, Millionths, QuorumWasStale, Risk, Settings, Write }
 
 const most_replicas = 6
-const write_window = 12
+const usual_write_window = 12
 const read_window = 2
 const audit_window = 5
 const keys = 5
@@ -17,11 +17,14 @@ type Audited { age: Duration, estimate: Int, was_stale: Bool }
 type Model {
   replicas: Size,
   write_quorum: Int,
+  write_window: Int,
   key_window: Int,
   search_width: Int,
   now: Moment = start,
   down: Set<Int> = Set(),
   writes: List<Written> = [],
+  // The places among `writes` of those that left the window and are still missed.
+  lost: List<Int> = [],
   reads: List<(Int, Duration)> = [],
   audits: List<Audited> = [],
 }
@@ -81,26 +84,52 @@ fn Model.age(self, key: Str) -> Duration {
   max(@now - ((forgotten + @remembered(key) + [start]).max() else start), 0s)
 }
 
+fn Model.add_write(edit self, take write: Written) {
+  is_followed = write.is_followed
+  @writes.push(write)
+  followed = List.filled_by(@writes.size, n => Int(n)).filter(n => @writes[n].is_followed)
+  if is_followed and followed.size > @write_window {
+    @lost.push(followed[followed.size - @write_window - 1])
+  }
+
+  @end_losses()
+}
+
+// A loss ends for good when the write is everywhere, or its key is forgotten or has a later write.
+fn Model.end_losses(edit self) {
+  @lost = @lost.filter(n => {
+    write = @writes[n]
+    @remembered(write.key).max() is some(latest)
+      and latest <= write.at
+      and Set.of(write.arrivals.map(arrival => arrival.0)).size < @replicas
+      and @lost.all(
+        other => @writes[other].key != write.key or (@writes[other].at, other) <= (write.at, n)
+      )
+  })
+}
+
 fn Model.estimate(self, key: Str, set: [Int]) -> Int {
   if @is_quorum(set) { return 0 }
   remembered = @remembered(key)
   age = @age(key)
   followed = @writes.filter(write => write.is_followed)
-  recent = followed.last_items(write_window)
+  recent = followed.last_items(@write_window)
 
   var longest = 0s
   for write in recent {
     for replica in 0..@replicas { longest = max(longest, write.delay(replica) else 0s) }
   }
 
+  lost = @lost.map(n => @writes[n]).filter(write => write.key == key)
+  known = remembered + lost.map(write => write.at)
   own = recent
-    .filter(write => write.key == key and remembered.all(at => at <= write.at))
+    .filter(write => write.key == key and known.all(at => at <= write.at))
     .sorted_by(write => write.at)
-  useful = set.filter(
-    replica => not (own.last() is some(last)
-      and last.delay(replica) is none
-      and @now - last.at >= longest)
-  )
+  useful = set.filter(replica => if own.last() is some(last) {
+    last.delay(replica) is not none or @now - last.at < longest
+  } else {
+    lost.all(write => write.delay(replica) is not none)
+  })
 
   var judged = 0, missed = 0
   for at, write in recent {
@@ -181,15 +210,16 @@ fn step(
     3..=5 => {
       at = write_time(model.now, edit rng)
       handles.push(Handle { write: chooser.follow_write(key, at), at: model.writes.size })
-      model.writes.push(Written { key, at, is_followed: true })
+      model.add_write(Written { key, at, is_followed: true })
     }
     6..=14 => {
       if handles.is_empty() { return }
-      back = rng.below(if rng.chance(0.9) { 3 } else { 2 * write_window })
+      back = rng.below(if rng.chance(0.9) { 3 } else { 2 * usual_write_window })
       handle = handles[max(handles.size - 1 - back, 0)]
       arrived = model.now - rng.below(3) * 1ms
       chooser.record_arrival(handle.write, replica, arrived)
       model.writes[handle.at].arrivals.push((replica, arrived))
+      model.end_losses()
     }
     15..=17 => {
       took = rng.below(8) * 64us
@@ -207,7 +237,7 @@ fn step(
     19 => {
       at = write_time(model.now, edit rng)
       chooser.record_write(key, at)
-      model.writes.push(Written { key, at, is_followed: false })
+      model.add_write(Written { key, at, is_followed: false })
     }
     else => audit(edit chooser, edit model, key, edit rng)
   }
@@ -316,7 +346,7 @@ type Shape {
   search_width: Size where it <= most_replicas,
 } where write_quorum <= replicas
 
-fn compare(shape: Shape, seed: u32) {
+fn compare(shape: Shape, seed: u32, write_window: Int = usual_write_window) {
   Shape { replicas, write_quorum, key_window, search_width } = shape
   var chooser = Chooser(
     Settings {
@@ -330,7 +360,7 @@ fn compare(shape: Shape, seed: u32) {
     },
     start,
   )
-  var model = Model { replicas, write_quorum, key_window, search_width }
+  var model = Model { replicas, write_quorum, write_window, key_window, search_width }
   var handles = List<Handle>(), rng = random.new(seed)
   for _ in 0..6 {
     for key in 0..keys { check_choices(chooser, model, "key {key}") }
@@ -358,4 +388,15 @@ test "so does every choice in a cluster of any size, even beyond the search widt
 ) {
   set_time_limit(120s)
   compare(shape, seed)
+}
+
+type ShortWindow = Size where 1 <= it <= 4
+
+test "and when a key's last write has often left the write window" (
+  write_window: ShortWindow,
+  key_window: KeyWindow,
+  seed: u32,
+) {
+  set_time_limit(120s)
+  compare(Shape { replicas: 3, write_quorum: 1, key_window, search_width: 3 }, seed, write_window)
 }
