@@ -1,7 +1,6 @@
 # Notes
 
 ## Open questions
-- **Should a lost write be remembered after it leaves the window?** Today it isn't. A replica that comes back without repair is trusted with the keys that it missed after `write_window` more writes, at a stated risk of 0.0005, and only audits can notice. Keeping each key's missing replicas would take more memory, and an arrival report that's lost would then never be forgiven.
 - **Whose delays say that a replica is overdue?** Today it's the longest to any replica. So if one replica gets a write 10 minutes late, another that has lacked a key's write for 9 minutes is still asked for it alone, at a stated risk near 0.001. Each replica's own longest delay would be safer, but would pass over more replicas whose reports are only slow.
 - **Should a slow replica be tried again?** Today one 5 s timeout can keep the quickest replica from ever being chosen, even after `mark_up`, unless the caller times it some other way. Its reads could expire, or `mark_up` could clear them.
 - **What if too few replicas are up to meet an ordinary read's target?** SPEC.md only speaks of refusing strict reads. An answer that silently misses its target seemed worse, so the call fails, and the failure holds a choice of every replica that's up, for a caller who would go on.
@@ -19,16 +18,19 @@
 6. When audits find more stale reads than were predicted, the margin tightens. No audit makes a risk lower than the delays alone suggest.
 7. Among the sets that are weighed, I don't wait longer than my target and these rules need.
 8. Clean audits of keys older than a limit never lower that limit's margin, except by pushing audits out of the window.
+9. While a key is remembered, a replica that lacks its last write never becomes trusted with it because that write left the window.
+10. Memory stays bounded by the settings, however many writes are lost.
 
 ## Other rules
 - Of two sets with the same expected wait, to the microsecond, the smaller is chosen. Half a microsecond rounds up.
 - A replica that has never been timed is taken to add no wait, so that it gets asked.
-- An arrival at exactly the age in question is in time. If one is reported twice, the earlier time counts. One for a write that has left the window is ignored.
+- An arrival at exactly the age in question is in time. If one is reported twice, the earlier time counts. One for a write that has left the window changes no delay, and only ends that replica's being stale for the key.
 - A followed write isn't judged while it's younger than both the key's last write and the longest delay in the window, unless it's in the window's older half.
 - A key whose last write is in the future is treated as just written. Once such a key is forgotten, every key is, until that time comes.
-- Overdue replicas are found from the key's latest followed write, unless a later write of that key is remembered. So a replica stays overdue when its key is forgotten. Of two followed writes at the same time, the one that was reported later is the last.
+- Overdue replicas are found from the key's latest followed write, unless a later write of that key is remembered. So a replica stays overdue when its key is forgotten, until the write leaves the window too.
+- A later write is one that was acknowledged later, whenever it's reported. Of two followed writes at the same time, the one that was reported later is the last. One that isn't followed doesn't replace a followed one from the same time.
 - Until some arrival in the window has come after its acknowledgment, the longest delay is 0, so a replica that lacks a write is overdue at once.
-- Writes that a replica missed while it was down count against it until they arrive or leave the window.
+- Writes that a replica missed while it was down count against it for every key until they arrive or leave the window.
 - A margin is the highest ratio of stale reads found to those predicted, among the audits with an estimate of at most 1, 0.1, and so on down to 0.00001. Clean audits lower it again, but never below 1.
 - A read and its audit go by the age that the key is taken to have. So a key that's forgotten, or was never written, counts as no older than the latest write that was forgotten, or than the start.
 - An audit of an ordinary read that went to a quorum judges the quickest smaller set whose estimate met the target before the margin. If there's none, or the read was strict, it only checks that the quorum wasn't stale.

@@ -48,7 +48,8 @@ Ask all the replicas in a choice at once, and use the newest answer. demo/main.s
 
 ## How it chooses
 - **The estimate** for a set of replicas is the share of recent writes that none of them had at the age of the key's last write, counting one extra miss. So it starts at 1, and reads go to a quorum until enough is known. A quorum's risk is 0.
-- **A replica is overdue** with a key's last write if no arrival has been reported for it, and the write is at least as old as the longest delay of any write in the window, to any replica. It's then taken to be stale for that key, until the arrival is reported or the write leaves the window. Only a followed write can be overdue.
+- **A replica is overdue** with a key's last write if no arrival has been reported for it, and the write is at least as old as the longest delay of any write in the window, to any replica. It's then taken to be stale for that key, until the arrival is reported or the key has a later write. Only a followed write can be overdue.
+- **A lost write** is a key's last write that leaves the window before it has reached every replica. Each that lacks it is taken to be stale for that key, until its arrival is reported, however late, or the key has a later write, followed or not. That's only sure to be remembered while the key is among the latest `key_window` writes.
 - **The risk** is the estimate times the read's margin, which rises when audits find more stale reads than were estimated.
 - **The margin** is worked out from all audits, and again for each limit of 1 ms, 10 ms, 100 ms, 1 s, 10 s and 100 s, from the audits whose key was at most that old at the time of the choice. A read takes the highest of the first and those of the limits that its own key's age is at or under. A few keys that are always stale can still hide among clean ones of their age.
 - **The expected wait** is the mean time until the slowest of the set answers, from each replica's recent reads.
@@ -57,7 +58,7 @@ Ask all the replicas in a choice at once, and use the newest answer. demo/main.s
 | Setting | Default | What it limits |
 |-|-|-|
 | `write_window` | 2,000 | The followed writes that are kept. A target below 1 / (write_window + 1) always takes a quorum. |
-| `key_window` | 100,000 | The latest writes whose keys are sure to be remembered. No key is taken to be older than the latest write that was forgotten, or than the start. |
+| `key_window` | 100,000 | The latest writes whose keys are sure to be remembered, along with their lost writes. No key is taken to be older than the latest write that was forgotten, or than the start. |
 | `read_window` | 64 | The reads that are kept for each replica. |
 | `audit_window` | 1,000 | The audits that set the margins. |
 | `search_width` | 8 | The quickest replicas of which every combination is weighed. A slower one is only asked together with all that are quicker. |
@@ -68,7 +69,7 @@ With those defaults, bench/main.stet measured 20 to 40 µs for a choice among 3 
 - Use one Chooser for each group of replicas that holds the same keys. Give a write's handle or a choice only to the Chooser that it came from, since another can't tell, and would learn the wrong thing.
 - Report every write as soon as it's acknowledged, even one from another process, and take all times from one clock. A write that the Chooser doesn't know of is only seen by strict reads for sure.
 - If `write_window` writes take less than several times the slowest delay, follow a random sample and use `record_write` for the rest. Otherwise late writes look lost, and reads ask more replicas than they need. The smaller the sample, the longer it takes to notice a replica that has stopped getting writes.
-- Repair a replica before you mark it up. A write that it missed is forgotten after `write_window` more have been followed.
+- Repair a replica before you mark it up, and report the arrivals. A write that it missed may be forgotten once `key_window` writes of other keys have been reported, and one that wasn't followed is never known to be missing.
 - Time every replica now and then, as by reporting an audit's reads too. Otherwise one that was slow once may never be chosen again.
 - A strict read relies on each acknowledged write staying on at least `write_quorum` of these replicas. Sloppy quorums and wiped disks break that.
 
@@ -82,9 +83,11 @@ These hold for every call that returns, whatever has been reported. Each says wh
 - **The margins.** `margin()` is the least, from 1 up, that would have predicted the stale reads in the latest `audit_window` audits that judged a set. That holds for all of them together, and for those with an estimate of at most 0.1, 0.01 and so on down to 0.00001. `margin_at(age)` is the least that also does so for the audits within each limit that `age` is at or under. An audit of a key that's over a limit leaves that limit's margin as it was, unless it pushes an audit within the limit out of the window. Only `record_audit` changes a margin. An audit changes no estimate, and no risk is below its estimate.
 - **Audits.** An audit of a choice that `choose` returned judges the replicas that were asked, by their estimate from before the margin, and keeps the key's age at the time of the choice. For a quorum, it judges a set whose estimate was above 0 and met the target, if any that was weighed did. That it's the quickest such set, and what an audit of `safest` judges, are only tested.
 - **The wait.** If a set that was weighed meets the target, `choose` returns a slower one only when some higher target gets more replicas than that set has. Which sets are weighed, and their expected waits, are only tested.
+- **Lost writes.** However many there are, at most twice `key_window` are kept. An arrival leaves every other lost write as it was. That the right ones are kept, and that reads go around them, is only tested.
 - **Settings.** A new Chooser keeps each one as it was given. Only `audit_window` is proved to have its effect.
 
 ## What's only tested
 - The parts named above, that arrivals and read times are accepted and learned from, which replicas are overdue, that a strict read gets the quickest quorum, and that `OutOfReach` only comes when no set meets the target. tests/model.tests compares all of these with a slow model that keeps every report. It covers 1 to 6 replicas with every search width, small windows, forgotten keys, writes that are unfollowed, out of order or in the future, and audits of every kind of choice.
+- That no replica is trusted with a last write that it lacks, once that write has left the window. tests/lost_writes.tests checks reads against what really happened, with writes that tie or come out of order, for as long as `key_window` promises the key.
 - That stale answers really stay under the target, with and without a lag that only audits can see. That's tested on the demo's store. The risk is an estimate from the recent past, so it takes some writes or audits to catch up with a sudden change.
 - That no call panics, which tests/extremes.tests tries with calls in any order and extreme times. Indexes and sums that aren't proved are checked at run time.

@@ -9,8 +9,9 @@ import ./core/candidates
 import ./core/cluster { Cluster }
 import ./core/delays { Delays, Lateness }
 import ./core/ladder { Rung }
-import ./core/last_writes { LastWrites }
+import ./core/last_writes { Bounds, LastWrites }
 import ./core/latencies { Latencies }
+import ./core/lost_writes { LostWrites }
 import ./core/risk
 
 // A replica's number, counted from 0.
@@ -38,7 +39,8 @@ pub data Settings {
   write_quorum: Int,
   // The followed writes that are kept. Short of a quorum, no risk is below 1 / (write_window + 1).
   write_window: Window = 2000,
-  // The latest writes whose keys are sure to be remembered. Up to twice as many keys are kept.
+  // The latest writes whose keys are sure to be remembered, each with the replicas that never got
+  // its last write. Up to twice as many keys are kept.
   key_window: Window = 100_000,
   // The reads that are kept for each replica.
   read_window: Window = 64,
@@ -108,10 +110,12 @@ pub type Chooser {
   internal readonly cluster: Cluster,
   last_writes: LastWrites,
   delays: Delays,
+  lost_writes: LostWrites,
   latencies: Latencies,
   audits: Audits,
   search_width: Size,
 }
+  claim @lost_writes.are_remembered_by(@last_writes)
   claim every pub method { @cluster.write_quorum == old @cluster.write_quorum }
   claim every pub method except [mark_down, mark_up] { @cluster.is_up == old @cluster.is_up }
   claim every pub method except [record_audit] { identical(@audits, old @audits) }
@@ -147,6 +151,7 @@ pub fn Chooser.new(settings: Settings, now: Moment) -> Chooser fails InvalidQuor
     cluster: Cluster(replicas, write_quorum),
     last_writes: LastWrites(settings.key_window, now),
     delays: Delays(replicas, settings.write_window),
+    lost_writes: LostWrites(),
     latencies: Latencies(replicas, settings.read_window),
     audits: Audits(settings.audit_window),
     search_width: settings.search_width,
@@ -183,7 +188,9 @@ pub fn Chooser.mark_up(edit self, replica: Replica) fails UnknownReplica {
 pub fn Chooser.record_write(edit self, key: [u8], acknowledged: Moment) {
   claim @last_write(key) >= acknowledged
 
-  @last_writes.record(key, acknowledged)
+  has_forgotten = @last_writes.record(key, acknowledged)
+  if has_forgotten { @lost_writes.drop_forgotten(@last_writes) }
+  @lost_writes.record_write(key, acknowledged)
 }
 
 // Reports a write, and starts to learn from it. A replica is taken to lack it until
@@ -192,14 +199,18 @@ pub fn Chooser.follow_write(edit self, key: [u8], acknowledged: Moment) -> Write
   claim @last_write(key) >= acknowledged
 
   @record_write(key, acknowledged)
-  @delays.follow(key, acknowledged)
+  (write, departed) = @delays.follow(key, acknowledged)
+  if take departed is some(oldest) { @lost_writes.record(oldest, @last_writes) }
+  write
 }
 
 // Reports when a write reached a replica, including one that had it before the acknowledgment.
+// Report a repair too, however late, or the replica goes on being taken as stale for that key.
 pub fn Chooser.record_arrival(edit self, write: Write, replica: Replica, at: Moment)
     fails UnknownReplica {
   @check_exists(replica)
   @delays.record_arrival(write, replica, at)
+  @lost_writes.record_arrival(write, replica)
 }
 
 // Reports how long one replica took to answer a read. If it timed out, report the time spent.
@@ -358,12 +369,20 @@ internal fn Chooser.age(self, key: [u8], now: Moment) -> Duration {
 internal fn Chooser.lateness(self, key: [u8], now: Moment) -> Lateness {
   claim result.age == max(now - @last_write(key), 0s)
 
-  written = @last_writes.bounds(key)
   var lateness = @delays.lateness(now, @age(key, now))
 
   // A lost write is rare among writes, but it would spoil every read of its own key.
-  for replica in @delays.overdue(key, written, now) { lateness.assume_stale(replica) }
+  for replica in @overdue(key, now) { lateness.assume_stale(replica) }
   lateness
+}
+
+// Returns the replicas that should have had the key's last write by now, and don't.
+fn Chooser.overdue(self, key: [u8], now: Moment) -> List<Replica> {
+  written = @last_writes.bounds(key)
+  lost = @lost_writes.get(key) else return @delays.overdue(key, written, now) else []
+
+  // A write in the window was reported after the lost one, so it's the last unless it's earlier.
+  @delays.overdue(key, Bounds { ..written, earliest: lost.acknowledged }, now) else lost.lacking
 }
 
 // The chance that these replicas are all stale, from the delays alone.

@@ -20,6 +20,9 @@ type Followed {
   longest: Duration = 0s,
 }
 
+// A write that has left the window, and the replicas that it hadn't reached by then.
+pub data Departed { key: List<u8>, write: Write, acknowledged: Moment, lacking: List<Replica> }
+
 pub type Delays {
   replicas: Size,
   pub readonly window: Int,
@@ -36,14 +39,28 @@ pub fn Delays.new(replicas: Size, window: Int) -> Delays {
   Delays { replicas, window, writes: Deque(), first_serial: 0 }
 }
 
-pub fn Delays.follow(edit self, key: [u8], acknowledged: Moment) -> Write {
-  if @writes.size == @window {
-    @writes.pop_front()
-    @first_serial += 1
+// Also returns the write that this one pushed out of the window, if there is one.
+pub fn Delays.follow(edit self, key: [u8], acknowledged: Moment) -> (Write, Departed?) {
+  departed = if @writes.size == @window { @remove_oldest() } else { none }
+  @writes.push_back(Followed { key, acknowledged, delays: List.filled(@replicas, none) })
+  (Write { serial: @first_serial + @writes.size - 1 }, departed)
+}
+
+fn Delays.remove_oldest(edit self) -> Departed? {
+  oldest = try @writes.pop_front()
+  write = Write { serial: @first_serial }
+  @first_serial += 1
+  lacking = oldest.lacking()
+  Departed { write, acknowledged: oldest.acknowledged, lacking, key: take oldest.key }
+}
+
+fn Followed.lacking(self) -> List<Replica> {
+  var lacking = List<Replica>()
+  for replica, delay in @delays {
+    if delay is none { lacking.push(replica) }
   }
 
-  @writes.push_back(Followed { key, acknowledged, delays: List.filled(@replicas, none) })
-  Write { serial: @first_serial + @writes.size - 1 }
+  lacking
 }
 
 // If a write is delivered twice, the earlier time counts. A write that has left the window no
@@ -79,14 +96,10 @@ pub fn Delays.lateness(self, now: Moment, age: Duration) -> Lateness {
 }
 
 // Returns the replicas that still lack a key's last write, although every arrival on record was
-// quicker. There are none if that write isn't being followed.
-pub fn Delays.overdue(self, key: [u8], written: Bounds, now: Moment) -> List<Replica> {
-  followed = @writes[@find_last_write(key, written) else return []]
-  var lacking = List<Replica>()
-  for replica, delay in followed.delays {
-    if delay is none { lacking.push(replica) }
-  }
-
+// quicker. It's none if that write isn't in the window.
+pub fn Delays.overdue(self, key: [u8], written: Bounds, now: Moment) -> List<Replica>? {
+  followed = @writes[try @find_last_write(key, written)]
+  lacking = followed.lacking()
   if lacking.is_empty() or now - followed.acknowledged < @longest() { [] } else { lacking }
 }
 

@@ -2,7 +2,7 @@ const start = Moment.epoch()
 const much_later = Moment.epoch() + 1h
 
 fn Delays.add(edit self, at: Moment, delays: [Duration?]) {
-  write = @follow("k", at)
+  (write, _) = @follow("k", at)
   for replica, delay in delays {
     if delay is some(known) { @record_arrival(write, replica, at + known) }
   }
@@ -45,15 +45,15 @@ test "one very late arrival leaves half of the writes to judge by" {
 
 test "the earlier of two arrivals counts, in either order" {
   var delays = Delays(1, 9)
-  write = delays.follow("k", start)
+  (write, _) = delays.follow("k", start)
   for delay in each([1ms, 5ms], [5ms, 1ms]) { delays.record_arrival(write, 0, start + delay) }
   expect delays.lateness(much_later, 1ms).risk([0]) == 0.5
 }
 
 test "an arrival of a write that has left the window isn't credited to another" {
   var delays = Delays(1, 1)
-  first = delays.follow("k", start)
-  second = delays.follow("k", start)
+  (first, _) = delays.follow("k", start)
+  (second, _) = delays.follow("k", start)
   delays.record_arrival(first, 0, start)
   expect delays.lateness(much_later, 1s).risk([0]) == 1
 
@@ -66,10 +66,10 @@ fn exactly(at: Moment) -> Bounds { Bounds { earliest: at, latest: at } }
 test "a replica is overdue once it has taken as long as the slowest arrival, and only for that write" {
   var delays = Delays(3, 9)
   delays.add(start, [10ms, none, 0ms])
-  expect delays.overdue("k", exactly(start), start + 9ms).is_empty()
+  expect delays.overdue("k", exactly(start), start + 9ms) == []
   expect delays.overdue("k", exactly(start), start + 10ms) == [1]
-  expect delays.overdue("other", exactly(start), much_later).is_empty()
-  expect delays.overdue("k", exactly(start + 1s), much_later).is_empty()
+  expect delays.overdue("other", exactly(start), much_later) is none
+  expect delays.overdue("k", exactly(start + 1s), much_later) is none
 }
 
 test "a forgotten key is judged by its latest followed write, and of two at once, the last reported" {

@@ -35,14 +35,20 @@ pub fn LastWrites.bounds(self, key: [u8]) -> Bounds {
   Bounds { earliest, latest: @latest(key) }
 }
 
-// Writes may be reported in any order.
-pub fn LastWrites.record(edit self, key: [u8], at: Moment) {
+pub fn LastWrites.remembers(self, key: [u8]) -> Bool { @newer.has(key) or @older.has(key) }
+
+pub spec fn LastWrites.keys(self) -> [List<u8>] { @newer.keys() + @older.keys() }
+
+// Writes may be reported in any order. Returns true if it dropped a generation of keys.
+pub fn LastWrites.record(edit self, key: [u8], at: Moment) -> ignorable Bool {
   claim @latest(key) >= at
   claim every other: List<u8> { @latest(other) >= (old self).latest(other) }
 
-  if @newer.size == @capacity and not @newer.has(key) { @forget_older() }
+  is_full = @newer.size == @capacity and not @newer.has(key)
+  if is_full { @forget_older() }
   edit latest = @newer.get_or_insert(key, at)
   latest = max(latest, at)
+  is_full
 }
 
 fn LastWrites.forget_older(edit self) {

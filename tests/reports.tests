@@ -112,3 +112,13 @@ test "a later write makes up for a lost one, and the arrival of an earlier one d
   store.write_as_usual("cart")
   expect store.answer("cart") == ([0], 0.005)
 }
+
+test "a repair that comes after the window changes nothing for other keys" {
+  var store = Store()
+  repaired = store.lose_write("cart")
+  _ = store.lose_write("basket")
+  store.fill_window()
+  store.chooser.record_arrival(repaired, 0, store.now)
+  expect store.answer("basket") == ([1], 0.005)
+  expect store.answer("other", 20ms) == ([0], 0.005)
+}
