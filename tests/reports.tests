@@ -122,3 +122,11 @@ test "a repair that comes after the window changes nothing for other keys" {
   expect store.answer("basket") == ([1], 0.005)
   expect store.answer("other", 20ms) == ([0], 0.005)
 }
+
+test "a write that was late to one replica doesn't excuse another" {
+  var store = Store()
+  _ = store.follow("late", [20ms, 10m, 0ms])
+  store.now += 10m
+  _ = store.lose_write("cart")
+  expect store.answer("cart", each(20ms, 9m), 0.02) == ([1], 0.01)
+}
