@@ -115,10 +115,12 @@ fn Model.estimate(self, key: Str, set: [Int]) -> Int {
   followed = @writes.filter(write => write.is_followed)
   recent = followed.last_items(@write_window)
 
-  var longest = 0s
+  var longest_to = List.filled(@replicas, 0s)
   for write in recent {
-    for replica in 0..@replicas { longest = max(longest, write.delay(replica) else 0s) }
+    for replica, edit so_far in longest_to { so_far = max(so_far, write.delay(replica) else 0s) }
   }
+
+  longest = longest_to.max() else 0s
 
   lost = @lost.map(n => @writes[n]).filter(write => write.key == key)
   known = remembered + lost.map(write => write.at)
@@ -126,7 +128,8 @@ fn Model.estimate(self, key: Str, set: [Int]) -> Int {
     .filter(write => write.key == key and known.all(at => at <= write.at))
     .sorted_by(write => write.at)
   useful = set.filter(replica => if own.last() is some(last) {
-    last.delay(replica) is not none or @now - last.at < longest
+    last.delay(replica) is not none
+      or (longest_to[replica] > 0s and @now - last.at < longest_to[replica])
   } else {
     lost.all(write => write.delay(replica) is not none)
   })
