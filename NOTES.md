@@ -1,7 +1,6 @@
 # Notes
 
 ## Open questions
-- **Whose delays say that a replica is overdue?** Today it's the longest to any replica. So if one replica gets a write 10 minutes late, another that has lacked a key's write for 9 minutes is still asked for it alone, at a stated risk near 0.001. Each replica's own longest delay would be safer, but would pass over more replicas whose reports are only slow.
 - **Should a slow replica be tried again?** Today one 5 s timeout can keep the quickest replica from ever being chosen, even after `mark_up`, unless the caller times it some other way. Its reads could expire, or `mark_up` could clear them.
 - **What if too few replicas are up to meet an ordinary read's target?** SPEC.md only speaks of refusing strict reads. An answer that silently misses its target seemed worse, so the call fails, and the failure holds a choice of every replica that's up, for a caller who would go on.
 - **Which wins when the lowest wait needs fewer replicas?** One slow, fresh replica can be the quickest way to meet a low target, while two quick ones meet a higher one. "Never fewer" wins, so the low target gets two replicas.
@@ -25,11 +24,11 @@
 - Of two sets with the same expected wait, to the microsecond, the smaller is chosen. Half a microsecond rounds up.
 - A replica that has never been timed is taken to add no wait, so that it gets asked.
 - An arrival at exactly the age in question is in time. If one is reported twice, the earlier time counts. One for a write that has left the window changes no delay, and only ends that replica's being stale for the key.
-- A followed write isn't judged while it's younger than both the key's last write and the longest delay in the window, unless it's in the window's older half.
+- A followed write isn't judged while it's younger than both the key's last write and the longest delay to any replica in the window, unless it's in the window's older half.
 - A key whose last write is in the future is treated as just written. Once such a key is forgotten, every key is, until that time comes.
 - Overdue replicas are found from the key's latest followed write, unless a later write of that key is remembered. So a replica stays overdue when its key is forgotten, until the write leaves the window too.
 - A later write is one that was acknowledged later, whenever it's reported. Of two followed writes at the same time, the one that was reported later is the last. One that isn't followed doesn't replace a followed one from the same time.
-- Until some arrival in the window has come after its acknowledgment, the longest delay is 0, so a replica that lacks a write is overdue at once.
+- A replica with no delay above 0 in the window is overdue as soon as the write is reported, even if the write's time is in the future.
 - Writes that a replica missed while it was down count against it for every key until they arrive or leave the window.
 - A margin is the highest ratio of stale reads found to those predicted, among the audits with an estimate of at most 1, 0.1, and so on down to 0.00001. Clean audits lower it again, but never below 1.
 - A read and its audit go by the age that the key is taken to have. So a key that's forgotten, or was never written, counts as no older than the latest write that was forgotten, or than the start.

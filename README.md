@@ -48,7 +48,7 @@ Ask all the replicas in a choice at once, and use the newest answer. demo/main.s
 
 ## How it chooses
 - **The estimate** for a set of replicas is the share of recent writes that none of them had at the age of the key's last write, counting one extra miss. So it starts at 1, and reads go to a quorum until enough is known. A quorum's risk is 0.
-- **A replica is overdue** with a key's last write if no arrival has been reported for it, and the write is at least as old as the longest delay of any write in the window, to any replica. It's then taken to be stale for that key, until the arrival is reported or the key has a later write. Only a followed write can be overdue.
+- **A replica is overdue** with a key's last write if no arrival has been reported for it, and the write is at least as old as that replica's own longest delay in the window, or at once if it has none above 0. It's then taken to be stale for that key, until the arrival is reported or the key has a later write. Only a followed write can be overdue.
 - **A lost write** is a key's last write that leaves the window before it has reached every replica. Each that lacks it is taken to be stale for that key, until its arrival is reported, however late, or the key has a later write, followed or not. That's only sure to be remembered while the key is among the latest `key_window` writes.
 - **The risk** is the estimate times the read's margin, which rises when audits find more stale reads than were estimated.
 - **The margin** is worked out from all audits, and again for each limit of 1 ms, 10 ms, 100 ms, 1 s, 10 s and 100 s, from the audits whose key was at most that old at the time of the choice. A read takes the highest of the first and those of the limits that its own key's age is at or under. A few keys that are always stale can still hide among clean ones of their age.

@@ -63,13 +63,21 @@ test "an arrival of a write that has left the window isn't credited to another" 
 
 fn exactly(at: Moment) -> Bounds { Bounds { earliest: at, latest: at } }
 
-test "a replica is overdue once it has taken as long as the slowest arrival, and only for that write" {
+test "a replica is overdue once it has taken as long as its slowest arrival, and only for that write" {
   var delays = Delays(3, 9)
+  delays.add(start - 1s, [20ms, 10ms, 0ms])
   delays.add(start, [10ms, none, 0ms])
   expect delays.overdue("k", exactly(start), start + 9ms) == []
   expect delays.overdue("k", exactly(start), start + 10ms) == [1]
   expect delays.overdue("other", exactly(start), much_later) is none
   expect delays.overdue("k", exactly(start + 1s), much_later) is none
+}
+
+test "a replica with no delay above 0 is overdue at once, even with a write in the future" {
+  var delays = Delays(3, 9)
+  delays.add(start - 1s, [10ms, each(none, -1ms, 0ms), 0ms])
+  delays.add(start, [none, none, 0ms])
+  expect delays.overdue("k", exactly(start), start - each(0ms, 1ms)) == [1]
 }
 
 test "a forgotten key is judged by its latest followed write, and of two at once, the last reported" {
