@@ -141,3 +141,19 @@ test "a replica is overdue from its own longest delay on, whatever the others to
   expect store.answer("cart", draw(20ms, longest - 1us, edit rng), 0.5).0 == [0]
   expect store.answer("cart", draw(longest, 2h, edit rng), 0.5).0 == [1]
 }
+
+test "a replica that's brought back is asked again, whatever it was marked down for" {
+  var store = Store()
+  store.chooser.record_read(0, 5s)
+  expect store.answer("never written") == ([1], 0.005)
+
+  store.chooser.mark_up(0)
+  expect store.answer("never written") == ([1], 0.005)
+
+  store.chooser.mark_down(0)
+  store.chooser.mark_up(0)
+  expect store.answer("never written") == ([0], 0.005)
+
+  store.chooser.record_read(0, 3ms)
+  expect store.answer("never written") == ([1], 0.005)
+}
