@@ -235,6 +235,7 @@ fn step(
     }
     18 => {
       chooser.mark_up(replica)
+      if model.down.has(replica) { model.reads.retain(read => read.0 != replica) }
       _ = model.down.swap_remove(replica)
     }
     19 => {
