@@ -1,7 +1,6 @@
 # Notes
 
 ## Open questions
-- **Should a slow replica be tried again?** Today one 5 s timeout can keep the quickest replica from ever being chosen, even after `mark_up`, unless the caller times it some other way. Its reads could expire, or `mark_up` could clear them.
 - **What if too few replicas are up to meet an ordinary read's target?** SPEC.md only speaks of refusing strict reads. An answer that silently misses its target seemed worse, so the call fails, and the failure holds a choice of every replica that's up, for a caller who would go on.
 - **Which wins when the lowest wait needs fewer replicas?** One slow, fresh replica can be the quickest way to meet a low target, while two quick ones meet a higher one. "Never fewer" wins, so the low target gets two replicas.
 - **Is the target for each read, or for reads on average?** Each read's estimated risk has to meet it, so the share of stale answers is usually well under it.
@@ -22,7 +21,7 @@
 
 ## Other rules
 - Of two sets with the same expected wait, to the microsecond, the smaller is chosen. Half a microsecond rounds up.
-- A replica that has never been timed is taken to add no wait, so that it gets asked.
+- A replica that has never been timed is taken to add no wait, so that it gets asked. Marking up one that's down drops all its read times, even those reported while it was down.
 - An arrival at exactly the age in question is in time. If one is reported twice, the earlier time counts. One for a write that has left the window changes no delay, and only ends that replica's being stale for the key.
 - A followed write isn't judged while it's younger than both the key's last write and the longest delay to any replica in the window, unless it's in the window's older half.
 - A key whose last write is in the future is treated as just written. Once such a key is forgotten, every key is, until that time comes.

@@ -42,7 +42,7 @@ Ask all the replicas in a choice at once, and use the newest answer. demo/main.s
 | `record_write(key, acknowledged)` | Reports a write without following it. |
 | `record_read(replica, took)` | Reports how long one replica took to answer, or to time out. |
 | `record_audit(choice, stale)` | Reports which replicas were stale, when all that are up were asked at the time of a choice. It fails with `QuorumWasStale` if the choice was a quorum and all of it was stale, which means that the store broke its write quorum. |
-| `mark_down(replica)`, `mark_up(replica)` | Leaves a replica out of all choices, or brings it back. |
+| `mark_down(replica)`, `mark_up(replica)` | Leaves a replica out of all choices, or brings it back. One that was down loses its read times, and counts as never timed. Marking up one that's already up changes nothing. |
 | `margin()` | Returns the factor by which all the audits together have raised the estimates. |
 | `margin_at(age)` | Returns the factor that a read takes when its key's last write is that old. It's at least `margin()`. |
 
@@ -70,14 +70,14 @@ With those defaults, bench/main.stet measured 20 to 40 µs for a choice among 3 
 - Report every write as soon as it's acknowledged, even one from another process, and take all times from one clock. A write that the Chooser doesn't know of is only seen by strict reads for sure.
 - If `write_window` writes take less than several times the slowest delay, follow a random sample and use `record_write` for the rest. Otherwise late writes look lost, and reads ask more replicas than they need. The smaller the sample, the longer it takes to notice a replica that has stopped getting writes.
 - Repair a replica before you mark it up, and report the arrivals. A write that it missed may be forgotten once `key_window` writes of other keys have been reported, and one that wasn't followed is never known to be missing.
-- Time every replica now and then, as by reporting an audit's reads too. Otherwise one that was slow once may never be chosen again.
+- Time every replica now and then, as by reporting an audit's reads too. Read times don't expire, so one that was slow once may otherwise never be chosen again, unless you mark it down and up.
 - A strict read relies on each acknowledged write staying on at least `write_quorum` of these replicas. Sloppy quorums and wiped disks break that.
 
 ## What's proved
 These hold for every call that returns, whatever has been reported. Each says where its proof stops.
 - **Strict reads.** A strict read shares a replica with any `write_quorum` replicas. It's refused exactly when fewer than a read quorum are up.
 - **Never fewer.** For the same key, time and reports, a lower target never gets fewer replicas, even counting `safest`, and a strict read never gets fewer than any target does.
-- **The list.** A choice, `safest` included, has at least one replica, no repeats and none that's marked down. `safest` asks all that are up. Only `mark_down` and `mark_up` change the marks.
+- **The list.** A choice, `safest` included, has at least one replica, no repeats and none that's marked down. `safest` asks all that are up. Only `mark_down` and `mark_up` change the marks, and marking up a replica that's already up changes nothing.
 - **The risk** that `choose` returns is at most the target, and is the estimate times `margin_at` the key's age, rounded up and at most 1. It's 0 exactly for a quorum, which shares a replica with any `write_quorum` replicas. `choose` is never refused while a quorum is up. The estimate itself is only tested.
 - **Last writes.** Every key starts as written at the start time. Reporting a write makes its key at least that recent, and no call makes any key seem older, even by forgetting it. So the age that `choose` asks an estimate for is never more than the time since any reported write of the key, or 0 for one in the future. That the estimate is right for that age is only tested.
 - **The margins.** `margin()` is the least, from 1 up, that would have predicted the stale reads in the latest `audit_window` audits that judged a set. That holds for all of them together, and for those with an estimate of at most 0.1, 0.01 and so on down to 0.00001. `margin_at(age)` is the least that also does so for the audits within each limit that `age` is at or under. An audit of a key that's over a limit leaves that limit's margin as it was, unless it pushes an audit within the limit out of the window. Only `record_audit` changes a margin. An audit changes no estimate, and no risk is below its estimate.
@@ -87,7 +87,7 @@ These hold for every call that returns, whatever has been reported. Each says wh
 - **Settings.** A new Chooser keeps each one as it was given. Only `audit_window` is proved to have its effect.
 
 ## What's only tested
-- The parts named above, that arrivals and read times are accepted and learned from, which replicas are overdue, that a strict read gets the quickest quorum, and that `OutOfReach` only comes when no set meets the target. tests/model.tests compares all of these with a slow model that keeps every report. It covers 1 to 6 replicas with every search width, small windows, forgotten keys, writes that are unfollowed, out of order or in the future, and audits of every kind of choice.
+- The parts named above, that arrivals and read times are accepted and learned from, that a replica that comes back loses its read times, which replicas are overdue, that a strict read gets the quickest quorum, and that `OutOfReach` only comes when no set meets the target. tests/model.tests compares all of these with a slow model that keeps every report. It covers 1 to 6 replicas with every search width, small windows, forgotten keys, writes that are unfollowed, out of order or in the future, and audits of every kind of choice.
 - That no replica is trusted with a last write that it lacks, once that write has left the window. tests/lost_writes.tests checks reads against what really happened, with writes that tie or come out of order, for as long as `key_window` promises the key.
 - That stale answers really stay under the target, with and without a lag that only audits can see. That's tested on the demo's store. The risk is an estimate from the recent past, so it takes some writes or audits to catch up with a sudden change.
 - That no call panics, which tests/extremes.tests tries with calls in any order and extreme times. Indexes and sums that aren't proved are checked at run time.

@@ -171,6 +171,7 @@ pub fn Chooser.mark_down(edit self, replica: Replica) fails UnknownReplica {
   @cluster.mark(replica, false)
 }
 
+// Brings a replica back. If it was down, it counts as never timed, so that it gets asked again.
 pub fn Chooser.mark_up(edit self, replica: Replica) fails UnknownReplica {
   claim succeeds == (0 <= replica < old @cluster.is_up.size)
   claim if succeeds {
@@ -178,8 +179,10 @@ pub fn Chooser.mark_up(edit self, replica: Replica) fails UnknownReplica {
   }
 
   claim if fails { @cluster.is_up == old @cluster.is_up }
+  claim if succeeds and (old @cluster.is_up)[replica] { identical(self, old self) }
 
   @check_exists(replica)
+  if not @cluster.is_up[replica] { @latencies.forget(replica) }
   @cluster.mark(replica, true)
 }
 

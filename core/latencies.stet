@@ -29,6 +29,12 @@ pub fn Latencies.record(edit self, replica: Replica, took: Duration) {
   @sorted.insert(@sorted.partition_point(sample => sample.took <= took), Sample { took, replica })
 }
 
+// From here on, the replica counts as never timed.
+pub fn Latencies.forget(edit self, replica: Replica) {
+  @recent[replica].clear()
+  @sorted.retain(sample => sample.replica != replica)
+}
+
 // For each set, returns the mean time in microseconds until its last member answers, if each member
 // repeats one of its recent reads at random. A replica with no reads yet adds no wait, so that it
 // gets asked and timed.
