@@ -1,19 +1,19 @@
 // Checks that no answer goes against what the caller has reported.
 
 import random
-import readquorum { Chooser, Replica, Risk, Settings, Write }
+import readquorum { Chooser, QuorumWasStale, Replica, Risk, Settings, Write }
 
 const write_window = 199
 
 // `now` is the time of the latest write, unless a test has moved it on.
-type Store { chooser: Chooser, now: Moment }
+type Store { chooser: Chooser, write_quorum: Int, now: Moment }
 
 // Three replicas that answer in 1, 2 and 9 ms, with a window full of usual writes. So one replica
 // has an estimate of 0.005 for a key that's at least 20 ms old.
-fn Store.new() -> Store {
+fn Store.new(write_quorum: Int = 1) -> Store {
   now = Moment.epoch()
-  settings = Settings { replicas: 3, write_quorum: 1, write_window }
-  var store = Store { chooser: Chooser(settings, now), now }
+  settings = Settings { replicas: 3, write_quorum, write_window }
+  var store = Store { chooser: Chooser(settings, now), write_quorum, now }
   for replica, took in [1ms, 2ms, 9ms] { store.chooser.record_read(replica, took) }
   store.fill_window()
   store
@@ -30,7 +30,9 @@ fn Store.follow(edit self, key: Str, delays: [Duration?]) -> Write {
   write
 }
 
-fn Store.write_as_usual(edit self, key: Str) { _ = @follow(key, [20ms, 20ms, 0ms]) }
+fn Store.write_as_usual(edit self, key: Str) {
+  _ = @follow(key, [20ms, if @write_quorum == 2 { 0ms } else { 20ms }, 0ms])
+}
 
 fn Store.lose_write(edit self, key: Str) -> Write { @follow(key, [none, 20ms, 0ms]) }
 
@@ -156,4 +158,18 @@ test "a replica that's brought back is asked again, whatever it was marked down 
 
   store.chooser.record_read(0, 3ms)
   expect store.answer("never written") == ([1], 0.005)
+}
+
+test "any audit that finds a read quorum stale says so, and is still counted" {
+  var store = Store(2)
+  expect store.answer("never written") == ([0], 0.005)
+  store.audit("never written", 1s, [1, 1])
+  expect store.audit("never written", 1s, [1, 2]) fails QuorumWasStale {}
+  expect store.chooser.margin() == 1
+  expect store.audit("never written", 1s, [0, 1]) fails QuorumWasStale {}
+  expect store.chooser.margin() == 66.666667
+
+  strict = store.chooser.choose_strict()
+  expect strict.replicas == [0, 1]
+  expect store.chooser.record_audit(strict, [1, 2]) fails QuorumWasStale {}
 }
