@@ -233,7 +233,14 @@ pub fn Chooser.record_audit(edit self, choice: Choice, stale: [Replica])
 
   claim identical(self, Chooser { ..old self, audits: @audits })
   claim @audits.window == old @audits.window
-  claim fails == (not are_known or (choice.risk == 0 and were_all_stale(choice.replicas, stale)))
+  claim if not are_known {
+    fails UnknownReplica
+  } else if @fresh_count(stale) < @cluster.write_quorum {
+    fails QuorumWasStale
+  } else {
+    succeeds
+  }
+
   claim if are_known and choice.on_trial is some(Trial { rung, age }) {
     @audits.recent.last() is some(audit)
       and audit.age == age
@@ -410,6 +417,11 @@ fn Chooser.check_exists(self, replica: Replica) fails UnknownReplica {
 
 spec fn were_all_stale(replicas: [Replica], stale: [Replica]) -> Bool {
   every replica in replicas { stale.has(replica) }
+}
+
+// How many replicas, up or down, could have the write that an audit looked for.
+spec fn Chooser.fresh_count(self, stale: [Replica]) -> Int {
+  range_list(0, @cluster.is_up.size).count(replica => not stale.has(replica))
 }
 
 // When the key is taken to have been last written.

@@ -260,7 +260,7 @@ fn audit(edit chooser: Chooser, edit model: Model, key: Str, edit rng: random.Rn
 
   var stale = List<Int>()
   for replica in 0..model.replicas {
-    if rng.chance(0.5) { stale.push(replica) }
+    if rng.chance(0.5) { stale.grow_by(1 + rng.below(2), replica) }
   }
 
   is_quorum = model.is_quorum(choice.replicas)
@@ -281,7 +281,7 @@ fn audit(edit chooser: Chooser, edit model: Model, key: Str, edit rng: random.Rn
   // Nothing says which of two sets of the same wait and size goes on trial.
   if outcomes.any(outcome => outcome != outcomes[0]) { return }
   model.audits.extend(outcomes.first_items(1))
-  if is_quorum and choice.replicas.all(replica => stale.has(replica)) {
+  if model.is_quorum(Set.of(stale).keys()) {
     expect chooser.record_audit(choice, stale) fails QuorumWasStale {}
   } else {
     chooser.record_audit(choice, stale)
