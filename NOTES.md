@@ -5,7 +5,6 @@
 - **Which wins when the lowest wait needs fewer replicas?** One slow, fresh replica can be the quickest way to meet a low target, while two quick ones meet a higher one. "Never fewer" wins, so the low target gets two replicas.
 - **Is the target for each read, or for reads on average?** Each read's estimated risk has to meet it, so the share of stale answers is usually well under it.
 - **Should the search go beyond the quickest replicas by mean?** Today it weighs combinations of `search_width` of them. With 8 erratic replicas that average 10 ms and 5 steady ones at 11 ms, a strict read of 5 waits 38 ms where 11 would do. A wider search finds that, at up to twice the cost for each replica.
-- **Should any audit report a broken write quorum?** An audit of a smaller choice can also find a whole read quorum stale. Today that only counts toward the margin, and `QuorumWasStale` is kept for a choice that was itself a quorum.
 
 ## Rules that must always hold
 1. A strict read of mine meets every acknowledged write, or is refused. It's refused only when too few replicas are up.
@@ -31,4 +30,4 @@
 - Writes that a replica missed while it was down count against it for every key until they arrive or leave the window.
 - A margin is the highest ratio of stale reads found to those predicted, among the audits with an estimate of at most 1, 0.1, and so on down to 0.00001. Clean audits lower it again, but never below 1.
 - A read and its audit go by the age that the key is taken to have. So a key that's forgotten, or was never written, counts as no older than the latest write that was forgotten, or than the start.
-- An audit of an ordinary read that went to a quorum judges the quickest smaller set whose estimate met the target before the margin. If there's none, or the read was strict, it only checks that the quorum wasn't stale.
+- An audit of an ordinary read that went to a quorum judges the quickest smaller set whose estimate met the target before the margin. If there's none, or the read was strict, it only checks that no read quorum was stale.

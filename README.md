@@ -41,7 +41,7 @@ Ask all the replicas in a choice at once, and use the newest answer. demo/main.s
 | `record_arrival(write, replica, at)` | Reports when that write reached a replica. Report the ones that acknowledged it too. |
 | `record_write(key, acknowledged)` | Reports a write without following it. |
 | `record_read(replica, took)` | Reports how long one replica took to answer, or to time out. |
-| `record_audit(choice, stale)` | Reports which replicas were stale, when all that are up were asked at the time of a choice. It fails with `QuorumWasStale` if the choice was a quorum and all of it was stale, which means that the store broke its write quorum. |
+| `record_audit(choice, stale)` | Reports which replicas were stale, when all that are up were asked at the time of a choice. It fails with `QuorumWasStale` if it lists a read quorum of different replicas, up or down, whatever the choice was. That means that the store broke its write quorum. The audit is still counted. |
 | `mark_down(replica)`, `mark_up(replica)` | Leaves a replica out of all choices, or brings it back. One that was down loses its read times, and counts as never timed. Marking up one that's already up changes nothing. |
 | `margin()` | Returns the factor by which all the audits together have raised the estimates. |
 | `margin_at(age)` | Returns the factor that a read takes when its key's last write is that old. It's at least `margin()`. |
@@ -82,6 +82,7 @@ These hold for every call that returns, whatever has been reported. Each says wh
 - **Last writes.** Every key starts as written at the start time. Reporting a write makes its key at least that recent, and no call makes any key seem older, even by forgetting it. So the age that `choose` asks an estimate for is never more than the time since any reported write of the key, or 0 for one in the future. That the estimate is right for that age is only tested.
 - **The margins.** `margin()` is the least, from 1 up, that would have predicted the stale reads in the latest `audit_window` audits that judged a set. That holds for all of them together, and for those with an estimate of at most 0.1, 0.01 and so on down to 0.00001. `margin_at(age)` is the least that also does so for the audits within each limit that `age` is at or under. An audit of a key that's over a limit leaves that limit's margin as it was, unless it pushes an audit within the limit out of the window. Only `record_audit` changes a margin. An audit changes no estimate, and no risk is below its estimate.
 - **Audits.** An audit of a choice that `choose` returned judges the replicas that were asked, by their estimate from before the margin, and keeps the key's age at the time of the choice. For a quorum, it judges a set whose estimate was above 0 and met the target, if any that was weighed did. That it's the quickest such set, and what an audit of `safest` judges, are only tested.
+- **A broken write quorum.** An audit fails with `QuorumWasStale` exactly when it leaves fewer than `write_quorum` replicas that aren't listed as stale, and it's still counted. If it names an unknown replica, it fails for that instead, and changes nothing.
 - **The wait.** If a set that was weighed meets the target, `choose` returns a slower one only when some higher target gets more replicas than that set has. Which sets are weighed, and their expected waits, are only tested.
 - **Lost writes.** However many there are, at most twice `key_window` are kept. An arrival leaves every other lost write as it was. That the right ones are kept, and that reads go around them, is only tested.
 - **Settings.** A new Chooser keeps each one as it was given. Only `audit_window` is proved to have its effect.

@@ -225,8 +225,8 @@ pub fn Chooser.record_read(edit self, replica: Replica, took: Duration)
 }
 
 // Reports a full comparison, for which every replica that's up was asked at the time of the choice.
-// `stale` lists those that lacked a write acknowledged before then. If this fails with
-// QuorumWasStale, the audit has still been counted.
+// `stale` lists those that lacked a write acknowledged before then. If they make up a read quorum,
+// this fails with QuorumWasStale, whatever the choice was, and the audit has still been counted.
 pub fn Chooser.record_audit(edit self, choice: Choice, stale: [Replica])
     fails UnknownReplica | QuorumWasStale {
   spec are_known = every replica in stale { 0 <= replica < old @cluster.is_up.size }
@@ -235,7 +235,7 @@ pub fn Chooser.record_audit(edit self, choice: Choice, stale: [Replica])
   claim @audits.window == old @audits.window
   claim if not are_known {
     fails UnknownReplica
-  } else if @fresh_count(stale) < @cluster.write_quorum {
+  } else if @cluster.count_outside(stale) < @cluster.write_quorum {
     fails QuorumWasStale
   } else {
     succeeds
@@ -257,7 +257,7 @@ pub fn Chooser.record_audit(edit self, choice: Choice, stale: [Replica])
     @audits.record(Audit { age, estimate: rung.estimate, was_stale })
   }
 
-  if choice.risk == 0 and are_all_in(choice.replicas, stale) { fail QuorumWasStale {} }
+  if @cluster.has_read_quorum_among(stale) { fail QuorumWasStale {} }
 }
 
 // The margin of all audits together, which is the least that any read takes. It's 1 unless they
@@ -417,11 +417,6 @@ fn Chooser.check_exists(self, replica: Replica) fails UnknownReplica {
 
 spec fn were_all_stale(replicas: [Replica], stale: [Replica]) -> Bool {
   every replica in replicas { stale.has(replica) }
-}
-
-// How many replicas, up or down, could have the write that an audit looked for.
-spec fn Chooser.fresh_count(self, stale: [Replica]) -> Int {
-  range_list(0, @cluster.is_up.size).count(replica => not stale.has(replica))
 }
 
 // When the key is taken to have been last written.

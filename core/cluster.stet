@@ -23,6 +23,20 @@ pub fn Cluster.has(self, replica: Replica) -> Bool { 0 <= replica < @is_up.size 
 // are down still count toward the whole, since a write may have gone to them.
 pub fn Cluster.read_quorum(self) -> Int { @is_up.size - @write_quorum + 1 }
 
+// Each replica counts once, whether it's up or down.
+pub fn Cluster.has_read_quorum_among(self, replicas: [Replica]) -> Bool {
+  claim result == (@count_outside(replicas) < @write_quorum)
+
+  var count = 0
+  for replica in 0..@size() {
+    invariant count + range_list(0, replica).count(other => not replicas.has(other)) == replica
+
+    if replicas.has(replica) { count += 1 }
+  }
+
+  count >= @read_quorum()
+}
+
 pub fn Cluster.up_count(self) -> Int { @is_up.count(is_up => is_up) }
 
 pub fn Cluster.mark(edit self, replica: Replica, is_up: Bool) {
@@ -41,6 +55,11 @@ pub fn Cluster.up(self) -> List<Replica> {
   }
 
   up
+}
+
+// How many replicas, up or down, aren't in the list.
+pub spec fn Cluster.count_outside(self, replicas: [Replica]) -> Int {
+  range_list(0, @is_up.size).count(replica => not replicas.has(replica))
 }
 
 // True if the list has no repeats, and only has replicas that exist and are up.

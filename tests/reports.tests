@@ -1,7 +1,7 @@
 // Checks that no answer goes against what the caller has reported.
 
 import random
-import readquorum { Chooser, QuorumWasStale, Replica, Risk, Settings, Write }
+import readquorum { Chooser, QuorumWasStale, Replica, Risk, Settings, UnknownReplica, Write }
 
 const write_window = 199
 
@@ -172,4 +172,12 @@ test "any audit that finds a read quorum stale says so, and is still counted" {
   strict = store.chooser.choose_strict()
   expect strict.replicas == [0, 1]
   expect store.chooser.record_audit(strict, [1, 2]) fails QuorumWasStale {}
+}
+
+test "a stale replica counts toward a quorum even if it's down, and an unknown one fails first" {
+  var store = Store(2)
+  store.chooser.mark_down(2)
+  expect store.audit("never written", 1s, [0, 1, 3]) fails UnknownReplica { replica: 3 }
+  expect store.chooser.margin() == 1
+  expect store.audit("never written", 1s, [1, 2]) fails QuorumWasStale {}
 }
