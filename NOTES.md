@@ -1,10 +1,7 @@
 # Notes
 
 ## Open questions
-- **What if too few replicas are up to meet an ordinary read's target?** SPEC.md only speaks of refusing strict reads. An answer that silently misses its target seemed worse, so the call fails, and the failure holds a choice of every replica that's up, for a caller who would go on.
-- **Which wins when the lowest wait needs fewer replicas?** One slow, fresh replica can be the quickest way to meet a low target, while two quick ones meet a higher one. "Never fewer" wins, so the low target gets two replicas.
-- **Is the target for each read, or for reads on average?** Each read's estimated risk has to meet it, so the share of stale answers is usually well under it.
-- **Should the search go beyond the quickest replicas by mean?** Today it weighs combinations of `search_width` of them. With 8 erratic replicas that average 10 ms and 5 steady ones at 11 ms, a strict read of 5 waits 38 ms where 11 would do. A wider search finds that, at up to twice the cost for each replica.
+- **Which age should the audit of a forgotten key have?** Today it's the age that its read was judged by, which is that of the latest write that was forgotten, or of the start. The same goes for a key that was never written. So clean audits of such keys, however old they really are, can lower the margin of a limit that this age is under. That matters when `key_window` writes take less than 100 s, or soon after the start. Leaving them out of the limits would stop it, but then their own stale reads would only raise the margin of all audits.
 
 ## Rules that must always hold
 1. A strict read of mine meets every acknowledged write, or is refused. It's refused only when too few replicas are up.
@@ -19,6 +16,13 @@
 10. Memory stays bounded by the settings, however many writes are lost.
 
 ## Other rules
+The owner has decided these four:
+- If too few replicas are up to meet an ordinary read's target, the call fails, and offers `safest`.
+- "Never fewer" beats the lowest wait. If one slow, fresh replica meets a low target, and two quick ones meet a higher one, the low target gets two replicas.
+- The target is for each read, and not for reads on average, so the share of stale answers is usually well under it.
+- The search keeps its width, even where a set beyond the `search_width` quickest replicas would wait less.
+
+The rest follow from how it's built:
 - Of two sets with the same expected wait, to the microsecond, the smaller is chosen. Half a microsecond rounds up.
 - A replica that has never been timed is taken to add no wait, so that it gets asked. Marking up one that's down drops all its read times, even those reported while it was down.
 - An arrival at exactly the age in question is in time. If one is reported twice, the earlier time counts. One for a write that has left the window changes no delay, and only ends that replica's being stale for the key.
@@ -29,5 +33,4 @@
 - A replica with no delay above 0 in the window is overdue as soon as the write is reported, even if the write's time is in the future.
 - Writes that a replica missed while it was down count against it for every key until they arrive or leave the window.
 - A margin is the highest ratio of stale reads found to those predicted, among the audits with an estimate of at most 1, 0.1, and so on down to 0.00001. Clean audits lower it again, but never below 1.
-- A read and its audit go by the age that the key is taken to have. So a key that's forgotten, or was never written, counts as no older than the latest write that was forgotten, or than the start.
 - An audit of an ordinary read that went to a quorum judges the quickest smaller set whose estimate met the target before the margin. If there's none, or the read was strict, it only checks that no read quorum was stale.
