@@ -139,7 +139,6 @@ pub fn read_never_waits_needlessly(
   chosen = rungs.find_where(rung => rung.risk <= target) else return false
   if options.any(option => option.replicas == asked and option.wait <= other.wait) { return true }
 
-  prove rungs[chosen].wait > other.wait
   prove every later in chosen..rungs.size { rungs[later].wait > other.wait }
   larger = rungs.find_where(rung => rung.replicas.size > other.replicas.size) else return false
   higher = rungs[larger].risk

@@ -179,6 +179,9 @@ proof fn higher_margin_covers(low: Int, high: Int, audits: [Audit]) {
 proof fn least_margin_is_unique(a: Margin, b: Margin, audits: [Audit]) {
   claim if is_least_margin(a, audits) and is_least_margin(b, audits) { a == b }
 
+  // If `a` were lower, the margin just under `b` would cover the audits too.
   higher_margin_covers(a.units, b.units - 1, audits)
+
+  // The same goes the other way around.
   higher_margin_covers(b.units, a.units - 1, audits)
 }
