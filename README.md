@@ -63,7 +63,7 @@ Ask all the replicas in a choice at once, and use the newest answer. demo/main.s
 | `audit_window` | 1,000 | The audits that set the margins. |
 | `search_width` | 8 | The quickest replicas of which every combination is weighed. A slower one is only asked together with all that are quicker. |
 
-With those defaults, bench/main.stet measured 20 to 40 µs for a choice among 3 or 5 replicas, and up to 0.4 ms among 25.
+With those defaults, bench/main.stet measured 20 to 40 µs for a choice among 3 or 5 replicas, and up to 0.4 ms among 25. An audit takes about 20 µs. If every write is lost and each has a new key, a Chooser of 3 replicas levels off at about 65 MB, and once in every `key_window` writes, a call takes up to 50 ms to drop the oldest.
 
 ## What it needs from you
 - Use one Chooser for each group of replicas that holds the same keys. Give a write's handle or a choice only to the Chooser that it came from, since another can't tell, and would learn the wrong thing.
@@ -85,7 +85,7 @@ These hold for every call that returns, whatever has been reported. Each says wh
 - **A broken write quorum.** An audit fails with `QuorumWasStale` exactly when it leaves fewer than `write_quorum` replicas that aren't listed as stale, and it's still counted. If it names an unknown replica, it fails for that instead, and changes nothing.
 - **The wait.** If a set that was weighed meets the target, `choose` returns a slower one only when some higher target gets more replicas than that set has. Which sets are weighed, and their expected waits, are only tested.
 - **Lost writes.** However many there are, at most twice `key_window` are kept. An arrival leaves every other lost write as it was. That the right ones are kept, and that reads go around them, is only tested.
-- **Settings.** A new Chooser keeps each one as it was given. Only `audit_window` is proved to have its effect.
+- **Settings.** A new Chooser keeps each one as it was given. Only `audit_window` is proved to have its effect, and `key_window` to limit the lost writes.
 
 ## What's only tested
 - The parts named above, that arrivals and read times are accepted and learned from, that a replica that comes back loses its read times, which replicas are overdue, that a strict read gets the quickest quorum, and that `OutOfReach` only comes when no set meets the target. tests/model.tests compares all of these with a slow model that keeps every report. It covers 1 to 6 replicas with every search width, small windows, forgotten keys, writes that are unfollowed, out of order or in the future, and audits of every kind of choice.

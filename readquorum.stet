@@ -117,6 +117,7 @@ pub type Chooser {
 }
   claim @lost_writes.are_remembered_by(@last_writes)
   claim every pub method { @cluster.write_quorum == old @cluster.write_quorum }
+  claim every pub method { @last_writes.capacity == old @last_writes.capacity }
   claim every pub method except [mark_down, mark_up] { @cluster.is_up == old @cluster.is_up }
   claim every pub method except [record_audit] { identical(@audits, old @audits) }
   claim every pub method {
@@ -211,6 +212,12 @@ pub fn Chooser.follow_write(edit self, key: [u8], acknowledged: Moment) -> Write
 // Report a repair too, however late, or the replica goes on being taken as stale for that key.
 pub fn Chooser.record_arrival(edit self, write: Write, replica: Replica, at: Moment)
     fails UnknownReplica {
+  claim every key: List<u8> {
+    if (old @lost_writes).get(key) is some(lost) and lost.write != write {
+      identical(@lost_writes.get(key), lost)
+    }
+  }
+
   @check_exists(replica)
   @delays.record_arrival(write, replica, at)
   @lost_writes.record_arrival(write, replica)

@@ -34,8 +34,6 @@ pub fn LostWrites.record(edit self, take departed: Departed, last_writes: LastWr
 }
 
 pub fn LostWrites.record_arrival(edit self, write: Write, replica: Replica) {
-  claim every key, lost in old @by_key { lost.write == write or identical(@by_key.get(key), lost) }
-
   key = @key_of.get(write) else return
   edit lost = @by_key[key]
   lost.lacking.retain(other => other != replica)
