@@ -1,6 +1,5 @@
 // Compares what audits found with what was predicted, and sets the margins from that.
 
-import arrays
 import ./risk { Margin, Millionths, Risk }
 
 // The age is that of the key's last write when the read was chosen. The estimate is the one from
@@ -55,8 +54,9 @@ pub fn Audits.record(edit self, audit: Audit) {
   if @recent.size == @window { _ = @recent.remove(0) }
   @recent.push(audit)
   @margin = margin_for(@recent)
-  @margin_by_limit =
-    arrays.map(age_limits, limit => margin_for(@recent.filter(each => each.age <= limit)))
+  for at, limit in age_limits {
+    @margin_by_limit[at] = margin_for(@recent.filter(each => each.age <= limit))
+  }
 
   prove every limit in age_limits {
     if audit.age > limit and (old @recent.size < @window or (old @recent)[0].age > limit) {
