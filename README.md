@@ -63,7 +63,7 @@ Ask all the replicas in a choice at once, and use the newest answer. demo/main.s
 | `audit_window` | 1,000 | The audits that set the margins. |
 | `search_width` | 8 | The quickest replicas of which every combination is weighed. A slower one is only asked together with all that are quicker. |
 
-With those defaults, bench/main.stet measured 20 to 40 µs for a choice among 3 or 5 replicas, and up to 0.4 ms among 25. An audit takes about 20 µs. If every write is lost and each has a new key, a Chooser of 3 replicas levels off at about 65 MB, and once in every `key_window` writes, a call takes up to 50 ms to drop the oldest.
+With those defaults, bench/main.stet measured 20 to 40 µs for a choice among 3 or 5 replicas, and up to 0.4 ms among 25. An audit takes about 25 µs. If every write is lost and each has a new key, a Chooser of 3 replicas levels off at about 65 MB, and once in every `key_window` writes, a call takes up to 50 ms to drop the oldest.
 
 ## What it needs from you
 - Use one Chooser for each group of replicas that holds the same keys. Give a write's handle or a choice only to the Chooser that it came from, since another can't tell, and would learn the wrong thing.
