@@ -1,7 +1,7 @@
 # Notes
 
 ## Open questions
-- **Which age should the audit of a forgotten key have?** Today it's the age that its read was judged by, which is that of the latest write that was forgotten, or of the start. The same goes for a key that was never written. So clean audits of such keys, however old they really are, can lower the margin of a limit that this age is under. That matters when `key_window` writes take less than 100 s, or soon after the start. Leaving them out of the limits would stop it, but then their own stale reads would only raise the margin of all audits.
+- **Should a late report of an earlier write keep a key's holders for longer?** It keeps the key in `key_window`, which promises the holders. But it doesn't stop the key's last write from being forgotten, and nobody holds a key whose last write is no later than a forgotten one. Today that second rule wins, so the holders go with their write, and reads are only slower for it.
 
 ## Rules that must always hold
 1. A strict read of mine meets every acknowledged write, or is refused. It's refused only when too few replicas are up.
@@ -9,28 +9,36 @@
 3. I'm never told to ask a replica twice, or one that's marked down.
 4. The risk that comes with a choice is never above the target that I set, unless I'm told that the target is out of reach.
 5. A read is only called free of risk if it can't be stale, and forgetting a key never makes its last write seem older.
-6. When audits find more stale reads than were predicted, the margin tightens. No audit makes a risk lower than the delays alone suggest.
+6. When audits find more stale reads than were predicted, the margin tightens. An audit may raise an estimate, but never lowers one, and no risk is below its estimate.
 7. Among the sets that are weighed, I don't wait longer than my target and these rules need.
 8. Clean audits of keys older than a limit never lower that limit's margin, except by pushing audits out of the window.
 9. While a key is remembered, a replica that lacks its last write never becomes trusted with it because that write left the window.
-10. Memory stays bounded by the settings, however many writes are lost.
+10. Memory stays bounded by the settings, however many writes are lost or held.
+11. A replica is never taken to hold a key unless I reported that it has the latest of all that key's reported writes, in whatever order my reports came, and whatever has been forgotten.
+12. Holders never raise an estimate, or make one 0.
 
 ## Other rules
-The owner has decided these four:
+The owner has decided these:
 - If too few replicas are up to meet an ordinary read's target, the call fails, and offers `safest`.
 - "Never fewer" beats the lowest wait. If one slow, fresh replica meets a low target, and two quick ones meet a higher one, the low target gets two replicas.
 - The target is for each read, and not for reads on average, so the share of stale answers is usually well under it.
 - The search keeps its width, even where a set beyond the `search_width` quickest replicas would wait less.
+- An audit of a forgotten or never-written key keeps the age that its read was judged by.
+- A replica holds a key from the time of its arrival of the key's last write, or from the acknowledgment of an unfollowed write that names it. A set short of a quorum that has a holder is estimated at 1 / (judged + 1).
+- A later write of the key ends its holdings, and so does a second write at its latest time. Marking down a replica that's up ends all of its own. An audit of an ordinary read ends those of the stale replicas, for that key. After those last two, a new arrival makes a holder again.
+- Nobody holds a key whose last write is no later than the start, or than any write that's been forgotten.
 
 The rest follow from how it's built:
 - Of two sets with the same expected wait, to the microsecond, the smaller is chosen. Half a microsecond rounds up.
 - A replica that has never been timed is taken to add no wait, so that it gets asked. Marking up one that's down drops all its read times, even those reported while it was down.
-- An arrival at exactly the age in question is in time. If one is reported twice, the earlier time counts. One for a write that has left the window changes no delay, and only ends that replica's being stale for the key.
+- An arrival at exactly the age in question is in time. If one is reported twice, the earlier time counts. One for a write that has left the window changes no delay, but still ends that replica's being stale for the key, and makes it a holder.
 - A followed write isn't judged while it's younger than both the key's last write and the longest delay to any replica in the window, unless it's in the window's older half.
-- A key whose last write is in the future is treated as just written. Once such a key is forgotten, every key is, until that time comes.
+- A key whose last write is in the future is treated as just written. Once such a key is forgotten, every key is, until that time comes, and only a write after that time can have holders.
+- A later write ends a key's holdings as soon as it's reported, even for a choice or a list at a time before it. An arrival from before its write's acknowledgment makes a holder from the arrival's own time.
+- A replica whose holding has been ended is estimated like any other. It isn't taken to be stale.
 - Overdue replicas are found from the key's latest followed write, unless a later write of that key is remembered. So a replica stays overdue when its key is forgotten, until the write leaves the window too.
-- A later write is one that was acknowledged later, whenever it's reported. Of two followed writes at the same time, the one that was reported later is the last. One that isn't followed doesn't replace a followed one from the same time.
+- A later write is one that was acknowledged later, whenever it's reported. Of two followed writes at the same time, the one that was reported later is the last. One that isn't followed doesn't replace a followed one from the same time. Those ties only decide who's overdue, since nobody holds such a key.
 - A replica with no delay above 0 in the window is overdue as soon as the write is reported, even if the write's time is in the future.
 - Writes that a replica missed while it was down count against it for every key until they arrive or leave the window.
 - A margin is the highest ratio of stale reads found to those predicted, among the audits with an estimate of at most 1, 0.1, and so on down to 0.00001. Clean audits lower it again, but never below 1.
-- An audit of an ordinary read that went to a quorum judges the quickest smaller set whose estimate met the target before the margin. If there's none, or the read was strict, it only checks that no read quorum was stale.
+- An audit of an ordinary read that went to a quorum judges the quickest smaller set whose estimate met the target before the margin. If there's none, it still ends holdings, and checks that no read quorum was stale. An audit of a strict read only makes that check.
