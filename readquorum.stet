@@ -8,6 +8,7 @@ import ./core/audits { Audit, Audits }
 import ./core/candidates
 import ./core/cluster { Cluster }
 import ./core/delays { Delays, Lateness }
+import ./core/holders { Holders }
 import ./core/ladder { Rung }
 import ./core/last_writes { Bounds, LastWrites }
 import ./core/latencies { Latencies }
@@ -111,6 +112,7 @@ pub type Chooser {
   last_writes: LastWrites,
   delays: Delays,
   lost_writes: LostWrites,
+  holdings: Holders,
   latencies: Latencies,
   audits: Audits,
   search_width: Size,
@@ -153,6 +155,7 @@ pub fn Chooser.new(settings: Settings, now: Moment) -> Chooser fails InvalidQuor
     last_writes: LastWrites(settings.key_window, now),
     delays: Delays(replicas, settings.write_window),
     lost_writes: LostWrites(),
+    holdings: Holders(replicas),
     latencies: Latencies(replicas, settings.read_window),
     audits: Audits(settings.audit_window),
     search_width: settings.search_width,
@@ -187,14 +190,39 @@ pub fn Chooser.mark_up(edit self, replica: Replica) fails UnknownReplica {
   @cluster.mark(replica, true)
 }
 
-// Reports a write whose arrivals won't be reported. Every write has to go through this or
-// `follow_write`, since a read can't be protected from a write that the Chooser doesn't know of.
+// Reports a write whose arrivals won't be reported. Every write has to go through this,
+// `record_write_by` or `follow_write`, since a read can't be protected from a write that the
+// Chooser doesn't know of.
 pub fn Chooser.record_write(edit self, key: [u8], acknowledged: Moment) {
   claim @last_write(key) >= acknowledged
 
   has_forgotten = @last_writes.record(key, acknowledged)
-  if has_forgotten { @lost_writes.drop_forgotten(@last_writes) }
+  if has_forgotten {
+    @lost_writes.drop_forgotten(@last_writes)
+    @holdings.drop_forgotten(@last_writes)
+  }
+
   @lost_writes.record_write(key, acknowledged)
+  @holdings.record_write(key, acknowledged)
+}
+
+// Reports a write whose arrivals won't be reported, and the replicas that acknowledged it. If one
+// of them is unknown, this fails, and the write has still been recorded, as if it had named nobody.
+pub fn Chooser.record_write_by(edit self, key: [u8], acknowledged: Moment, replicas: [Replica])
+    fails UnknownReplica {
+  claim @last_write(key) >= acknowledged
+
+  is_last = @record_and_compare(key, acknowledged)
+  for replica in replicas { @check_exists(replica) }
+  if is_last { @holdings.keep(key, acknowledged, replicas) }
+}
+
+// Records a write, and returns true if it's known to be later than all of its key's others. Making
+// room for it may forget a write that's as late, so the horizon is looked at afterward.
+fn Chooser.record_and_compare(edit self, key: [u8], acknowledged: Moment) -> Bool {
+  previous = @last_writes.latest(key)
+  @record_write(key, acknowledged)
+  acknowledged > max(previous, @last_writes.horizon)
 }
 
 // Reports a write, and starts to learn from it. A replica is taken to lack it until
@@ -266,6 +294,10 @@ pub fn Chooser.record_audit(edit self, choice: Choice, stale: [Replica])
 
   if @cluster.has_read_quorum_among(stale) { fail QuorumWasStale {} }
 }
+
+// Lists the replicas that are known to have the key's last write at this time, in order of number,
+// whether they're up or down.
+pub fn Chooser.holders(self, key: [u8], now: Moment) -> List<Replica> { @holdings.of(key, now) }
 
 // The margin of all audits together, which is the least that any read takes. It's 1 unless they
 // found more than was predicted.

@@ -6,7 +6,7 @@ pub type LastWrites {
   newer: Map<List<u8>, Moment>,
   older: Map<List<u8>, Moment>,
   // No write that's been forgotten, or that came before the start, is later than this.
-  horizon: Moment,
+  pub readonly horizon: Moment,
 }
   claim 1 <= @capacity and @newer.size <= @capacity and @older.size <= @capacity
 

@@ -13,6 +13,7 @@ type AnyReplica = Int where -1 <= it <= 4
 type Call =
   | mark(AnyReplica, Bool)
   | write(Key, Moment)
+  | write_by(Key, Moment, List<AnyReplica>)
   | follow(Key, Moment, List<(AnyReplica, Moment)>)
   | arrive(u8, Int, Moment)
   | read(AnyReplica, Duration)
@@ -26,6 +27,7 @@ fn Caller.make(edit self, call: Call) {
     :mark(replica, true) => @chooser.mark_up(replica)
     :mark(replica, false) => @chooser.mark_down(replica)
     :write(key, at) => @chooser.record_write([key], at)
+    :write_by(key, at, replicas) => @chooser.record_write_by([key], at, replicas)
     :follow(key, at, arrivals) => {
       write = @chooser.follow_write([key], at)
       @writes.push(write)
@@ -36,6 +38,7 @@ fn Caller.make(edit self, call: Call) {
     }
     :read(replica, took) => @chooser.record_read(replica, took)
     :choose(key, now, target) => {
+      _ = @chooser.holders([key], now)
       @choices.push(@chooser.choose([key], now, Millionths.units(target)) catch e {
         e.safest else return
       })

@@ -1,0 +1,42 @@
+// Remembers which replicas are known to have each key's last write.
+
+import ./cluster { Replica }
+import ./last_writes { LastWrites }
+
+// A key's last write, and the time from which each replica has it, where that's known.
+type Held { acknowledged: Moment, since: List<Moment?> }
+
+pub type Holders { replicas: Size, by_key: Map<List<u8>, Held> = Map() }
+
+pub fn Holders.new(replicas: Size) -> Holders { Holders { replicas } }
+
+// Returns a key's holders in order of number.
+pub fn Holders.of(self, key: [u8], now: Moment) -> List<Replica> {
+  held = @by_key.get(key) else return []
+  var holders = List<Replica>()
+  for replica, since in held.since {
+    if since is some(at) and at <= now { holders.push(replica) }
+  }
+
+  holders
+}
+
+// Any write but an earlier one ends the key's holdings. Of two at the same time, either could be
+// the newer.
+pub fn Holders.record_write(edit self, key: [u8], acknowledged: Moment) {
+  if @by_key.get(key) is some(held) and held.acknowledged <= acknowledged {
+    @by_key.swap_remove(key)
+  }
+}
+
+// Keeps a write that's known to be its key's last, with the replicas that acknowledged it.
+pub fn Holders.keep(edit self, key: [u8], acknowledged: Moment, by: [Replica]) {
+  var since = List<Moment?>.filled(@replicas, none)
+  for replica in by { since[replica] = acknowledged }
+  @by_key[key] = Held { acknowledged, since }
+}
+
+// A key that's forgotten takes the horizon up to its last write, so this drops those keys too.
+pub fn Holders.drop_forgotten(edit self, last_writes: LastWrites) {
+  @by_key.retain((_, held) => held.acknowledged > last_writes.horizon)
+}

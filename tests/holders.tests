@@ -1,0 +1,84 @@
+// Shows what makes a replica the holder of a key, and what ends that.
+
+import readquorum { Chooser, Replica, Settings, UnknownReplica }
+
+const start = Moment.epoch()
+const written = Moment.epoch() + 100s
+
+// Three replicas that answer in 1, 2 and 9 ms. They took turns to get 99 writes at once, and the
+// other two got each after 20 ms. The last was 1 s before `written`.
+fn trained(key_window: Size = 100_000) -> Chooser {
+  settings = Settings { replicas: 3, write_quorum: 1, write_window: 99, key_window }
+  var chooser = Chooser(settings, start)
+  for replica, took in [1ms, 2ms, 9ms] { chooser.record_read(replica, took) }
+  for n in 0..99 {
+    at = start + (n + 1) * 1s
+    write = chooser.follow_write("other", at)
+    for replica in 0..3 {
+      chooser.record_arrival(write, replica, if replica == n % 3 { at } else { at + 20ms })
+    }
+  }
+
+  chooser
+}
+
+fn Chooser.cart_holders(self, after: Duration = 5ms) -> List<Replica> {
+  @holders("cart", written + after)
+}
+
+test "the replicas that acknowledged a write hold its key from then on, in order of number" {
+  var chooser = trained()
+  chooser.mark_down(2)
+  chooser.record_write_by("cart", written, [2, 0, 2])
+  expect chooser.cart_holders(-1us) == []
+  expect chooser.cart_holders(each(0s, 1h)) == [0, 2]
+  expect chooser.holders("never written", written) == []
+}
+
+test "a later write ends a key's holdings, and so does a tie, however it's reported" {
+  var chooser = trained()
+  chooser.record_write_by("cart", written, [0])
+  chooser.record_write_by("basket", written, [1])
+  after = each(-1us, 0s, 1us, 1h)
+  match each(0..4) {
+    0 => chooser.record_write("cart", written + after)
+    1 => _ = chooser.follow_write("cart", written + after)
+    2 => chooser.record_write_by("cart", written + after, [])
+    else => expect chooser.record_write_by("cart", written + after, [1, -1]) fails UnknownReplica {
+      replica: -1,
+    }
+  }
+
+  expect chooser.cart_holders() == if after < 0s { [0] } else { [] }
+  expect chooser.holders("basket", written) == [1]
+}
+
+test "nobody holds a key whose last write is no later than the start" {
+  var chooser = Chooser(Settings { replicas: 3, write_quorum: 1 }, written)
+  after = each(-1us, 0s, 1us)
+  chooser.record_write_by("cart", written + after, [0])
+  expect chooser.cart_holders() == if after > 0s { [0] } else { [] }
+}
+
+test "holders last as long as the key window, and go with their key" {
+  var chooser = trained(key_window: 5)
+  for n in 0..each(0..5) { chooser.record_write("before {n}", written - 1s) }
+  chooser.record_write_by("cart", written, [1])
+  for n in 0..4 { chooser.record_write("after {n}", written + 1s) }
+  expect chooser.cart_holders() == [1]
+
+  for n in 4..10 { chooser.record_write("after {n}", written + 1s) }
+  expect chooser.cart_holders() == []
+}
+
+test "nobody holds a key once a write that's as late is forgotten, even to make room for it" {
+  var chooser = trained(key_window: 2)
+  ahead = each(-1us, 0s, 1h)
+  chooser.record_write("basket", written + ahead)
+  chooser.record_write("a", written - 1s)
+  is_kept_first = each(true, false)
+  if is_kept_first { chooser.record_write_by("cart", written, [1]) }
+  chooser.record_write("b", written - 1s)
+  if not is_kept_first { chooser.record_write_by("cart", written, [1]) }
+  expect chooser.cart_holders() == if ahead < 0s { [1] } else { [] }
+}
