@@ -214,7 +214,7 @@ pub fn Chooser.record_write_by(edit self, key: [u8], acknowledged: Moment, repli
 
   is_last = @record_and_compare(key, acknowledged)
   for replica in replicas { @check_exists(replica) }
-  if is_last { @holdings.keep(key, acknowledged, replicas) }
+  if is_last { @holdings.keep(key, none, acknowledged, replicas) }
 }
 
 // Records a write, and returns true if it's known to be later than all of its key's others. Making
@@ -230,9 +230,10 @@ fn Chooser.record_and_compare(edit self, key: [u8], acknowledged: Moment) -> Boo
 pub fn Chooser.follow_write(edit self, key: [u8], acknowledged: Moment) -> Write {
   claim @last_write(key) >= acknowledged
 
-  @record_write(key, acknowledged)
+  is_last = @record_and_compare(key, acknowledged)
   (write, departed) = @delays.follow(key, acknowledged)
   if take departed is some(oldest) { @lost_writes.record(oldest, @last_writes) }
+  if is_last { @holdings.keep(key, write, acknowledged, []) }
   write
 }
 
@@ -249,6 +250,7 @@ pub fn Chooser.record_arrival(edit self, write: Write, replica: Replica, at: Mom
   @check_exists(replica)
   @delays.record_arrival(write, replica, at)
   @lost_writes.record_arrival(write, replica)
+  @holdings.record_arrival(write, replica, at)
 }
 
 // Reports how long one replica took to answer a read. If it timed out, report the time spent.

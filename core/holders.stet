@@ -1,12 +1,19 @@
 // Remembers which replicas are known to have each key's last write.
 
 import ./cluster { Replica }
+import ./delays { Write }
 import ./last_writes { LastWrites }
 
-// A key's last write, and the time from which each replica has it, where that's known.
-type Held { acknowledged: Moment, since: List<Moment?> }
+// A key's last write, and the time from which each replica has it, where that's known. There's no
+// handle if it isn't followed.
+type Held { write: Write?, acknowledged: Moment, since: List<Moment?> }
 
-pub type Holders { replicas: Size, by_key: Map<List<u8>, Held> = Map() }
+pub type Holders {
+  replicas: Size,
+  by_key: Map<List<u8>, Held> = Map(),
+  // An arrival only names its write, so this finds the key.
+  key_of: Map<Write, List<u8>> = Map(),
+}
 
 pub fn Holders.new(replicas: Size) -> Holders { Holders { replicas } }
 
@@ -24,19 +31,29 @@ pub fn Holders.of(self, key: [u8], now: Moment) -> List<Replica> {
 // Any write but an earlier one ends the key's holdings. Of two at the same time, either could be
 // the newer.
 pub fn Holders.record_write(edit self, key: [u8], acknowledged: Moment) {
-  if @by_key.get(key) is some(held) and held.acknowledged <= acknowledged {
-    @by_key.swap_remove(key)
-  }
+  held = @by_key.get(key) else return
+  if held.acknowledged > acknowledged { return }
+  if held.write is some(write) { @key_of.swap_remove(write) }
+  @by_key.swap_remove(key)
 }
 
-// Keeps a write that's known to be its key's last, with the replicas that acknowledged it.
-pub fn Holders.keep(edit self, key: [u8], acknowledged: Moment, by: [Replica]) {
+// Keeps a write that's known to be its key's last, with any replicas that are named as having it.
+pub fn Holders.keep(edit self, key: [u8], write: Write?, acknowledged: Moment, by: [Replica]) {
   var since = List<Moment?>.filled(@replicas, none)
   for replica in by { since[replica] = acknowledged }
-  @by_key[key] = Held { acknowledged, since }
+  @by_key[key] = Held { write, acknowledged, since }
+  if write is some(followed) { @key_of[followed] = key }
+}
+
+// If an arrival is reported twice, the earlier time counts.
+pub fn Holders.record_arrival(edit self, write: Write, replica: Replica, at: Moment) {
+  key = @key_of.get(write) else return
+  edit since = @by_key[key].since[replica]
+  since = min(since else at, at)
 }
 
 // A key that's forgotten takes the horizon up to its last write, so this drops those keys too.
 pub fn Holders.drop_forgotten(edit self, last_writes: LastWrites) {
   @by_key.retain((_, held) => held.acknowledged > last_writes.horizon)
+  @key_of.retain((_, key) => @by_key.has(key))
 }

@@ -82,3 +82,38 @@ test "nobody holds a key once a write that's as late is forgotten, even to make 
   if not is_kept_first { chooser.record_write_by("cart", written, [1]) }
   expect chooser.cart_holders() == if ahead < 0s { [1] } else { [] }
 }
+
+test "a replica holds a key from its earliest arrival on, even one before the acknowledgment" {
+  var chooser = trained()
+  write = chooser.follow_write("cart", written)
+  expect chooser.cart_holders() == []
+
+  chooser.record_arrival(write, 2, written - 1ms)
+  for after in each([8ms, 9ms], [9ms, 8ms]) { chooser.record_arrival(write, 0, written + after) }
+  expect chooser.cart_holders(-1001us) == []
+  expect chooser.cart_holders(each(-1ms, 7999us)) == [2]
+  expect chooser.cart_holders(8ms) == [0, 2]
+}
+
+test "an arrival only makes a holder if its write is later than all of the key's others" {
+  var chooser = trained()
+  after = each(-1us, 0s, 1us)
+  is_reported_first = each(true, false)
+  if not is_reported_first { chooser.record_write("cart", written) }
+  write = chooser.follow_write("cart", written + after)
+  if is_reported_first { chooser.record_write("cart", written) }
+  chooser.record_arrival(write, 1, written)
+  expect chooser.cart_holders() == if after > 0s { [1] } else { [] }
+}
+
+test "an arrival of a forgotten write isn't credited to its key's next one" {
+  var chooser = trained(key_window: 2)
+  forgotten = chooser.follow_write("cart", written)
+  for n in 0..4 { chooser.record_write("key {n}", written - 1s) }
+  chooser.record_arrival(forgotten, 0, written)
+  expect chooser.cart_holders() == []
+
+  _ = chooser.follow_write("cart", written + 1ms)
+  chooser.record_arrival(forgotten, 0, written)
+  expect chooser.cart_holders() == []
+}
