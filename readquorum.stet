@@ -90,6 +90,8 @@ pub type Choice {
   pub readonly risk: Risk,
   // The prediction that an audit of this read would put to the test.
   on_trial: Trial?,
+  // A strict read has none.
+  key: List<u8>?,
 }
 
 // The age is that of the key's last write when the choice was made.
@@ -162,7 +164,8 @@ pub fn Chooser.new(settings: Settings, now: Moment) -> Chooser fails InvalidQuor
   }
 }
 
-// Leaves a replica out of every choice until it's marked up again.
+// Leaves a replica out of every choice until it's marked up again. If it was up, this ends all of
+// its holdings, since it may come back from a backup.
 pub fn Chooser.mark_down(edit self, replica: Replica) fails UnknownReplica {
   claim succeeds == (0 <= replica < old @cluster.is_up.size)
   claim if succeeds {
@@ -172,6 +175,7 @@ pub fn Chooser.mark_down(edit self, replica: Replica) fails UnknownReplica {
   claim if fails { @cluster.is_up == old @cluster.is_up }
 
   @check_exists(replica)
+  if @cluster.is_up[replica] { @holdings.end_all(replica) }
   @cluster.mark(replica, false)
 }
 
@@ -262,13 +266,14 @@ pub fn Chooser.record_read(edit self, replica: Replica, took: Duration)
 }
 
 // Reports a full comparison, for which every replica that's up was asked at the time of the choice.
-// `stale` lists those that lacked a write acknowledged before then. If they make up a read quorum,
-// this fails with QuorumWasStale, whatever the choice was, and the audit has still been counted.
+// `stale` lists those that lacked a write acknowledged before then, and unless the read was strict,
+// they no longer hold its key. If they make up a read quorum, this fails with QuorumWasStale,
+// whatever the choice was, and the audit has still been counted.
 pub fn Chooser.record_audit(edit self, choice: Choice, stale: [Replica])
     fails UnknownReplica | QuorumWasStale {
   spec are_known = every replica in stale { 0 <= replica < old @cluster.is_up.size }
 
-  claim identical(self, Chooser { ..old self, audits: @audits })
+  claim identical(self, Chooser { ..old self, audits: @audits, holdings: @holdings })
   claim @audits.window == old @audits.window
   claim if not are_known {
     fails UnknownReplica
@@ -289,6 +294,7 @@ pub fn Chooser.record_audit(edit self, choice: Choice, stale: [Replica])
   }
 
   for replica in stale { @check_exists(replica) }
+  if choice.key is some(key) { @holdings.end(key, stale) }
   if choice.on_trial is some(Trial { rung, age }) {
     was_stale = are_all_in(rung.replicas, stale)
     @audits.record(Audit { age, estimate: rung.estimate, was_stale })
@@ -356,14 +362,14 @@ pub fn Chooser.choose(self, key: [u8], now: Moment, target: Risk) -> Choice fail
   rungs = ladder.build(options)
   chosen = rungs.first_where(rung => rung.risk <= target) else {
     all_up = options.first_where(option => option.replicas.size == @cluster.up_count())
-    fail OutOfReach { safest: all_up.map(option => choice_of(option, option, age)) }
+    fail OutOfReach { safest: all_up.map(option => choice_of(option, option, key, age)) }
   }
 
-  if chosen.risk > 0 { return choice_of(chosen, chosen, age) }
+  if chosen.risk > 0 { return choice_of(chosen, chosen, key, age) }
 
   // An audit of a quorum says nothing about the estimates, so a margin that sent every read to one
   // would never ease. It tests the quickest option that meets the target before the margin instead.
-  choice_of(chosen, options.first_where(option => 0 < option.estimate <= target), age)
+  choice_of(chosen, options.first_where(option => 0 < option.estimate <= target), key, age)
 }
 
 // Chooses the quickest replicas that are enough to overlap every acknowledged write.
@@ -382,7 +388,7 @@ pub fn Chooser.choose_strict(self) -> Choice fails TooFewUp {
   ranked = candidates.ranked(@cluster, @latencies, @search_width)
   quorum = ranked.first_where(candidate => candidate.replicas.size == needed)
     else fail TooFewUp { up, needed }
-  Choice { replicas: quorum.replicas, risk: 0, on_trial: none }
+  Choice { replicas: quorum.replicas, risk: 0, on_trial: none, key: none }
 }
 
 // Returns the sets of replicas that this read could ask, quickest first, each with its risk.
@@ -443,9 +449,9 @@ internal fn Chooser.estimate(self, lateness: Lateness, replicas: [Replica]) -> R
   if replicas.size >= @cluster.read_quorum() { 0 } else { lateness.risk(replicas) }
 }
 
-fn choice_of(rung: Rung, take tried: Rung?, age: Duration) -> Choice {
+fn choice_of(rung: Rung, take tried: Rung?, key: [u8], age: Duration) -> Choice {
   on_trial = tried.map(each => Trial { rung: each, age })
-  Choice { replicas: rung.replicas, risk: rung.risk, on_trial }
+  Choice { replicas: rung.replicas, risk: rung.risk, on_trial, key }
 }
 
 fn are_all_in(replicas: [Replica], others: [Replica]) -> Bool {

@@ -52,6 +52,16 @@ pub fn Holders.record_arrival(edit self, write: Write, replica: Replica, at: Mom
   since = min(since else at, at)
 }
 
+// Ends these replicas' holdings of one key. The write is kept, so that it can arrive again.
+pub fn Holders.end(edit self, key: [u8], replicas: [Replica]) {
+  edit held = @by_key.get(key) else return
+  for replica in replicas { held.since[replica] = none }
+}
+
+pub fn Holders.end_all(edit self, replica: Replica) {
+  for _, edit held in @by_key { held.since[replica] = none }
+}
+
 // A key that's forgotten takes the horizon up to its last write, so this drops those keys too.
 pub fn Holders.drop_forgotten(edit self, last_writes: LastWrites) {
   @by_key.retain((_, held) => held.acknowledged > last_writes.horizon)

@@ -1,6 +1,6 @@
 // Shows what makes a replica the holder of a key, and what ends that.
 
-import readquorum { Chooser, Replica, Settings, UnknownReplica }
+import readquorum { Chooser, QuorumWasStale, Replica, Settings, UnknownReplica }
 
 const start = Moment.epoch()
 const written = Moment.epoch() + 100s
@@ -116,4 +116,51 @@ test "an arrival of a forgotten write isn't credited to its key's next one" {
   _ = chooser.follow_write("cart", written + 1ms)
   chooser.record_arrival(forgotten, 0, written)
   expect chooser.cart_holders() == []
+}
+
+test "marking a replica down ends all of its holdings, but only if it was up" {
+  var chooser = trained()
+  write = chooser.follow_write("cart", written)
+  for replica in [0, 1] { chooser.record_arrival(write, replica, written + 1ms) }
+  chooser.record_write_by("basket", written + 1h, [0, 2])
+  chooser.mark_down(0)
+  expect chooser.cart_holders() == [1]
+  expect chooser.holders("basket", written + 1h) == [2]
+
+  chooser.record_arrival(write, 0, written + 4ms)
+  chooser.mark_down(0)
+  expect chooser.cart_holders(3ms) == [1]
+  expect chooser.cart_holders(4ms) == [0, 1]
+}
+
+test "an audit of any ordinary choice ends the stale replicas' holdings of its key, however new" {
+  var chooser = trained()
+  if each(true, false) { chooser.mark_down(2) }
+  choice = chooser.choose("cart", written, each(0, 0.5)) catch e {
+    e.safest else panic("two are up")
+  }
+
+  write = chooser.follow_write("cart", written + 1ms)
+  for replica in 0..3 { chooser.record_arrival(write, replica, written + 1ms) }
+  chooser.record_write_by("basket", written, [0, 2])
+  chooser.record_audit(choice, [2, 0])
+  expect chooser.cart_holders() == [1]
+  expect chooser.holders("basket", written) == [0, 2]
+
+  chooser.record_arrival(write, 0, written + 4ms)
+  expect chooser.cart_holders(3ms) == [1]
+  expect chooser.cart_holders(4ms) == [0, 1]
+
+  expect chooser.record_audit(choice, [0, 1, 2]) fails QuorumWasStale {}
+  expect chooser.cart_holders() == []
+}
+
+test "an audit of a strict read, or one that names an unknown replica, ends no holding" {
+  var chooser = trained()
+  key = each("cart", "")
+  chooser.record_write_by(key, written, [0])
+  chooser.record_audit(chooser.choose_strict(), [0])
+  choice = chooser.choose(key, written, 0.02)
+  expect chooser.record_audit(choice, [0, 3]) fails UnknownReplica { replica: 3 }
+  expect chooser.holders(key, written) == [0]
 }
