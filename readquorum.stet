@@ -430,6 +430,7 @@ internal fn Chooser.lateness(self, key: [u8], now: Moment) -> Lateness {
 
   // A lost write is rare among writes, but it would spoil every read of its own key.
   for replica in @overdue(key, now) { lateness.assume_stale(replica) }
+  for replica in @holders(key, now) { lateness.assume_fresh(replica) }
   lateness
 }
 
@@ -442,7 +443,7 @@ fn Chooser.overdue(self, key: [u8], now: Moment) -> List<Replica> {
   @delays.overdue(key, Bounds { ..written, earliest: lost.acknowledged }, now) else lost.lacking
 }
 
-// The chance that these replicas are all stale, from the delays alone.
+// The chance that these replicas are all stale, before any margin.
 internal fn Chooser.estimate(self, lateness: Lateness, replicas: [Replica]) -> Risk {
   require replicas.size >= 1
 

@@ -119,10 +119,14 @@ test "a target that's out of reach fails, and offers the safest choice" {
 
 test "a replica that stops getting writes is soon passed over, even for an old key" {
   var chooser = trained()
-  expect chooser.choose("key 7", written, 0.015).replicas == [0]
+  chooser.record_write("unfollowed", start + 7s)
+  expect chooser.choose("unfollowed", written, 0.015).replicas == [0]
   write = chooser.follow_write("k", written)
   for replica in [1, 2] { chooser.record_arrival(write, replica, written) }
-  expect chooser.choose("key 7", written + 10ms, 0.015).replicas == [1]
+  expect chooser.choose("unfollowed", written + 10ms, 0.015).replicas == [1]
+
+  // It's still asked for a key that it holds.
+  expect chooser.choose("key 7", written + 10ms, 0.015).replicas == [0]
   expect chooser.record_arrival(write, 3, written) fails UnknownReplica { replica: 3 }
 }
 

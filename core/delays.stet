@@ -134,6 +134,9 @@ pub fn Lateness.assume_stale(edit self, replica: Replica) {
   _ = @lacked_by[replica].add_range(0, @judged)
 }
 
+// From here on, no set that has the replica is taken to have missed a write.
+pub fn Lateness.assume_fresh(edit self, replica: Replica) { @lacked_by[replica] = BitSet() }
+
 // The chance that all of these replicas lack a write. It supposes one more miss than was seen, so
 // it starts as certainty, and only gets as low as the number of writes can justify.
 pub fn Lateness.risk(self, replicas: [Replica]) -> Risk {

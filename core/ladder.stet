@@ -6,8 +6,8 @@
 import ./cluster { Replica }
 import ./risk { Risk }
 
-// The wait is in microseconds. The estimate comes from the delays alone, and the risk includes the
-// margin.
+// The wait is in microseconds. The estimate comes from the delays and the holders, and the risk
+// includes the margin.
 pub data Rung { replicas: List<Replica>, wait: Int, estimate: Risk, risk: Risk }
 
 // Goes through the options, quickest first, and keeps each that's safer than the last one that was

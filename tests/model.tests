@@ -1,7 +1,9 @@
 // Compares a Chooser with a slow model that keeps every report and tries every set of replicas.
 
 import random
-import readquorum { Choice, Chooser, Millionths, QuorumWasStale, Risk, Settings, Write }
+import readquorum {
+  Choice, Chooser, Millionths, QuorumWasStale, Risk, Settings, UnknownReplica, Write,
+}
 
 const most_replicas = 6
 const usual_write_window = 12
@@ -10,7 +12,16 @@ const audit_window = 5
 const keys = 5
 const start = Moment.epoch() + 1h
 
-type Written { key: Text, at: Moment, is_followed: Bool, arrivals: List<(Int, Moment)> = [] }
+// `reached` has the replicas that are said to have the write, unless that's been put in doubt
+// since.
+type Written {
+  key: Text,
+  at: Moment,
+  is_followed: Bool,
+  arrivals: List<(Int, Moment)> = [],
+  reached: List<(Int, Moment)> = [],
+}
+
 type Audited { age: Duration, estimate: Int, was_stale: Bool }
 
 // Risks and margins are in millionths.
@@ -84,6 +95,14 @@ fn Model.age(self, key: Str) -> Duration {
   max(@now - ((forgotten + @remembered(key) + [start]).max() else start), 0s)
 }
 
+fn Model.holders(self, key: Str) -> List<Int> {
+  own = @writes.filter(write => write.key == key)
+  last = own.max_by(write => write.at) else return []
+  if own.count(write => write.at == last.at) > 1 or last.at <= start { return [] }
+  if @writes[..@forgotten_count()].any(write => last.at <= write.at) { return [] }
+  Set.of(last.reached.filter(each => each.1 <= @now).map(each => each.0)).keys().sorted()
+}
+
 fn Model.add_write(edit self, take write: Written) {
   is_followed = write.is_followed
   @writes.push(write)
@@ -134,10 +153,12 @@ fn Model.estimate(self, key: Str, set: [Int]) -> Int {
     lost.all(write => write.delay(replica) is not none)
   })
 
+  has_holder = @holders(key).any(replica => set.has(replica))
   var judged = 0, missed = 0
   for at, write in recent {
     if 2 * at < recent.size or @now - write.at >= age or @now - write.at >= longest {
       judged += 1
+      if has_holder { continue }
       if not useful.any(replica => write.delay(replica) is some(delay) and delay <= age) {
         missed += 1
       }
@@ -208,7 +229,7 @@ fn step(
 ) {
   replica = rng.below(model.replicas)
   key = "key {rng.below(keys)}"
-  match rng.below(22) {
+  match rng.below(23) {
     0..=2 => model.now += rng.below(4) * 1ms
     3..=5 => {
       at = write_time(model.now, edit rng)
@@ -222,6 +243,7 @@ fn step(
       arrived = model.now - rng.below(3) * 1ms
       chooser.record_arrival(handle.write, replica, arrived)
       model.writes[handle.at].arrivals.push((replica, arrived))
+      model.writes[handle.at].reached.push((replica, arrived))
       model.end_losses()
     }
     15..=17 => {
@@ -231,6 +253,10 @@ fn step(
     }
     18 if rng.chance(0.4) => {
       chooser.mark_down(replica)
+      if not model.down.has(replica) {
+        for edit write in model.writes { write.reached.retain(each => each.0 != replica) }
+      }
+
       model.down.add(replica)
     }
     18 => {
@@ -242,6 +268,20 @@ fn step(
       at = write_time(model.now, edit rng)
       chooser.record_write(key, at)
       model.add_write(Written { key, at, is_followed: false })
+    }
+    20 => {
+      at = write_time(model.now, edit rng)
+      named = List.filled_by(rng.below(4), _ => rng.below(model.replicas))
+      if rng.chance(0.2) {
+        expect chooser.record_write_by(key, at, named + [model.replicas]) fails UnknownReplica {
+          ..,
+        }
+
+        model.add_write(Written { key, at, is_followed: false })
+      } else {
+        chooser.record_write_by(key, at, named)
+        model.add_write(Written { key, at, is_followed: false, reached: named.map(n => (n, at)) })
+      }
     }
     else => audit(edit chooser, edit model, key, edit rng)
   }
@@ -281,6 +321,10 @@ fn audit(edit chooser: Chooser, edit model: Model, key: Str, edit rng: random.Rn
   // Nothing says which of two sets of the same wait and size goes on trial.
   if outcomes.any(outcome => outcome != outcomes[0]) { return }
   model.audits.extend(outcomes.first_items(1))
+  for edit write in model.writes {
+    if write.key == key and not is_strict { write.reached.retain(each => not stale.has(each.0)) }
+  }
+
   if model.is_quorum(Set.of(stale).keys()) {
     expect chooser.record_audit(choice, stale) fails QuorumWasStale {}
   } else {
@@ -295,6 +339,8 @@ type Weighed { size: Int, wait: Int, risk: Int, estimate: Int }
 
 // Tries each target at which the answer could change, from the highest down.
 fn check_choices(chooser: Chooser, model: Model, key: Str) {
+  expect chooser.holders(key, model.now) == model.holders(key)
+
   sets = model.askable_sets()
   weighed = sets.map(set => Weighed {
     size: set.size,

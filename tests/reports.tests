@@ -130,7 +130,7 @@ test "a write that was late to one replica doesn't excuse another" {
   _ = store.follow("late", [20ms, 10m, 0ms])
   store.now += 10m
   _ = store.lose_write("cart")
-  expect store.answer("cart", each(20ms, 9m), 0.02) == ([1], 0.01)
+  expect store.answer("cart", each(20ms, 9m), 0.02) == ([1], 0.005)
 }
 
 test "a replica is overdue from its own longest delay on, whatever the others took" (seed: u32) {
