@@ -57,7 +57,24 @@ pub fn write_never_seems_older(
   chooser.lateness(key, now).age <= max(now - acknowledged, 0s)
 }
 
-// Whatever an audit finds, it leaves the estimates alone, and no risk is put below its estimate.
+pub fn holders_never_raise_an_estimate(
+  chooser: Chooser,
+  key: [u8],
+  now: Moment,
+  replicas: [Replica],
+) -> Bool {
+  require replicas.size >= 1
+
+  claim result
+
+  lateness = chooser.lateness(key, now)
+  helped = chooser.estimate(lateness, chooser.holders(key, now), replicas)
+  unhelped = chooser.estimate(lateness, [], replicas)
+  helped <= unhelped and (helped == 0) == (unhelped == 0)
+}
+
+// Whatever an audit finds, no risk is put below the estimate from before it. An estimate only
+// changes if its set has a holder that the audit found stale.
 pub fn audit_never_lowers_an_estimate(
   edit chooser: Chooser,
   audited: Choice,
@@ -68,10 +85,14 @@ pub fn audit_never_lowers_an_estimate(
 ) -> Bool {
   claim result
 
-  before = chooser.lateness(key, now)
+  lateness = chooser.lateness(key, now)
+  holders = chooser.holders(key, now)
   chooser.record_audit(audited, stale) catch _ {}
   choice = choice_or_safest(chooser, key, now, target) else return true
-  choice.risk >= chooser.estimate(before, choice.replicas)
+  before = chooser.estimate(lateness, holders, choice.replicas)
+  after = chooser.estimate(chooser.lateness(key, now), chooser.holders(key, now), choice.replicas)
+  has_lost_holder = choice.replicas.any(replica => holders.has(replica) and stale.has(replica))
+  choice.risk >= after >= before and (after == before or has_lost_holder)
 }
 
 // If the lower target can be met, so can the higher one.

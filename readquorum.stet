@@ -275,6 +275,17 @@ pub fn Chooser.record_audit(edit self, choice: Choice, stale: [Replica])
 
   claim identical(self, Chooser { ..old self, audits: @audits, holdings: @holdings })
   claim @audits.window == old @audits.window
+  claim every key: List<u8> {
+    every replica: Replica {
+      @holdings.since(key, replica)
+        == if are_known and choice.key == key and stale.has(replica) {
+          none
+        } else {
+          (old @holdings).since(key, replica)
+        }
+    }
+  }
+
   claim if not are_known {
     fails UnknownReplica
   } else if @cluster.count_outside(stale) < @cluster.write_quorum {
@@ -331,7 +342,7 @@ pub fn Chooser.choose(self, key: [u8], now: Moment, target: Risk) -> Choice fail
   claim if succeeds { @is_sound(result) }
   claim if succeeds {
     result.risk == risk.with_margin(
-      @estimate(@lateness(key, now), result.replicas),
+      @estimate(@lateness(key, now), @holders(key, now), result.replicas),
       @margin_at(@age(key, now)),
     )
   }
@@ -345,7 +356,7 @@ pub fn Chooser.choose(self, key: [u8], now: Moment, target: Risk) -> Choice fail
   // quorum, that's the set that was asked.
   claim if succeeds and result.on_trial is some(Trial { rung, age }) {
     0 < rung.estimate <= target
-      and rung.estimate == @estimate(@lateness(key, now), rung.replicas)
+      and rung.estimate == @estimate(@lateness(key, now), @holders(key, now), rung.replicas)
       and age == @age(key, now)
   }
 
@@ -402,15 +413,16 @@ internal fn Chooser.options(self, key: [u8], now: Moment) -> List<Rung> {
   }
 
   claim every option in result {
-    option.estimate == @estimate(@lateness(key, now), option.replicas)
+    option.estimate == @estimate(@lateness(key, now), @holders(key, now), option.replicas)
       and option.risk == risk.with_margin(option.estimate, @margin_at(@age(key, now)))
   }
 
   lateness = @lateness(key, now)
+  holders = @holders(key, now)
   margin = @margin_at(lateness.age)
   candidates.ranked(@cluster, @latencies, @search_width).map(candidate => {
     replicas = candidate.replicas
-    estimate = @estimate(lateness, replicas)
+    estimate = @estimate(lateness, holders, replicas)
     Rung { replicas, wait: candidate.wait, estimate, risk: risk.with_margin(estimate, margin) }
   })
 }
@@ -430,7 +442,6 @@ internal fn Chooser.lateness(self, key: [u8], now: Moment) -> Lateness {
 
   // A lost write is rare among writes, but it would spoil every read of its own key.
   for replica in @overdue(key, now) { lateness.assume_stale(replica) }
-  for replica in @holders(key, now) { lateness.assume_fresh(replica) }
   lateness
 }
 
@@ -443,11 +454,30 @@ fn Chooser.overdue(self, key: [u8], now: Moment) -> List<Replica> {
   @delays.overdue(key, Bounds { ..written, earliest: lost.acknowledged }, now) else lost.lacking
 }
 
-// The chance that these replicas are all stale, before any margin.
-internal fn Chooser.estimate(self, lateness: Lateness, replicas: [Replica]) -> Risk {
+// The chance that these replicas are all stale, before any margin. Even a holder may lack a write
+// that hasn't been reported yet.
+internal fn Chooser.estimate(
+  self,
+  lateness: Lateness,
+  holders: [Replica],
+  replicas: [Replica],
+) -> Risk {
   require replicas.size >= 1
 
-  if replicas.size >= @cluster.read_quorum() { 0 } else { lateness.risk(replicas) }
+  claim (result == 0) == (replicas.size + @cluster.write_quorum > @cluster.is_up.size)
+
+  // With a holder, it's 1 / (judged + 1), rounded up. Without one, it's as the delays say.
+  claim if result > 0 {
+    if any replica in replicas { holders.has(replica) } {
+      (result.units - 1) * (lateness.judged + 1) < 1_000_000 <= result.units * (lateness.judged + 1)
+    } else {
+      result == lateness.risk(replicas)
+    }
+  }
+
+  if replicas.size >= @cluster.read_quorum() { return 0 }
+  if replicas.any(replica => holders.has(replica)) { return lateness.least_risk() }
+  lateness.risk(replicas)
 }
 
 fn choice_of(rung: Rung, take tried: Rung?, key: [u8], age: Duration) -> Choice {

@@ -31,7 +31,7 @@ pub type Delays {
 } where window >= 1
 
 // How many writes were judged at one age, and which of them each replica still lacked by then.
-pub type Lateness { pub readonly age: Duration, judged: Size, lacked_by: List<BitSet> }
+pub type Lateness { pub readonly age: Duration, pub readonly judged: Size, lacked_by: List<BitSet> }
 
 pub fn Delays.new(replicas: Size, window: Int) -> Delays {
   require window >= 1
@@ -134,15 +134,15 @@ pub fn Lateness.assume_stale(edit self, replica: Replica) {
   _ = @lacked_by[replica].add_range(0, @judged)
 }
 
-// From here on, no set that has the replica is taken to have missed a write.
-pub fn Lateness.assume_fresh(edit self, replica: Replica) { @lacked_by[replica] = BitSet() }
+// The risk of replicas that missed none of the judged writes.
+pub fn Lateness.least_risk(self) -> Risk { risk.from_ratio(1, @judged + 1) }
 
 // The chance that all of these replicas lack a write. It supposes one more miss than was seen, so
 // it starts as certainty, and only gets as low as the number of writes can justify.
 pub fn Lateness.risk(self, replicas: [Replica]) -> Risk {
   require replicas.size >= 1
 
-  claim result > 0
+  claim result >= @least_risk() > 0
   claim result.units * (@judged + 1) >= 1_000_000
 
   var missed = copy @lacked_by[replicas[0]]

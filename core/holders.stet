@@ -19,6 +19,9 @@ pub fn Holders.new(replicas: Size) -> Holders { Holders { replicas } }
 
 // Returns a key's holders in order of number.
 pub fn Holders.of(self, key: [u8], now: Moment) -> List<Replica> {
+  claim every replica: Replica { result.has(replica) == @holds(key, replica, now) }
+  claim every later in 1..result.size { result[later - 1] < result[later] }
+
   held = @by_key.get(key) else return []
   var holders = List<Replica>()
   for replica, since in held.since {
@@ -66,4 +69,14 @@ pub fn Holders.end_all(edit self, replica: Replica) {
 pub fn Holders.drop_forgotten(edit self, last_writes: LastWrites) {
   @by_key.retain((_, held) => held.acknowledged > last_writes.horizon)
   @key_of.retain((_, key) => @by_key.has(key))
+}
+
+// The time from which a replica holds a key, if it does.
+pub spec fn Holders.since(self, key: [u8], replica: Replica) -> Moment? {
+  held = try @by_key.get(key)
+  if 0 <= replica < held.since.size { held.since[replica] } else { none }
+}
+
+pub spec fn Holders.holds(self, key: [u8], replica: Replica, now: Moment) -> Bool {
+  @since(key, replica) is some(at) and at <= now
 }
