@@ -88,6 +88,10 @@ pub fn audit_never_lowers_an_estimate(
   lateness = chooser.lateness(key, now)
   holders = chooser.holders(key, now)
   chooser.record_audit(audited, stale) catch _ {}
+  prove identical(chooser.lateness(key, now), lateness)
+  spec left = chooser.holders(key, now)
+  prove every replica in left { holders.has(replica) }
+  prove every replica in holders { left.has(replica) or stale.has(replica) }
   choice = choice_or_safest(chooser, key, now, target) else return true
   before = chooser.estimate(lateness, holders, choice.replicas)
   after = chooser.estimate(chooser.lateness(key, now), chooser.holders(key, now), choice.replicas)

@@ -8,6 +8,7 @@ import ./core/audits { Audit, Audits }
 import ./core/candidates
 import ./core/cluster { Cluster }
 import ./core/delays { Delays, Lateness }
+import ./core/history { Arrival, Followed, History, Named, Written }
 import ./core/holders { Holders }
 import ./core/ladder { Rung }
 import ./core/last_writes { Bounds, LastWrites }
@@ -118,8 +119,14 @@ pub type Chooser {
   latencies: Latencies,
   audits: Audits,
   search_width: Size,
+  history: ProofOnly<History> = proof_only(History {}),
 }
   claim @lost_writes.are_remembered_by(@last_writes)
+  claim @holdings.agree_with(@last_writes)
+  claim @holdings.follow_from(@history)
+  claim every write in @history.writes { write.acknowledged <= @last_writes.latest(write.key) }
+  claim every followed in @history.followed { @delays.has_issued(followed.write) }
+  claim @history.followed.all_distinct(followed => followed.write)
   claim every pub method { @cluster.write_quorum == old @cluster.write_quorum }
   claim every pub method { @last_writes.capacity == old @last_writes.capacity }
   claim every pub method except [mark_down, mark_up] { @cluster.is_up == old @cluster.is_up }
@@ -173,6 +180,16 @@ pub fn Chooser.mark_down(edit self, replica: Replica) fails UnknownReplica {
   }
 
   claim if fails { @cluster.is_up == old @cluster.is_up }
+  claim every key: List<u8> {
+    every other: Replica {
+      @holdings.since(key, other)
+        == if succeeds and other == replica and (old @cluster.is_up)[replica] {
+          none
+        } else {
+          (old @holdings).since(key, other)
+        }
+    }
+  }
 
   @check_exists(replica)
   if @cluster.is_up[replica] { @holdings.end_all(replica) }
@@ -200,6 +217,19 @@ pub fn Chooser.mark_up(edit self, replica: Replica) fails UnknownReplica {
 pub fn Chooser.record_write(edit self, key: [u8], acknowledged: Moment) {
   claim @last_write(key) >= acknowledged
 
+  // A key loses its holders to a write that's no earlier than its last, or to forgetting.
+  claim every other: List<u8> {
+    every replica: Replica {
+      @holdings.since(other, replica)
+        == if (other == key and acknowledged >= (old self).last_write(key))
+            or @last_write(other) <= @last_writes.horizon {
+              none
+            } else {
+              (old @holdings).since(other, replica)
+            }
+    }
+  }
+
   has_forgotten = @last_writes.record(key, acknowledged)
   if has_forgotten {
     @lost_writes.drop_forgotten(@last_writes)
@@ -208,6 +238,8 @@ pub fn Chooser.record_write(edit self, key: [u8], acknowledged: Moment) {
 
   @lost_writes.record_write(key, acknowledged)
   @holdings.record_write(key, acknowledged)
+  @history =
+    proof_only(History { ..@history, writes: @history.writes + [Written { key, acknowledged }] })
 }
 
 // Reports a write whose arrivals won't be reported, and the replicas that acknowledged it. If one
@@ -215,15 +247,32 @@ pub fn Chooser.record_write(edit self, key: [u8], acknowledged: Moment) {
 pub fn Chooser.record_write_by(edit self, key: [u8], acknowledged: Moment, replicas: [Replica])
     fails UnknownReplica {
   claim @last_write(key) >= acknowledged
+  claim succeeds == every replica in replicas { 0 <= replica < @cluster.is_up.size }
+  claim if acknowledged > max((old self).last_write(key), @last_writes.horizon) {
+    every replica: Replica {
+      @holdings.since(key, replica)
+        == if succeeds and replicas.has(replica) { acknowledged } else { none }
+    }
+  }
 
   is_last = @record_and_compare(key, acknowledged)
   for replica in replicas { @check_exists(replica) }
   if is_last { @holdings.keep(key, none, acknowledged, replicas) }
+  @history = proof_only(
+    History { ..@history, named: @history.named + [Named { key, acknowledged, replicas }] }
+  )
 }
 
 // Records a write, and returns true if it's known to be later than all of its key's others. Making
 // room for it may forget a write that's as late, so the horizon is looked at afterward.
 fn Chooser.record_and_compare(edit self, key: [u8], acknowledged: Moment) -> Bool {
+  claim result == (acknowledged > max((old self).last_write(key), @last_writes.horizon))
+  claim if result {
+    @last_write(key) == acknowledged
+      and not @holdings.has(key)
+      and @history.is_last(key, acknowledged)
+  }
+
   previous = @last_writes.latest(key)
   @record_write(key, acknowledged)
   acknowledged > max(previous, @last_writes.horizon)
@@ -238,6 +287,9 @@ pub fn Chooser.follow_write(edit self, key: [u8], acknowledged: Moment) -> Write
   (write, departed) = @delays.follow(key, acknowledged)
   if take departed is some(oldest) { @lost_writes.record(oldest, @last_writes) }
   if is_last { @holdings.keep(key, write, acknowledged, []) }
+  @history = proof_only(
+    History { ..@history, followed: @history.followed + [Followed { write, key, acknowledged }] }
+  )
   write
 }
 
@@ -255,6 +307,9 @@ pub fn Chooser.record_arrival(edit self, write: Write, replica: Replica, at: Mom
   @delays.record_arrival(write, replica, at)
   @lost_writes.record_arrival(write, replica)
   @holdings.record_arrival(write, replica, at)
+  @history = proof_only(
+    History { ..@history, arrivals: @history.arrivals + [Arrival { write, replica, at }] }
+  )
 }
 
 // Reports how long one replica took to answer a read. If it timed out, report the time spent.
@@ -316,7 +371,12 @@ pub fn Chooser.record_audit(edit self, choice: Choice, stale: [Replica])
 
 // Lists the replicas that are known to have the key's last write at this time, in order of number,
 // whether they're up or down.
-pub fn Chooser.holders(self, key: [u8], now: Moment) -> List<Replica> { @holdings.of(key, now) }
+pub fn Chooser.holders(self, key: [u8], now: Moment) -> List<Replica> {
+  claim every replica in result { @history.vouches_for(key, replica, now) }
+  claim result.is_empty() or @last_write(key) > @last_writes.horizon
+
+  @holdings.of(key, now)
+}
 
 // The margin of all audits together, which is the least that any read takes. It's 1 unless they
 // found more than was predicted.

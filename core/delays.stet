@@ -41,9 +41,18 @@ pub fn Delays.new(replicas: Size, window: Int) -> Delays {
 
 // Also returns the write that this one pushed out of the window, if there is one.
 pub fn Delays.follow(edit self, key: [u8], acknowledged: Moment) -> (Write, Departed?) {
+  claim @has_issued(result.0) and not (old self).has_issued(result.0)
+  claim every write: Write {
+    if (old self).has_issued(write) { @has_issued(write) }
+  }
+
   departed = if @writes.size == @window { @remove_oldest() } else { none }
   @writes.push_back(Followed { key, acknowledged, delays: List.filled(@replicas, none) })
   (Write { serial: @first_serial + @writes.size - 1 }, departed)
+}
+
+pub spec fn Delays.has_issued(self, write: Write) -> Bool {
+  write.serial < @first_serial + @writes.size
 }
 
 fn Delays.remove_oldest(edit self) -> Departed? {

@@ -2,6 +2,7 @@
 
 import ./cluster { Replica }
 import ./delays { Write }
+import ./history { Arrival, Followed, History }
 import ./last_writes { LastWrites }
 
 // A key's last write, and the time from which each replica has it, where that's known. There's no
@@ -14,6 +15,7 @@ pub type Holders {
   // An arrival only names its write, so this finds the key.
   key_of: Map<Write, List<u8>> = Map(),
 }
+  claim every write, key in @key_of { @by_key.get(key)?.write == write }
 
 pub fn Holders.new(replicas: Size) -> Holders { Holders { replicas } }
 
@@ -42,8 +44,27 @@ pub fn Holders.record_write(edit self, key: [u8], acknowledged: Moment) {
 
 // Keeps a write that's known to be its key's last, with any replicas that are named as having it.
 pub fn Holders.keep(edit self, key: [u8], write: Write?, acknowledged: Moment, by: [Replica]) {
+  proved require not @has(key)
+
+  claim every other: List<u8> {
+    other == key or identical(@by_key.get(other), (old @by_key).get(other))
+  }
+
+  claim @by_key.get(key) is some(held) and held.write == write and held.acknowledged == acknowledged
+  claim every replica: Replica {
+    @since(key, replica) == if by.has(replica) { acknowledged } else { none }
+  }
+
   var since = List<Moment?>.filled(@replicas, none)
-  for replica in by { since[replica] = acknowledged }
+  for done, replica in by {
+    invariant every other in by[..done] { 0 <= other < since.size }
+    invariant every other, at in since {
+      at == if by[..done].has(other) { acknowledged } else { none }
+    }
+
+    since[replica] = acknowledged
+  }
+
   @by_key[key] = Held { write, acknowledged, since }
   if write is some(followed) { @key_of[followed] = key }
 }
@@ -57,6 +78,17 @@ pub fn Holders.record_arrival(edit self, write: Write, replica: Replica, at: Mom
 
 // Ends these replicas' holdings of one key. The write is kept, so that it can arrive again.
 pub fn Holders.end(edit self, key: [u8], replicas: [Replica]) {
+  claim every other: List<u8> {
+    every replica: Replica {
+      @since(other, replica)
+        == if other == key and replicas.has(replica) {
+          none
+        } else {
+          (old self).since(other, replica)
+        }
+    }
+  }
+
   edit held = @by_key.get(key) else return
   for replica in replicas { held.since[replica] = none }
 }
@@ -79,4 +111,46 @@ pub spec fn Holders.since(self, key: [u8], replica: Replica) -> Moment? {
 
 pub spec fn Holders.holds(self, key: [u8], replica: Replica, now: Moment) -> Bool {
   @since(key, replica) is some(at) and at <= now
+}
+
+pub spec fn Holders.has(self, key: [u8]) -> Bool { @by_key.has(key) }
+
+// Each write that's kept is its key's last, and later than all that have been forgotten.
+pub spec fn Holders.agree_with(self, last_writes: LastWrites) -> Bool {
+  every key, held in @by_key {
+    held.acknowledged == last_writes.latest(key) and held.acknowledged > last_writes.horizon
+  }
+}
+
+// Each write that's kept is the latest that was reported, and each holding comes from a report of
+// it.
+pub spec fn Holders.follow_from(self, history: History) -> Bool {
+  every key, held in @by_key {
+    history.is_last(key, held.acknowledged) and held.was_reported(key, history)
+  }
+}
+
+spec fn Held.was_reported(self, key: List<u8>, history: History) -> Bool {
+  if @write is some(write) {
+    history.followed.has(Followed { write, key, acknowledged: @acknowledged })
+      and every replica, since in @since {
+        if since is some(at) { history.arrivals.has(Arrival { write, replica, at }) }
+      }
+  } else {
+    any named in history.named {
+      named.key == key and named.acknowledged == @acknowledged and every replica, since in @since {
+        since is none or (since == @acknowledged and named.replicas.has(replica))
+      }
+    }
+  }
+}
+
+// However many writes are reported, neither map outgrows the keys that are remembered.
+pub proof fn memory_is_bounded(holders: Holders, last_writes: LastWrites) {
+  require holders.agree_with(last_writes)
+
+  claim holders.key_of.size <= holders.by_key.size <= 2 * last_writes.capacity
+
+  pigeonhole(holders.by_key.keys(), key => key, last_writes.keys())
+  pigeonhole(holders.key_of.values(), key => key, holders.by_key.keys())
 }

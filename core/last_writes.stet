@@ -42,6 +42,12 @@ pub spec fn LastWrites.keys(self) -> [List<u8>] { @newer.keys() + @older.keys() 
 // Writes may be reported in any order. Returns true if it dropped a generation of keys.
 pub fn LastWrites.record(edit self, key: [u8], at: Moment) -> ignorable Bool {
   claim @latest(key) >= at
+  claim every other: List<u8> {
+    @latest(other)
+      == max(@horizon, max((old self).latest(other), if other == key { at } else { @horizon }))
+  }
+
+  claim @horizon >= old @horizon and (result or @horizon == old @horizon)
   claim every other: List<u8> { @latest(other) >= (old self).latest(other) }
 
   is_full = @newer.size == @capacity and not @newer.has(key)
@@ -53,7 +59,7 @@ pub fn LastWrites.record(edit self, key: [u8], at: Moment) -> ignorable Bool {
 
 fn LastWrites.forget_older(edit self) {
   claim @newer.size == 0 and @capacity == old @capacity
-  claim every key: List<u8> { @latest(key) >= (old self).latest(key) }
+  claim every key: List<u8> { @latest(key) == max((old self).latest(key), @horizon) }
 
   for _, at in @older { @horizon = max(@horizon, at) }
   @older = replace(edit @newer, Map())
