@@ -26,20 +26,24 @@ fn filled(replicas: Size) -> Chooser {
 fn main() {
   for replicas in [3, 5, 9, 25] {
     began = Clock.monotonic()
-    chooser = filled(replicas)
+    var chooser = filled(replicas)
     per_write = (Clock.monotonic() - began).micros() * 1000 / writes
     Console.print("{replicas} replicas: {per_write} ns to report a write, its arrivals and a read")
 
-    for age in [5ms, 1s] {
+    chooser.record_write("unheld", start + (writes - 1) * 1ms)
+    for (key, age) in [("unheld", 5ms), ("unheld", 1s), ("key {writes - 1}", 5ms)] {
       now = start + (writes - 1) * 1ms + age
       var asked = 0
       began_choices = Clock.monotonic()
       for n in 0..choices {
-        asked += chooser.choose("key {writes - 1}", now + n * 1us, 0.01).replicas.size
+        asked += chooser.choose(key, now + n * 1us, 0.01).replicas.size
       }
 
       per_choice = (Clock.monotonic() - began_choices).micros() / choices
-      Console.print("  {per_choice} µs to choose {asked / choices} of them, {age} after a write")
+      holders = chooser.holders(key, now).size.with_noun("holder", "holders")
+      Console.print(
+        "  {per_choice} µs to choose {asked / choices}, {age} after a write with {holders}"
+      )
     }
   }
 }
