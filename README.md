@@ -18,11 +18,20 @@ fn main() {
     for replica, delay in [20ms, 0ms, 0ms] { chooser.record_arrival(write, replica, now + delay) }
   }
 
+  // Nothing is known of where this write is, so its reads go by those delays.
+  now += 1s
+  chooser.record_write("cart", now)
   soon = chooser.choose("cart", now + 5ms, 0.01)
   later = chooser.choose("cart", now + 50ms, 0.01)
   Console.print("{soon.replicas} at {soon.risk}")    // [1] at 0.005000
   Console.print("{later.replicas} at {later.risk}")  // [0] at 0.005000
   Console.print("{chooser.choose_strict().replicas}")  // [0, 1]
+
+  // Straight after a write, a read can go to one of the replicas that acknowledged it.
+  chooser.record_write_by("basket", now, [0, 2])
+  at_once = chooser.choose("basket", now, 0.01)
+  Console.print("{chooser.holders("basket", now)}")  // [0, 2]
+  Console.print("{at_once.replicas} at {at_once.risk}")  // [0] at 0.005000
 
   // A full comparison finds that replica 0 was stale after all.
   chooser.record_audit(later, [0])
@@ -40,35 +49,52 @@ Ask all the replicas in a choice at once, and use the newest answer. demo/main.s
 | `follow_write(key, acknowledged)` | Reports a write, and returns a handle for its arrivals. |
 | `record_arrival(write, replica, at)` | Reports when that write reached a replica. Report the ones that acknowledged it too. |
 | `record_write(key, acknowledged)` | Reports a write without following it. |
+| `record_write_by(key, acknowledged, replicas)` | Does the same, and names the replicas that acknowledged it, which then hold the key. Repeats and an empty list are fine. If one is unknown, it fails with `UnknownReplica`, and the write is still recorded, as if it had named nobody. |
+| `holders(key, now)` | Lists the replicas that hold the key at that time, in order of number, whether they're up or down. |
 | `record_read(replica, took)` | Reports how long one replica took to answer, or to time out. |
-| `record_audit(choice, stale)` | Reports which replicas were stale, when all that are up were asked at the time of a choice. It fails with `QuorumWasStale` if it lists a read quorum of different replicas, up or down, whatever the choice was. That means that the store broke its write quorum. The audit is still counted. |
-| `mark_down(replica)`, `mark_up(replica)` | Leaves a replica out of all choices, or brings it back. One that was down loses its read times, and counts as never timed. Marking up one that's already up changes nothing. |
+| `record_audit(choice, stale)` | Reports which replicas were stale, when all that are up were asked at the time of a choice. It fails with `QuorumWasStale` if it lists a read quorum of different replicas, up or down, whatever the choice was. That means that the store broke its write quorum. The audit is still counted. Unless the read was strict, the stale replicas no longer hold its key. |
+| `mark_down(replica)`, `mark_up(replica)` | Leaves a replica out of all choices, or brings it back. Marking down one that's up ends all of its holdings. One that was down loses its read times, and counts as never timed. Marking up one that's already up changes nothing. |
 | `margin()` | Returns the factor by which all the audits together have raised the estimates. |
 | `margin_at(age)` | Returns the factor that a read takes when its key's last write is that old. It's at least `margin()`. |
 
 ## How it chooses
 - **The estimate** for a set of replicas is the share of recent writes that none of them had at the age of the key's last write, counting one extra miss. So it starts at 1, and reads go to a quorum until enough is known. A quorum's risk is 0.
+- **A holder** is a replica that you've reported to have a key's last write. It holds the key from the time of its earliest arrival, even if the write has left the window, or from the acknowledgment for `record_write_by`. A set short of a quorum that has one is estimated as if it had missed none of the writes that were judged, which is 1 / (judged + 1). That's never 0, since there may be a write that you haven't reported yet.
+- **A holding ends** when the key has a write that was acknowledged later, or a second one at the same time, however it's reported. It also ends when the replica is marked down from being up, or an audit of an ordinary read of that key finds it stale. After those last two, a new report of the write's arrival makes it a holder again. Nobody holds a key whose last write is no later than the start, or than any write that's been forgotten.
 - **A replica is overdue** with a key's last write if no arrival has been reported for it, and the write is at least as old as that replica's own longest delay in the window, or at once if it has none above 0. It's then taken to be stale for that key, until the arrival is reported or the key has a later write. Only a followed write can be overdue.
 - **A lost write** is a key's last write that leaves the window before it has reached every replica. Each that lacks it is taken to be stale for that key, until its arrival is reported, however late, or the key has a later write, followed or not. That's only sure to be remembered while the key is among the latest `key_window` writes.
 - **The risk** is the estimate times the read's margin, which rises when audits find more stale reads than were estimated.
-- **The margin** is worked out from all audits, and again for each limit of 1 ms, 10 ms, 100 ms, 1 s, 10 s and 100 s, from the audits whose key was at most that old at the time of the choice. A read takes the highest of the first and those of the limits that its own key's age is at or under. A few keys that are always stale can still hide among clean ones of their age.
+- **The margin** is worked out from all audits, and again for each limit of 1 ms, 10 ms, 100 ms, 1 s, 10 s and 100 s, from the audits whose key was at most that old at the time of the choice. A read takes the highest of the first and those of the limits that its own key's age is at or under. A few keys that are always stale can still hide among clean ones of their age. The audit of a forgotten or never-written key keeps the age that its read was judged by, which may be far under its real age. So its clean audits can lower the margin of a limit that it's really over. That matters soon after the start, or when `key_window` writes take less than 100 s.
 - **The expected wait** is the mean time until the slowest of the set answers, from each replica's recent reads.
 - **The choice** is the quickest set that meets the target and is no smaller than the choice for any higher target. With more than `search_width` replicas up, not every set is weighed.
 
 | Setting | Default | What it limits |
 |-|-|-|
 | `write_window` | 2,000 | The followed writes that are kept. A target below 1 / (write_window + 1) always takes a quorum. |
-| `key_window` | 100,000 | The latest writes whose keys are sure to be remembered, along with their lost writes. No key is taken to be older than the latest write that was forgotten, or than the start. |
+| `key_window` | 100,000 | The latest writes whose keys are sure to be remembered, along with their holders and lost writes. No key is taken to be older than the latest write that was forgotten, or than the start. |
 | `read_window` | 64 | The reads that are kept for each replica. |
 | `audit_window` | 1,000 | The audits that set the margins. |
 | `search_width` | 8 | The quickest replicas of which every combination is weighed. A slower one is only asked together with all that are quicker. |
 
-With those defaults, bench/main.stet measured 20 to 40 µs for a choice among 3 or 5 replicas, and up to 0.4 ms among 25. An audit takes about 25 µs. If every write is lost and each has a new key, a Chooser of 3 replicas levels off at about 65 MB, and once in every `key_window` writes, a call takes up to 50 ms to drop the oldest.
+With those defaults, bench/main.stet measured 10 to 20 µs for a choice among 3 or 5 replicas, and about 0.2 ms among 25, with or without a holder. An audit takes 25 to 40 µs. Marking a replica down visits every key that can have holders, which takes about 1 ms.
+
+Holders cost time and memory for each key whose last write was followed or came through `record_write_by`. This is where a Chooser levels off when every write has a new, short key. Once in every `key_window` writes, a call pauses to drop the oldest.
+
+| How the writes are reported | Replicas | A write and its arrivals | Memory | Longest pause |
+|-|-|-|-|-|
+| `record_write`, so there are no holders | 3 | 0.05 µs | 17 MB | 1 ms |
+| `record_write_by` | 3 | 0.2 µs | 55 MB | 5 ms |
+| Followed | 3 | 0.6 µs | 62 MB | 15 ms |
+| Followed | 25 | 1.8 µs | 110 MB | 20 ms |
+| Followed, and all lost | 3 | 1.1 µs | 110 MB | 50 ms |
+| Followed, and all lost | 25 | 2.3 µs | 155 MB | 50 ms |
 
 ## What it needs from you
 - Use one Chooser for each group of replicas that holds the same keys. Give a write's handle or a choice only to the Chooser that it came from, since another can't tell, and would learn the wrong thing.
 - Report every write as soon as it's acknowledged, even one from another process, and take all times from one clock. A write that the Chooser doesn't know of is only seen by strict reads for sure.
-- If `write_window` writes take less than several times the slowest delay, follow a random sample and use `record_write` for the rest. Otherwise late writes look lost, and reads ask more replicas than they need. The smaller the sample, the longer it takes to notice a replica that has stopped getting writes.
+- Holders rely on the write that's acknowledged last being the newest. If your store can order two writes of a key the other way, a holder may lack the one that wins. Report each write once, since a second report looks like a tie.
+- Only say that a replica has a write once it can serve it. A holder is trusted at once, so one that serves writes later than it says gives stale reads until audits raise the margin, and that can send reads of other holders to a quorum too.
+- If `write_window` writes take less than several times the slowest delay, follow a random sample and use `record_write_by` or `record_write` for the rest. Otherwise late writes look lost, and reads ask more replicas than they need. The smaller the sample, the longer it takes to notice a replica that has stopped getting writes.
 - Repair a replica before you mark it up, and report the arrivals. A write that it missed may be forgotten once `key_window` writes of other keys have been reported, and one that wasn't followed is never known to be missing.
 - Time every replica now and then, as by reporting an audit's reads too. Read times don't expire, so one that was slow once may otherwise never be chosen again, unless you mark it down and up.
 - A strict read relies on each acknowledged write staying on at least `write_quorum` of these replicas. Sloppy quorums and wiped disks break that.
@@ -78,17 +104,21 @@ These hold for every call that returns, whatever has been reported. Each says wh
 - **Strict reads.** A strict read shares a replica with any `write_quorum` replicas. It's refused exactly when fewer than a read quorum are up.
 - **Never fewer.** For the same key, time and reports, a lower target never gets fewer replicas, even counting `safest`, and a strict read never gets fewer than any target does.
 - **The list.** A choice, `safest` included, has at least one replica, no repeats and none that's marked down. `safest` asks all that are up. Only `mark_down` and `mark_up` change the marks, and marking up a replica that's already up changes nothing.
-- **The risk** that `choose` returns is at most the target, and is the estimate times `margin_at` the key's age, rounded up and at most 1. It's 0 exactly for a quorum, which shares a replica with any `write_quorum` replicas. `choose` is never refused while a quorum is up. The estimate itself is only tested.
+- **The risk** that `choose` returns is at most the target, and is the estimate times `margin_at` the key's age, rounded up and at most 1. It's 0 exactly for a quorum, which shares a replica with any `write_quorum` replicas. `choose` is never refused while a quorum is up. The estimate of a set with no holder, and how many writes are judged, are only tested.
 - **Last writes.** Every key starts as written at the start time. Reporting a write makes its key at least that recent, and no call makes any key seem older, even by forgetting it. So the age that `choose` asks an estimate for is never more than the time since any reported write of the key, or 0 for one in the future. That the estimate is right for that age is only tested.
-- **The margins.** `margin()` is the least, from 1 up, that would have predicted the stale reads in the latest `audit_window` audits that judged a set. That holds for all of them together, and for those with an estimate of at most 0.1, 0.01 and so on down to 0.00001. `margin_at(age)` is the least that also does so for the audits within each limit that `age` is at or under. An audit of a key that's over a limit leaves that limit's margin as it was, unless it pushes an audit within the limit out of the window. Only `record_audit` changes a margin. An audit changes no estimate, and no risk is below its estimate.
+- **The margins.** `margin()` is the least, from 1 up, that would have predicted the stale reads in the latest `audit_window` audits that judged a set. That holds for all of them together, and for those with an estimate of at most 0.1, 0.01 and so on down to 0.00001. `margin_at(age)` is the least that also does so for the audits within each limit that `age` is at or under. An audit of a key that's over a limit leaves that limit's margin as it was, unless it pushes an audit within the limit out of the window. Only `record_audit` changes a margin. An audit never lowers an estimate, and only raises that of a set with a holder that it found stale. No risk is below its estimate.
 - **Audits.** An audit of a choice that `choose` returned judges the replicas that were asked, by their estimate from before the margin, and keeps the key's age at the time of the choice. For a quorum, it judges a set whose estimate was above 0 and met the target, if any that was weighed did. That it's the quickest such set, and what an audit of `safest` judges, are only tested.
 - **A broken write quorum.** An audit fails with `QuorumWasStale` exactly when it leaves fewer than `write_quorum` replicas that aren't listed as stale, and it's still counted. If it names an unknown replica, it fails for that instead, and changes nothing.
 - **The wait.** If a set that was weighed meets the target, `choose` returns a slower one only when some higher target gets more replicas than that set has. Which sets are weighed, and their expected waits, are only tested.
 - **Lost writes.** However many there are, at most twice `key_window` are kept. An arrival leaves every other lost write as it was. That the right ones are kept, and that reads go around them, is only tested.
-- **Settings.** A new Chooser keeps each one as it was given. Only `audit_window` is proved to have its effect, and `key_window` to limit the lost writes.
+- **Holders.** A replica is only listed or used as a holder if it was reported to have, by that time, a write that's later than all of the key's other reported writes. That holds in any order of reports, whatever has been forgotten. The replicas named by `record_write_by` do hold the key, if that write is later than the key's others, the start and all that have been forgotten. That an arrival makes a holder, and that `key_window` writes are remembered, are only tested.
+- **What holders do.** A set short of a quorum that has a holder is estimated at 1 / (judged + 1), rounded up. Other sets' estimates are as they'd be with no holders. Holders never raise an estimate, or make one 0.
+- **What ends a holding.** Marking down a replica that's up ends its holdings and no others. An audit ends just those of the stale replicas, for the key that the choice carries, and none if it names an unknown replica. That a choice carries the right key, or none if it's strict, is only tested. Holders are kept for at most twice `key_window` keys.
+- **Settings.** A new Chooser keeps each one as it was given. Only `audit_window` is proved to have its effect, and `key_window` to limit the lost writes and the holders.
 
 ## What's only tested
-- The parts named above, that arrivals and read times are accepted and learned from, that a replica that comes back loses its read times, which replicas are overdue, that a strict read gets the quickest quorum, and that `OutOfReach` only comes when no set meets the target. tests/model.tests compares all of these with a slow model that keeps every report. It covers 1 to 6 replicas with every search width, small windows, forgotten keys, writes that are unfollowed, out of order or in the future, and audits of every kind of choice.
+- The parts named above, that arrivals and read times are accepted and learned from, that a replica that comes back loses its read times, which replicas are overdue, that a strict read gets the quickest quorum, and that `OutOfReach` only comes when no set meets the target. tests/model.tests compares all of these with a slow model that keeps every report. It covers 1 to 6 replicas with every search width, small windows, forgotten keys, holders, writes that are unfollowed, out of order or in the future, and audits of every kind of choice.
 - That no replica is trusted with a last write that it lacks, once that write has left the window. tests/lost_writes.tests checks reads against what really happened, with writes that tie or come out of order, for as long as `key_window` promises the key.
+- That every replica that was reported to have a key's last write holds it, for as long as no write that's as late can have been forgotten. tests/true_holders.tests checks that against all that was reported.
 - That stale answers really stay under the target, with and without a lag that only audits can see. That's tested on the demo's store. The risk is an estimate from the recent past, so it takes some writes or audits to catch up with a sudden change.
 - That no call panics, which tests/extremes.tests tries with calls in any order and extreme times. Indexes and sums that aren't proved are checked at run time.

@@ -41,8 +41,8 @@ pub data Settings {
   write_quorum: Int,
   // The followed writes that are kept. Short of a quorum, no risk is below 1 / (write_window + 1).
   write_window: Window = 2000,
-  // The latest writes whose keys are sure to be remembered, each with the replicas that never got
-  // its last write. Up to twice as many keys are kept.
+  // The latest writes whose keys are sure to be remembered, each with its holders and the replicas
+  // that never got its last write. Up to twice as many keys are kept.
   key_window: Window = 100_000,
   // The reads that are kept for each replica.
   read_window: Window = 64,
@@ -295,6 +295,7 @@ pub fn Chooser.follow_write(edit self, key: [u8], acknowledged: Moment) -> Write
 
 // Reports when a write reached a replica, including one that had it before the acknowledgment.
 // Report a repair too, however late, or the replica goes on being taken as stale for that key.
+// If this is the key's last write, the replica holds the key from `at` on.
 pub fn Chooser.record_arrival(edit self, write: Write, replica: Replica, at: Moment)
     fails UnknownReplica {
   claim every key: List<u8> {
