@@ -1,7 +1,7 @@
 # Notes
 
 ## Open questions
-- **Should a late report of an earlier write keep a key's holders for longer?** It keeps the key in `key_window`, which promises the holders. But it doesn't stop the key's last write from being forgotten, and nobody holds a key whose last write is no later than a forgotten one. Today that second rule wins, so the holders go with their write, and reads are only slower for it.
+- **Should the replica limit apply to strict reads?** The ticket says that a read asks at most that many replicas, and doesn't mention strict ones. Under a limit below a read quorum, a strict read could only keep to it by missing writes, or by being refused while enough replicas are up. Rule 1 forbids both, so today a strict read ignores the limit, and still asks a read quorum.
 
 ## Rules that must always hold
 1. A strict read of mine meets every acknowledged write, or is refused. It's refused only when too few replicas are up.
@@ -16,10 +16,14 @@
 10. Memory stays bounded by the settings, however many writes are lost or held.
 11. A replica is never taken to hold a key unless I reported that it has the latest of all that key's reported writes, in whatever order my reports came, and whatever has been forgotten.
 12. Holders never raise an estimate, or make one 0.
+13. While I've set a replica limit, an ordinary read never asks more replicas than that, and nor does the choice that's offered instead.
+14. A replica limit never changes a choice that's already within it.
+15. Setting, changing or lifting a replica limit loses nothing that's been learned.
 
 ## Other rules
 The owner has decided these:
-- If too few replicas are up to meet an ordinary read's target, the call fails, and offers `safest`.
+- If too few replicas are up to meet an ordinary read's target, or the replica limit allows too few, the call fails, and offers `safest`. That has as many replicas as the limit allows, or all that are up if they're fewer. Of the sets of that size that are weighed, it has the lowest estimate, and then the shortest expected wait. An audit of it judges those replicas.
+- A new Chooser has no replica limit. One under 1 is refused and changes nothing, and one above the number of replicas is fine. Sets over the limit aren't weighed, but an audit still compares every replica that's up.
 - "Never fewer" beats the lowest wait. If one slow, fresh replica meets a low target, and two quick ones meet a higher one, the low target gets two replicas.
 - The target is for each read, and not for reads on average, so the share of stale answers is usually well under it.
 - The search keeps its width, even where a set beyond the `search_width` quickest replicas would wait less.
@@ -27,6 +31,7 @@ The owner has decided these:
 - A replica holds a key from the time of its arrival of the key's last write, or from the acknowledgment of an unfollowed write that names it. A set short of a quorum that has a holder is estimated at 1 / (judged + 1).
 - A later write of the key ends its holdings, and so does a second write at its latest time. Marking down a replica that's up ends all of its own. An audit of an ordinary read ends those of the stale replicas, for that key. After those last two, a new arrival makes a holder again.
 - Nobody holds a key whose last write is no later than the start, or than any write that's been forgotten.
+- A late report of an earlier write doesn't keep a key's holders for longer. They go when their own write is forgotten.
 
 The rest follow from how it's built:
 - Of two sets with the same expected wait, to the microsecond, the smaller is chosen. Half a microsecond rounds up.
