@@ -54,6 +54,7 @@ pub data Settings {
 }
 
 pub data InvalidQuorum { replicas: Size, write_quorum: Int }
+pub data InvalidLimit { limit: Int }
 pub data UnknownReplica { replica: Replica }
 pub data NegativeWait { took: Duration }
 pub data TooFewUp { up: Size, needed: Int }
@@ -65,6 +66,10 @@ InvalidQuorum is Shown {
   fn text(self) -> Text {
     "a write quorum of {@write_quorum} isn't from 1 to {@replicas}"
   }
+}
+
+InvalidLimit is Shown {
+  fn text(self) -> Text { "a limit of {@limit} would leave a read no replica to ask" }
 }
 
 UnknownReplica is Shown {
@@ -98,8 +103,9 @@ pub type Choice {
 // The age is that of the key's last write when the choice was made.
 type Trial { rung: Rung, age: Duration }
 
-// Even all the replicas that are up can't meet the target. If a riskier answer is better than none,
-// use `safest`, which asks them all, and is none only when every replica is down.
+// Too few replicas are up to meet the target, or the replica limit allows too few. If a riskier
+// answer is better than none, use `safest`, which asks as many as it may, and is none only when
+// every replica is down.
 pub data OutOfReach { safest: Choice? }
 
 OutOfReach is Shown {
@@ -108,6 +114,8 @@ OutOfReach is Shown {
     "the replicas that are up can't get the risk below {safest.risk}"
   }
 }
+
+type ReplicaLimit = Int where it >= 1
 
 // Chooses replicas for the keys that share one set of them.
 pub type Chooser {
@@ -119,6 +127,7 @@ pub type Chooser {
   latencies: Latencies,
   audits: Audits,
   search_width: Size,
+  internal readonly replica_limit: ReplicaLimit? = none,
   history: ProofOnly<History> = proof_only(History {}),
 }
   claim @lost_writes.are_remembered_by(@last_writes)
@@ -210,6 +219,16 @@ pub fn Chooser.mark_up(edit self, replica: Replica) fails UnknownReplica {
   if not @cluster.is_up[replica] { @latencies.forget(replica) }
   @cluster.mark(replica, true)
 }
+
+// From here on, `choose` asks at most this many replicas, even if that puts a target out of reach.
+// A strict read isn't limited, since it couldn't overlap every write with fewer than it asks.
+pub fn Chooser.set_replica_limit(edit self, limit: Int) fails InvalidLimit {
+  if limit < 1 { fail InvalidLimit { limit } }
+  @replica_limit = limit
+}
+
+// Lets `choose` ask as many replicas as its target needs, as a new Chooser does.
+pub fn Chooser.lift_replica_limit(edit self) { @replica_limit = none }
 
 // Reports a write whose arrivals won't be reported. Every write has to go through this,
 // `record_write_by` or `follow_write`, since a read can't be protected from a write that the
@@ -396,7 +415,8 @@ pub fn Chooser.margin_at(self, age: Duration) -> Margin {
   @audits.margin_at(age)
 }
 
-// Chooses the quickest replicas whose risk of missing the key's last write is at most `target`.
+// Chooses the quickest replicas whose risk of missing the key's last write is at most `target`,
+// and which are within the replica limit.
 pub fn Chooser.choose(self, key: [u8], now: Moment, target: Risk) -> Choice fails OutOfReach {
   claim if @has_quorum_up() { succeeds }
   claim if succeeds { result.risk <= target }
@@ -433,8 +453,11 @@ pub fn Chooser.choose(self, key: [u8], now: Moment, target: Risk) -> Choice fail
   options = @options(key, now)
   rungs = ladder.build(options)
   chosen = rungs.first_where(rung => rung.risk <= target) else {
-    all_up = options.first_where(option => option.replicas.size == @cluster.up_count())
-    fail OutOfReach { safest: all_up.map(option => choice_of(option, option, key, age)) }
+    // A margin can raise different estimates to the same risk of 1, so this goes by the estimate.
+    most = @most_askable()
+    widest = options.filter(option => option.replicas.size == most)
+    safest = widest.min_by(option => (option.estimate, option.wait))
+    fail OutOfReach { safest: safest.map(option => choice_of(option, option, key, age)) }
   }
 
   if chosen.risk > 0 { return choice_of(chosen, chosen, key, age) }
@@ -444,7 +467,8 @@ pub fn Chooser.choose(self, key: [u8], now: Moment, target: Risk) -> Choice fail
   choice_of(chosen, options.first_where(option => 0 < option.estimate <= target), key, age)
 }
 
-// Chooses the quickest replicas that are enough to overlap every acknowledged write.
+// Chooses the quickest replicas that are enough to overlap every acknowledged write, whatever the
+// replica limit is.
 pub fn Chooser.choose_strict(self) -> Choice fails TooFewUp {
   claim succeeds == @has_quorum_up()
   claim if succeeds {
@@ -481,11 +505,19 @@ internal fn Chooser.options(self, key: [u8], now: Moment) -> List<Rung> {
   lateness = @lateness(key, now)
   holders = @holders(key, now)
   margin = @margin_at(lateness.age)
-  candidates.ranked(@cluster, @latencies, @search_width).map(candidate => {
+  var ranked = candidates.ranked(@cluster, @latencies, @search_width)
+  if @replica_limit is some(limit) { ranked.retain(candidate => candidate.replicas.size <= limit) }
+  ranked.map(candidate => {
     replicas = candidate.replicas
     estimate = @estimate(lateness, holders, replicas)
     Rung { replicas, wait: candidate.wait, estimate, risk: risk.with_margin(estimate, margin) }
   })
+}
+
+// The most replicas that an ordinary read may ask.
+fn Chooser.most_askable(self) -> Int {
+  limit = @replica_limit else return @cluster.up_count()
+  min(limit, @cluster.up_count())
 }
 
 // A write that seems to be in the future, by another clock, has still been acknowledged.

@@ -1,0 +1,134 @@
+// Shows what a replica limit does to a read, and what's offered when it puts a target out of reach.
+
+import readquorum { Choice, Chooser, InvalidLimit, OutOfReach, Replica, Risk, Settings }
+import ./trained { trained, written }
+
+type Answer = chosen(List<Replica>, Risk) | offered(List<Replica>, Risk) | nothing
+
+fn with_cart(by: [Replica] = []) -> Chooser {
+  var chooser = trained()
+  chooser.record_write_by("cart", written, by)
+  chooser
+}
+
+fn Chooser.answer(self, target: Risk = 0.02, after: Duration = 5ms) -> Answer {
+  choice = @choose("cart", written + after, target) catch e {
+    safest = e.safest else return :nothing
+    return :offered(safest.replicas, safest.risk)
+  }
+
+  :chosen(choice.replicas, choice.risk)
+}
+
+fn Chooser.offer(self) -> Choice {
+  _ = @choose("cart", written + 5ms, 0.02) catch e { return e.safest else panic("one is up") }
+  panic("the target is out of reach")
+}
+
+test "a limit can be set, changed and lifted" {
+  var chooser = with_cart()
+  expect chooser.answer() == :chosen([0, 1, 2], 0)
+
+  chooser.set_replica_limit(2)
+  expect chooser.answer() == :offered([0, 1], 0.34)
+
+  chooser.set_replica_limit(1)
+  expect chooser.answer() == :offered([0], 0.67)
+
+  chooser.lift_replica_limit()
+  expect chooser.answer() == :chosen([0, 1, 2], 0)
+
+  chooser.set_replica_limit(each(3, 7, Int.max_value()))
+  expect chooser.answer() == :chosen([0, 1, 2], 0)
+}
+
+test "a target that can be met within the limit gets its usual choice" {
+  var chooser = with_cart()
+  chooser.set_replica_limit(2)
+  expect chooser.answer(0.7) == :chosen([0], 0.67)
+  expect chooser.answer(0.5) == :chosen([0, 1], 0.34)
+  expect chooser.answer(0.02, 50ms) == :chosen([0], 0.01)
+}
+
+test "a slow holder is asked alone once the limit rules out the pairs" {
+  var chooser = with_cart(by: [2])
+  expect chooser.answer() == :chosen([0, 2], 0.01)
+
+  chooser.set_replica_limit(1)
+  expect chooser.answer() == :chosen([2], 0.01)
+  expect chooser.answer(0.009) == :offered([2], 0.01)
+}
+
+test "the offer has as many replicas as the limit allows, even if fewer are as safe" {
+  var chooser = with_cart(by: [1])
+  chooser.set_replica_limit(2)
+  expect chooser.answer() == :chosen([1], 0.01)
+  expect chooser.answer(0.009) == :offered([0, 1], 0.01)
+}
+
+test "the offer only has replicas that are up" {
+  var chooser = with_cart()
+  chooser.mark_down(0)
+  chooser.set_replica_limit(1)
+  expect chooser.answer() == :offered([1], 0.67)
+
+  chooser.set_replica_limit(2)
+  expect chooser.answer() == :offered([1, 2], 0.34)
+
+  chooser.mark_down(1)
+  expect chooser.answer() == :offered([2], 0.67)
+
+  chooser.mark_down(2)
+  expect chooser.answer() == :nothing
+}
+
+test "a limit under 1 is refused, and leaves things as they were" {
+  var chooser = with_cart()
+  limit = each(0, -1, Int.min_value())
+  expect chooser.set_replica_limit(limit) fails InvalidLimit { .. }
+  expect chooser.answer() == :chosen([0, 1, 2], 0)
+
+  chooser.set_replica_limit(2)
+  expect chooser.set_replica_limit(limit) fails InvalidLimit { .. }
+  expect chooser.answer() == :offered([0, 1], 0.34)
+}
+
+test "an audit of the offer judges its replicas, and the margin outlasts the limit" {
+  var chooser = with_cart()
+  chooser.set_replica_limit(1)
+  expect chooser.answer() == :offered([0], 0.67)
+
+  chooser.record_audit(chooser.offer(), [0])
+  expect chooser.margin() == 1.492538
+
+  chooser.set_replica_limit(2)
+  expect chooser.answer() == :offered([0, 1], 0.507463)
+
+  chooser.lift_replica_limit()
+  expect chooser.margin() == 1.492538
+  expect chooser.answer() == :chosen([0, 1, 2], 0)
+}
+
+test "the offer has the lowest estimate, even if the margin makes every risk 1" {
+  var chooser = with_cart(by: [2])
+  chooser.record_audit(chooser.choose("cart", written + 50ms, 0.02), [0])
+  expect chooser.margin() == 100
+
+  chooser.set_replica_limit(1)
+  expect chooser.answer() == :offered([2], 1)
+}
+
+test "beyond the search width, the offer is the quickest replicas" {
+  var chooser = Chooser(Settings { replicas: 5, write_quorum: 1, search_width: 2 }, written - 1s)
+  for replica in 0..5 { chooser.record_read(replica, (5 - replica) * 1ms) }
+  chooser.record_arrival(chooser.follow_write("cart", written), 0, written)
+  chooser.set_replica_limit(3)
+  expect chooser.answer() == :offered([4, 3, 2], 1)
+}
+
+test "a strict read asks a quorum, whatever the limit is" {
+  var chooser = with_cart()
+  chooser.set_replica_limit(each(1, 2, 3))
+  strict = chooser.choose_strict()
+  expect strict.replicas == [0, 1, 2] and strict.risk == 0
+}
