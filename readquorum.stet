@@ -98,6 +98,8 @@ pub type Choice {
   on_trial: Trial?,
   // A strict read has none.
   key: List<u8>?,
+  // True of an offer that would have asked more replicas, but for the limit.
+  is_held_back: Bool = false,
 }
 
 // The age is that of the key's last write when the choice was made.
@@ -111,6 +113,10 @@ pub data OutOfReach { safest: Choice? }
 OutOfReach is Shown {
   fn text(self) -> Text {
     safest = @safest else return "every replica is down"
+    if safest.is_held_back {
+      return "with a replica limit of {safest.replicas.size}, the risk can't get below {safest.risk}"
+    }
+
     "the replicas that are up can't get the risk below {safest.risk}"
   }
 }
@@ -457,7 +463,9 @@ pub fn Chooser.choose(self, key: [u8], now: Moment, target: Risk) -> Choice fail
     most = @most_askable()
     widest = options.filter(option => option.replicas.size == most)
     safest = widest.min_by(option => (option.estimate, option.wait))
-    fail OutOfReach { safest: safest.map(option => choice_of(option, option, key, age)) }
+      else fail OutOfReach { safest: none }
+    is_held_back = most < @cluster.up_count()
+    fail OutOfReach { safest: Choice { ..choice_of(safest, safest, key, age), is_held_back } }
   }
 
   if chosen.risk > 0 { return choice_of(chosen, chosen, key, age) }

@@ -132,3 +132,18 @@ test "a strict read asks a quorum, whatever the limit is" {
   strict = chooser.choose_strict()
   expect strict.replicas == [0, 1, 2] and strict.risk == 0
 }
+
+fn Chooser.refusal(self) -> Text {
+  _ = @choose("cart", written + 5ms, 0.02) catch e { return "{e}" }
+  panic("the target is out of reach")
+}
+
+test "a refusal only blames the limit if more replicas are up than it allows" {
+  var chooser = with_cart()
+  chooser.set_replica_limit(2)
+  expect chooser.refusal() == "with a replica limit of 2, the risk can't get below 0.340000"
+
+  chooser.mark_down(2)
+  if each(true, false) { chooser.lift_replica_limit() }
+  expect chooser.refusal() == "the replicas that are up can't get the risk below 0.340000"
+}
