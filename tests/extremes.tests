@@ -12,6 +12,7 @@ type AnyReplica = Int where -1 <= it <= 4
 
 type Call =
   | mark(AnyReplica, Bool)
+  | limit(Int?)
   | write(Key, Moment)
   | write_by(Key, Moment, List<AnyReplica>)
   | follow(Key, Moment, List<(AnyReplica, Moment)>)
@@ -26,6 +27,8 @@ fn Caller.make(edit self, call: Call) {
   match call {
     :mark(replica, true) => @chooser.mark_up(replica)
     :mark(replica, false) => @chooser.mark_down(replica)
+    :limit(some(limit)) => @chooser.set_replica_limit(limit)
+    :limit(none) => @chooser.lift_replica_limit()
     :write(key, at) => @chooser.record_write([key], at)
     :write_by(key, at, replicas) => @chooser.record_write_by([key], at, replicas)
     :follow(key, at, arrivals) => {

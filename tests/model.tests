@@ -2,7 +2,7 @@
 
 import random
 import readquorum {
-  Choice, Chooser, Millionths, QuorumWasStale, Risk, Settings, UnknownReplica, Write,
+  Choice, Chooser, InvalidLimit, Millionths, QuorumWasStale, Risk, Settings, UnknownReplica, Write,
 }
 
 const most_replicas = 6
@@ -32,6 +32,7 @@ type Model {
   key_window: Int,
   search_width: Int,
   now: Moment = start,
+  limit: Int? = none,
   down: Set<Int> = Set(),
   writes: List<Written> = [],
   // The places among `writes` of those that left the window and are still missed.
@@ -54,6 +55,11 @@ fn Model.askable_sets(self) -> List<List<Int>> {
   }
 
   sets
+}
+
+// An ordinary read doesn't weigh the sets that are over the limit.
+fn Model.limited_sets(self) -> List<List<Int>> {
+  @askable_sets().filter(set => set.size <= (@limit else @replicas))
 }
 
 fn Model.is_quorum(self, set: [Int]) -> Bool { set.size + @write_quorum > @replicas }
@@ -203,7 +209,7 @@ fn Model.risk(self, key: Str, set: [Int]) -> Int {
 
 // Returns the quickest and then smallest sets, short of a quorum, whose estimate meets the target.
 fn Model.trials(self, key: Str, target: Int) -> List<List<Int>> {
-  sets = @askable_sets().filter(set => not @is_quorum(set) and @estimate(key, set) <= target)
+  sets = @limited_sets().filter(set => not @is_quorum(set) and @estimate(key, set) <= target)
   best = sets.map(set => (@wait(set), set.size)).min()
   sets.filter(set => (@wait(set), set.size) == best)
 }
@@ -229,7 +235,7 @@ fn step(
 ) {
   replica = rng.below(model.replicas)
   key = "key {rng.below(keys)}"
-  match rng.below(23) {
+  match rng.below(24) {
     0..=2 => model.now += rng.below(4) * 1ms
     3..=5 => {
       at = write_time(model.now, edit rng)
@@ -281,6 +287,19 @@ fn step(
       } else {
         chooser.record_write_by(key, at, named)
         model.add_write(Written { key, at, is_followed: false, reached: named.map(n => (n, at)) })
+      }
+    }
+    21 if rng.chance(0.3) => {
+      chooser.lift_replica_limit()
+      model.limit = none
+    }
+    21 => {
+      limit = rng.below(model.replicas + 3) - 1
+      if limit < 1 {
+        expect chooser.set_replica_limit(limit) fails InvalidLimit { .. }
+      } else {
+        chooser.set_replica_limit(limit)
+        model.limit = limit
       }
     }
     else => audit(edit chooser, edit model, key, edit rng)
@@ -341,7 +360,7 @@ type Weighed { size: Int, wait: Int, risk: Int, estimate: Int }
 fn check_choices(chooser: Chooser, model: Model, key: Str) {
   expect chooser.holders(key, model.now) == model.holders(key)
 
-  sets = model.askable_sets()
+  sets = model.limited_sets()
   weighed = sets.map(set => Weighed {
     size: set.size,
     wait: model.wait(set),
@@ -356,8 +375,11 @@ fn check_choices(chooser: Chooser, model: Model, key: Str) {
       expect weighed.all(set => set.risk > target)
       expect e.safest.map(safest => safest.risk.units) == weighed.map(set => set.risk).min()
       if e.safest is some(safest) {
-        expect sets.has(safest.replicas)
-          and safest.replicas.size == model.replicas - model.down.size
+        size = min(model.replicas - model.down.size, model.limit else model.replicas)
+        expect sets.has(safest.replicas) and safest.replicas.size == size
+        expect safest.risk.units == model.risk(key, safest.replicas)
+        expect (model.estimate(key, safest.replicas), model.wait(safest.replicas))
+          == weighed.filter(set => set.size == size).map(set => (set.estimate, set.wait)).min()
       }
 
       continue
@@ -388,6 +410,13 @@ fn check_strict(chooser: Chooser, model: Model) {
   expect model.wait(choice.replicas) == quorums.map(set => model.wait(set)).min()
 }
 
+// Whatever limits there have been, a Chooser that's rid of them has learned from every report.
+fn check_lifted(take chooser: Chooser, take model: Model) {
+  chooser.lift_replica_limit()
+  model.limit = none
+  for key in 0..keys { check_choices(chooser, model, "key {key}") }
+}
+
 // The largest key window never forgets a key, and the largest search width weighs every set.
 type Shape {
   replicas: Size where 1 <= it <= most_replicas,
@@ -415,6 +444,7 @@ fn compare(shape: Shape, seed: u32, write_window: Int = usual_write_window) {
   for _ in 0..6 {
     for key in 0..keys { check_choices(chooser, model, "key {key}") }
     check_strict(chooser, model)
+    if model.limit is not none { check_lifted(chooser, model) }
     for _ in 0..44 { step(edit chooser, edit model, edit handles, edit rng) }
     expect chooser.margin().units == model.margin()
   }
