@@ -141,7 +141,8 @@ pub fn strict_read_never_asks_fewer(
 ) -> Bool {
   claim if chooser.has_quorum_up() { succeeds and result }
 
-  chooser.choose_strict().replicas.size >= chooser.choose(key, now, target).replicas.size
+  ordinary = choice_or_safest(chooser, key, now, target) else return false
+  chooser.choose_strict().replicas.size >= ordinary.replicas.size
 }
 
 // Take any set that was weighed and meets the target. The read is only given a slower set if some
@@ -171,12 +172,17 @@ pub fn read_never_waits_needlessly(
 }
 
 // What's offered in place of a target that's out of reach is as sound as any other choice, and asks
-// every replica that's up.
+// every replica that's up, or as many as the limit allows.
 pub fn choice_or_safest(chooser: Chooser, key: [u8], now: Moment, target: Risk) -> Choice? {
-  claim if result is some(choice) { chooser.is_sound(choice) }
+  claim if result is some(choice) {
+    chooser.is_sound(choice) and chooser.allows(choice.replicas.size)
+  }
+
   claim (result is none) == (chooser.cluster.up_count() == 0)
   claim if result is some(choice) {
-    choice.risk <= target or choice.replicas.size == chooser.cluster.up_count()
+    choice.risk <= target
+      or choice.replicas.size == chooser.cluster.up_count()
+      or choice.replicas.size == chooser.replica_limit
   }
 
   chooser.choose(key, now, target) catch e { return e.safest }

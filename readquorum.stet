@@ -145,6 +145,10 @@ pub type Chooser {
   claim every pub method { @cluster.write_quorum == old @cluster.write_quorum }
   claim every pub method { @last_writes.capacity == old @last_writes.capacity }
   claim every pub method except [mark_down, mark_up] { @cluster.is_up == old @cluster.is_up }
+  claim every pub method except [set_replica_limit, lift_replica_limit] {
+    @replica_limit == old @replica_limit
+  }
+
   claim every pub method except [record_audit] { identical(@audits, old @audits) }
   claim every pub method {
     every key: List<u8> { @last_write(key) >= (old self).last_write(key) }
@@ -163,7 +167,10 @@ pub fn Chooser.new(settings: Settings, now: Moment) -> Chooser fails InvalidQuor
     every key: List<u8> { result.last_write(key) == now }
   }
 
-  claim if succeeds { result.audits.recent.is_empty() }
+  claim if succeeds {
+    result.audits.recent.is_empty() and result.replica_limit is none
+  }
+
   claim if succeeds {
     result.last_writes.capacity == settings.key_window
       and result.delays.window == settings.write_window
@@ -229,12 +236,20 @@ pub fn Chooser.mark_up(edit self, replica: Replica) fails UnknownReplica {
 // From here on, `choose` asks at most this many replicas, even if that puts a target out of reach.
 // A strict read isn't limited, since it couldn't overlap every write with fewer than it asks.
 pub fn Chooser.set_replica_limit(edit self, limit: Int) fails InvalidLimit {
+  claim succeeds == (limit >= 1)
+  claim @replica_limit == if succeeds { limit } else { old @replica_limit }
+  claim identical(self, Chooser { ..old self, replica_limit: @replica_limit })
+
   if limit < 1 { fail InvalidLimit { limit } }
   @replica_limit = limit
 }
 
 // Lets `choose` ask as many replicas as its target needs, as a new Chooser does.
-pub fn Chooser.lift_replica_limit(edit self) { @replica_limit = none }
+pub fn Chooser.lift_replica_limit(edit self) {
+  claim identical(self, Chooser { ..old self, replica_limit: none })
+
+  @replica_limit = none
+}
 
 // Reports a write whose arrivals won't be reported. Every write has to go through this,
 // `record_write_by` or `follow_write`, since a read can't be protected from a write that the
@@ -424,9 +439,9 @@ pub fn Chooser.margin_at(self, age: Duration) -> Margin {
 // Chooses the quickest replicas whose risk of missing the key's last write is at most `target`,
 // and which are within the replica limit.
 pub fn Chooser.choose(self, key: [u8], now: Moment, target: Risk) -> Choice fails OutOfReach {
-  claim if @has_quorum_up() { succeeds }
+  claim if @can_ask_quorum() { succeeds }
   claim if succeeds { result.risk <= target }
-  claim if succeeds { @is_sound(result) }
+  claim if succeeds { @is_sound(result) and @allows(result.replicas.size) }
   claim if succeeds {
     result.risk == risk.with_margin(
       @estimate(@lateness(key, now), @holders(key, now), result.replicas),
@@ -499,9 +514,11 @@ pub fn Chooser.choose_strict(self) -> Choice fails TooFewUp {
 internal fn Chooser.options(self, key: [u8], now: Moment) -> List<Rung> {
   claim every option in result { @is_sound_option(option) }
   claim ladder.is_quickest_first(result)
-  claim @cluster.up_count() == 0
-    or any widest in result { widest.replicas.size == candidates.most_useful(@cluster) }
-  claim if @has_quorum_up() {
+  claim @cluster.up_count() == 0 or any widest in result {
+    widest.replicas.size == min(@most_askable(), @cluster.read_quorum())
+  }
+
+  claim if @can_ask_quorum() {
     any option in result { option.risk == 0 }
   }
 
@@ -514,7 +531,10 @@ internal fn Chooser.options(self, key: [u8], now: Moment) -> List<Rung> {
   holders = @holders(key, now)
   margin = @margin_at(lateness.age)
   var ranked = candidates.ranked(@cluster, @latencies, @search_width)
+  spec most = min(@most_askable(), @cluster.read_quorum())
+  prove most == 0 or any widest in ranked { widest.replicas.size == most }
   if @replica_limit is some(limit) { ranked.retain(candidate => candidate.replicas.size <= limit) }
+  prove most == 0 or any widest in ranked { widest.replicas.size == most }
   ranked.map(candidate => {
     replicas = candidate.replicas
     estimate = @estimate(lateness, holders, replicas)
@@ -611,6 +631,7 @@ internal spec fn Chooser.is_sound(self, choice: Choice) -> Bool {
 
 spec fn Chooser.is_sound_option(self, option: Rung) -> Bool {
   candidates.is_allowed(@cluster, option.replicas)
+    and @allows(option.replicas.size)
     and (option.risk == 0) == (option.replicas.size == @cluster.read_quorum())
     and option.risk >= option.estimate
 }
@@ -618,4 +639,14 @@ spec fn Chooser.is_sound_option(self, option: Rung) -> Bool {
 // True unless the replicas that are down could have acknowledged a write among themselves.
 internal spec fn Chooser.has_quorum_up(self) -> Bool {
   @cluster.is_up.count(is_up => is_up) + @cluster.write_quorum > @cluster.is_up.size
+}
+
+// True unless the replica limit rules out asking this many.
+internal spec fn Chooser.allows(self, count: Int) -> Bool {
+  limit = @replica_limit else return true
+  count <= limit
+}
+
+internal spec fn Chooser.can_ask_quorum(self) -> Bool {
+  @has_quorum_up() and @allows(@cluster.is_up.size - @cluster.write_quorum + 1)
 }

@@ -11,8 +11,9 @@ pub data Candidate { replicas: List<Replica>, wait: Int }
 // set is larger than a read quorum, which can't be stale. Of two that tie, the smaller comes first.
 pub fn ranked(cluster: Cluster, latencies: Latencies, search_width: Size) -> List<Candidate> {
   claim every candidate in result { is_allowed(cluster, candidate.replicas) }
-  claim cluster.up_count() == 0
-    or any widest in result { widest.replicas.size == most_useful(cluster) }
+  claim every size in 1..=most_useful(cluster) {
+    any candidate in result { candidate.replicas.size == size }
+  }
 
   claim every later in 0..result.size {
     every earlier in 0..later { result[earlier].wait <= result[later].wait }
@@ -46,7 +47,9 @@ fn sets_of(replicas: [Replica], largest: Int, width: Size) -> List<List<Replica>
 
   claim every set in result { is_drawn_from(set, replicas) }
   claim every set in result { 1 <= set.size <= min(replicas.size, largest) }
-  claim replicas.is_empty() or any set in result { set.size == min(replicas.size, largest) }
+  claim every size in 1..=min(replicas.size, largest) {
+    any set in result { set.size == size }
+  }
 
   var sets = List<List<Replica>>()
   for at, replica in replicas {
@@ -54,7 +57,9 @@ fn sets_of(replicas: [Replica], largest: Int, width: Size) -> List<List<Replica>
       is_drawn_from(set, replicas[..at]) and 1 <= set.size <= min(at, largest)
     }
 
-    invariant at == 0 or any set in sets { set.size == min(at, largest) }
+    invariant every size in 1..=min(at, largest) {
+      any set in sets { set.size == size }
+    }
 
     if at < width {
       sets.append(sets.filter(set => set.size < largest).map(set => set + [replica]))
