@@ -470,6 +470,19 @@ pub fn Chooser.choose(self, key: [u8], now: Moment, target: Risk) -> Choice fail
     every option in @options(key, now) { option.estimate == 0 or option.estimate > target }
   }
 
+  // An offer comes with its own risk, and an audit of it judges its own replicas. No set of its
+  // size that's weighed has a lower estimate, or the same estimate and a shorter wait.
+  claim if fails OutOfReach { safest: some(offer) } {
+    offer.on_trial is some(Trial { rung, age })
+      and @options(key, now).has(rung)
+      and (offer.replicas, offer.risk, age) == (rung.replicas, rung.risk, @age(key, now))
+      and every other in @options(key, now) {
+        if other.replicas.size == rung.replicas.size {
+          (rung.estimate, rung.wait) <= (other.estimate, other.wait)
+        }
+      }
+  }
+
   age = @age(key, now)
   options = @options(key, now)
   rungs = ladder.build(options)
