@@ -171,6 +171,83 @@ pub fn read_never_waits_needlessly(
   higher > target and chooser.choose(key, now, higher).replicas.size > other.replicas.size
 }
 
+// A target that's met with no limit, by a choice that's within this one, gets the same choice.
+pub fn limit_never_changes_a_choice_within_it(
+  edit chooser: Chooser,
+  limit: Int,
+  key: [u8],
+  now: Moment,
+  target: Risk,
+) -> ProofOnly<Bool> {
+  require limit >= 1
+
+  claim succeeds and result
+
+  chooser.lift_replica_limit()
+  free = chooser.choose(key, now, target) catch _ { return proof_only(true) }
+  if free.replicas.size > limit { return proof_only(true) }
+  spec all = chooser.options(key, now)
+  spec rungs = ladder.build(all)
+  spec at = rungs.find_where(rung => rung.risk <= target) else 0
+  prove at < rungs.size and rungs[at].replicas == free.replicas
+
+  impose(edit chooser, limit, key, now)
+  proof ladder.limit_keeps_lower_rungs(all, limit)
+  spec kept = ladder.build(chooser.options(key, now))
+  prove every lower in 0..=at { lower < kept.size and kept[lower] == rungs[lower] }
+  prove kept.find_where(rung => rung.risk <= target) == at
+  prove kept[at].risk <= target
+  limited = chooser.choose(key, now, target)
+  prove limited.replicas == free.replicas
+
+  // A quorum's audit judges another of the options, but a limit that allows a quorum drops none.
+  prove if free.risk == 0 { chooser.options(key, now) == all }
+  proof_only(identical(limited, free))
+}
+
+// So does a target that's out of reach, if the offer is within the limit.
+pub fn limit_never_changes_an_offer_within_it(
+  edit chooser: Chooser,
+  limit: Int,
+  key: [u8],
+  now: Moment,
+  target: Risk,
+) -> ProofOnly<Bool> {
+  require limit >= 1
+
+  claim succeeds and result
+
+  chooser.lift_replica_limit()
+  _ = chooser.choose(key, now, target) catch free {
+    if (free.safest?.replicas.size else 0) > limit { return proof_only(true) }
+    spec all = chooser.options(key, now)
+    impose(edit chooser, limit, key, now)
+    prove chooser.cluster.up_count() <= limit
+    prove chooser.options(key, now) == all
+    _ = chooser.choose(key, now, target) catch limited {
+      return proof_only(identical(limited, free))
+    }
+
+    return proof_only(false)
+  }
+
+  proof_only(true)
+}
+
+// Sets a limit where there was none, which only takes the larger sets out of the options.
+fn impose(edit chooser: Chooser, limit: Int, key: [u8], now: Moment) {
+  proved require limit >= 1 and chooser.replica_limit is none
+
+  claim succeeds
+  claim chooser.options(key, now) == ladder.within((old chooser).options(key, now), limit)
+
+  spec before = chooser
+  chooser.set_replica_limit(limit)
+  prove identical(chooser.lateness(key, now), before.lateness(key, now))
+  prove chooser.holders(key, now) == before.holders(key, now)
+  prove chooser.unlimited_options(key, now) == before.unlimited_options(key, now)
+}
+
 // What's offered in place of a target that's out of reach is as sound as any other choice, and asks
 // every replica that's up, or as many as the limit allows.
 pub fn choice_or_safest(chooser: Chooser, key: [u8], now: Moment, target: Risk) -> Choice? {

@@ -449,6 +449,7 @@ pub fn Chooser.choose(self, key: [u8], now: Moment, target: Risk) -> Choice fail
     )
   }
 
+  claim succeeds == any rung in ladder.build(@options(key, now)) { rung.risk <= target }
   claim if succeeds {
     ladder.build(@options(key, now)).first_where(rung => rung.risk <= target)?.replicas
       == result.replicas
@@ -540,15 +541,34 @@ internal fn Chooser.options(self, key: [u8], now: Moment) -> List<Rung> {
       and option.risk == risk.with_margin(option.estimate, @margin_at(@age(key, now)))
   }
 
+  claim if @replica_limit is some(limit) {
+    result == ladder.within(@unlimited_options(key, now), limit)
+  } else {
+    result == @unlimited_options(key, now)
+  }
+
+  var options = @unlimited_options(key, now)
+  spec most = min(@most_askable(), @cluster.read_quorum())
+  prove most == 0 or any widest in options { widest.replicas.size == most }
+  if @replica_limit is some(limit) { options.retain(option => option.replicas.size <= limit) }
+  options
+}
+
+// A limit only takes sets out of this list, so it can't change an estimate, or how a tie is broken.
+internal fn Chooser.unlimited_options(self, key: [u8], now: Moment) -> List<Rung> {
+  claim every size in 1..=candidates.most_useful(@cluster) {
+    any option in result { option.replicas.size == size }
+  }
+
+  claim every option in result {
+    option.estimate == @estimate(@lateness(key, now), @holders(key, now), option.replicas)
+      and option.risk == risk.with_margin(option.estimate, @margin_at(@age(key, now)))
+  }
+
   lateness = @lateness(key, now)
   holders = @holders(key, now)
   margin = @margin_at(lateness.age)
-  var ranked = candidates.ranked(@cluster, @latencies, @search_width)
-  spec most = min(@most_askable(), @cluster.read_quorum())
-  prove most == 0 or any widest in ranked { widest.replicas.size == most }
-  if @replica_limit is some(limit) { ranked.retain(candidate => candidate.replicas.size <= limit) }
-  prove most == 0 or any widest in ranked { widest.replicas.size == most }
-  ranked.map(candidate => {
+  candidates.ranked(@cluster, @latencies, @search_width).map(candidate => {
     replicas = candidate.replicas
     estimate = @estimate(lateness, holders, replicas)
     Rung { replicas, wait: candidate.wait, estimate, risk: risk.with_margin(estimate, margin) }

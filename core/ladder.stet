@@ -15,6 +15,7 @@ pub data Rung { replicas: List<Replica>, wait: Int, estimate: Risk, risk: Risk }
 pub fn build(options: [Rung]) -> List<Rung> {
   proved require is_quickest_first(options)
 
+  claim result == ladder_of(options)
   claim every rung in result { options.has(rung) }
   claim is_ladder(result) and is_quickest_first(result)
   claim every option in options {
@@ -22,7 +23,9 @@ pub fn build(options: [Rung]) -> List<Rung> {
   }
 
   var rungs = List<Rung>()
-  for option in options {
+  for at, option in options {
+    invariant rungs == ladder_of(options[..at])
+
     if rungs.last() is some(last) {
       if option.risk >= last.risk or option.replicas.size < last.replicas.size { continue }
     }
@@ -51,4 +54,37 @@ pub spec fn is_ladder(rungs: [Rung]) -> Bool {
 // True if there's no need for the option, or it would break the rule of never fewer replicas.
 pub spec fn rules_out(rung: Rung, option: Rung) -> Bool {
   rung.risk <= option.risk or rung.replicas.size > option.replicas.size
+}
+
+pub spec fn ladder_of(options: [Rung]) -> [Rung] {
+  option = options.last() else return []
+  rungs = ladder_of(options[..options.size - 1])
+  last = rungs.last() else return [option]
+  if option.risk < last.risk and option.replicas.size >= last.replicas.size {
+    rungs + [option]
+  } else {
+    rungs
+  }
+}
+
+pub spec fn within(rungs: [Rung], limit: Int) -> [Rung] {
+  rungs.filter(rung => rung.replicas.size <= limit)
+}
+
+// Leaving out the options that are over a limit leaves every rung that's within it in its place.
+pub proof fn limit_keeps_lower_rungs(options: [Rung], limit: Int) {
+  spec all = ladder_of(options)
+  spec limited = ladder_of(within(options, limit))
+
+  claim every at, rung in all {
+    if rung.replicas.size <= limit { at < limited.size and limited[at] == rung }
+  }
+
+  claim if all.is_empty() or all[all.size - 1].replicas.size <= limit { limited == all }
+
+  if options.last() is some(option) {
+    earlier = options[..options.size - 1]
+    limit_keeps_lower_rungs(earlier, limit)
+    prove within(options, limit) == within(earlier, limit) + within([option], limit)
+  }
 }
