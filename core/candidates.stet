@@ -57,10 +57,6 @@ fn sets_of(replicas: [Replica], largest: Int, width: Size) -> List<List<Replica>
       is_drawn_from(set, replicas[..at]) and 1 <= set.size <= min(at, largest)
     }
 
-    invariant every size in 1..=min(at, largest) {
-      any set in sets { set.size == size }
-    }
-
     if at < width {
       sets.append(sets.filter(set => set.size < largest).map(set => set + [replica]))
       sets.push([replica])

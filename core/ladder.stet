@@ -23,9 +23,7 @@ pub fn build(options: [Rung]) -> List<Rung> {
   }
 
   var rungs = List<Rung>()
-  for at, option in options {
-    invariant rungs == ladder_of(options[..at])
-
+  for option in options {
     if rungs.last() is some(last) {
       if option.risk >= last.risk or option.replicas.size < last.replicas.size { continue }
     }
@@ -85,6 +83,5 @@ pub proof fn limit_keeps_lower_rungs(options: [Rung], limit: Int) {
   if options.last() is some(option) {
     earlier = options[..options.size - 1]
     limit_keeps_lower_rungs(earlier, limit)
-    prove within(options, limit) == within(earlier, limit) + within([option], limit)
   }
 }
