@@ -36,6 +36,13 @@ fn main() {
   // A full comparison finds that replica 0 was stale after all.
   chooser.record_audit(later, [0])
   Console.print("{chooser.choose("cart", now + 50ms, 0.01).replicas}")  // [0, 1]
+
+  // A limit spares a store that's in trouble. If it puts the target out of reach, go on with the
+  // choice that's offered, whose risk is above the target.
+  chooser.set_replica_limit(1)
+  limited = chooser.choose("cart", now + 50ms, 0.01) catch e { e.safest else fail e }
+  Console.print("{limited.replicas} at {limited.risk}")  // [0] at 1.000000
+  chooser.lift_replica_limit()
 }
 ```
 
@@ -44,15 +51,16 @@ Ask all the replicas in a choice at once, and use the newest answer. demo/main.s
 | Call | What it does |
 |-|-|
 | `Chooser(settings, now)` | Starts with every replica up. Replicas are numbered from 0. |
-| `choose(key, now, target)` | Returns the `replicas` to ask and their `risk`. If too few are up to meet the target, it fails with `OutOfReach`, whose `safest` asks all that are up. |
-| `choose_strict()` | Returns the quickest read quorum that's weighed, which is `replicas - write_quorum + 1` of them, or fails with `TooFewUp`. |
+| `choose(key, now, target)` | Returns the `replicas` to ask and their `risk`. If too few are up to meet the target, or the replica limit allows too few, it fails with `OutOfReach`. That offers `safest` instead, with its own risk, unless every replica is down. |
+| `choose_strict()` | Returns the quickest read quorum that's weighed, which is `replicas - write_quorum + 1` of them, or fails with `TooFewUp`. **It ignores the replica limit**, since fewer could miss a write. |
+| `set_replica_limit(limit)`, `lift_replica_limit()` | Sets or changes the most replicas that `choose` may return or offer, or lifts that limit. A new Chooser has none. One under 1 fails with `InvalidLimit`, and changes nothing. One above the number of replicas is fine. |
 | `follow_write(key, acknowledged)` | Reports a write, and returns a handle for its arrivals. |
 | `record_arrival(write, replica, at)` | Reports when that write reached a replica. Report the ones that acknowledged it too. |
 | `record_write(key, acknowledged)` | Reports a write without following it. |
 | `record_write_by(key, acknowledged, replicas)` | Does the same, and names the replicas that acknowledged it, which then hold the key. Repeats and an empty list are fine. If one is unknown, it fails with `UnknownReplica`, and the write is still recorded, as if it had named nobody. |
 | `holders(key, now)` | Lists the replicas that hold the key at that time, in order of number, whether they're up or down. |
 | `record_read(replica, took)` | Reports how long one replica took to answer, or to time out. |
-| `record_audit(choice, stale)` | Reports which replicas were stale, when all that are up were asked at the time of a choice. It fails with `QuorumWasStale` if it lists a read quorum of different replicas, up or down, whatever the choice was. That means that the store broke its write quorum. The audit is still counted. Unless the read was strict, the stale replicas no longer hold its key. |
+| `record_audit(choice, stale)` | Reports which replicas were stale, when all that are up were asked at the time of a choice, whatever the replica limit is. It fails with `QuorumWasStale` if it lists a read quorum of different replicas, up or down, whatever the choice was. That means that the store broke its write quorum. The audit is still counted. Unless the read was strict, the stale replicas no longer hold its key. |
 | `mark_down(replica)`, `mark_up(replica)` | Leaves a replica out of all choices, or brings it back. Marking down one that's up ends all of its holdings. One that was down loses its read times, and counts as never timed. Marking up one that's already up changes nothing. |
 | `margin()` | Returns the factor by which all the audits together have raised the estimates. |
 | `margin_at(age)` | Returns the factor that a read takes when its key's last write is that old. It's at least `margin()`. |
@@ -66,7 +74,8 @@ Ask all the replicas in a choice at once, and use the newest answer. demo/main.s
 - **The risk** is the estimate times the read's margin, which rises when audits find more stale reads than were estimated.
 - **The margin** is worked out from all audits, and again for each limit of 1 ms, 10 ms, 100 ms, 1 s, 10 s and 100 s, from the audits whose key was at most that old at the time of the choice. A read takes the highest of the first and those of the limits that its own key's age is at or under. A few keys that are always stale can still hide among clean ones of their age. The audit of a forgotten or never-written key keeps the age that its read was judged by, which may be far under its real age. So its clean audits can lower the margin of a limit that it's really over. That matters soon after the start, or when `key_window` writes take less than 100 s.
 - **The expected wait** is the mean time until the slowest of the set answers, from each replica's recent reads.
-- **The choice** is the quickest set that meets the target and is no smaller than the choice for any higher target. With more than `search_width` replicas up, not every set is weighed.
+- **The choice** is the quickest set that meets the target and is no smaller than the choice for any higher target. With more than `search_width` replicas up, not every set is weighed. Nor is a set that's over the replica limit.
+- **The offer**, `safest`, has as many replicas as the limit allows, or all that are up if they're fewer or there's no limit. Of the sets of that size that are weighed, it has the lowest estimate, and then the shortest expected wait. An audit of it judges those replicas.
 
 | Setting | Default | What it limits |
 |-|-|-|
@@ -76,7 +85,7 @@ Ask all the replicas in a choice at once, and use the newest answer. demo/main.s
 | `audit_window` | 1,000 | The audits that set the margins. |
 | `search_width` | 8 | The quickest replicas of which every combination is weighed. A slower one is only asked together with all that are quicker. |
 
-With those defaults, bench/main.stet measured 10 to 20 µs for a choice among 3 or 5 replicas, and about 0.2 ms among 25, with or without a holder. An audit takes 25 to 40 µs. Marking a replica down visits every key that can have holders, which takes about 1 ms.
+With those defaults, bench/main.stet measured 10 to 20 µs for a choice among 3 or 5 replicas, and about 0.2 ms among 25, with or without a holder. A replica limit doesn't make it quicker. An audit takes 25 to 40 µs. Marking a replica down visits every key that can have holders, which takes about 1 ms.
 
 Holders cost time and memory for each key whose last write was followed or came through `record_write_by`. This is where a Chooser levels off when every write has a new, short key. Once in every `key_window` writes, a call pauses to drop the oldest.
 
@@ -97,27 +106,30 @@ Holders cost time and memory for each key whose last write was followed or came 
 - If `write_window` writes take less than several times the slowest delay, follow a random sample and use `record_write_by` or `record_write` for the rest. Otherwise late writes look lost, and reads ask more replicas than they need. The smaller the sample, the longer it takes to notice a replica that has stopped getting writes.
 - Repair a replica before you mark it up, and report the arrivals. A write that it missed may be forgotten once `key_window` writes of other keys have been reported, and one that wasn't followed is never known to be missing.
 - Time every replica now and then, as by reporting an audit's reads too. Read times don't expire, so one that was slow once may otherwise never be chosen again, unless you mark it down and up.
+- Under a replica limit, handle `OutOfReach` even while every replica is up, and look at the offer's risk, which can be as high as 1. Strict reads and audits aren't limited, so cut those down yourself if the store needs it.
 - A strict read relies on each acknowledged write staying on at least `write_quorum` of these replicas. Sloppy quorums and wiped disks break that.
 
 ## What's proved
 These hold for every call that returns, whatever has been reported. Each says where its proof stops.
-- **Strict reads.** A strict read shares a replica with any `write_quorum` replicas. It's refused exactly when fewer than a read quorum are up.
-- **Never fewer.** For the same key, time and reports, a lower target never gets fewer replicas, even counting `safest`, and a strict read never gets fewer than any target does.
-- **The list.** A choice, `safest` included, has at least one replica, no repeats and none that's marked down. `safest` asks all that are up. Only `mark_down` and `mark_up` change the marks, and marking up a replica that's already up changes nothing.
-- **The risk** that `choose` returns is at most the target, and is the estimate times `margin_at` the key's age, rounded up and at most 1. It's 0 exactly for a quorum, which shares a replica with any `write_quorum` replicas. `choose` is never refused while a quorum is up. The estimate of a set with no holder, and how many writes are judged, are only tested.
+- **Strict reads.** A strict read shares a replica with any `write_quorum` replicas. It's refused exactly when fewer than a read quorum are up, whatever the replica limit is.
+- **Never fewer.** For the same key, time, reports and replica limit, a lower target never gets fewer replicas, even counting `safest`, and a strict read never gets fewer than any target does.
+- **The list.** A choice, `safest` included, has at least one replica, no repeats and none that's marked down. `safest` asks all that are up, or as many as the replica limit allows. Only `mark_down` and `mark_up` change the marks, and marking up a replica that's already up changes nothing.
+- **The risk** that `choose` returns is at most the target, and is the estimate times `margin_at` the key's age, rounded up and at most 1. It's 0 exactly for a quorum, which shares a replica with any `write_quorum` replicas. `choose` is never refused while a quorum is up and the replica limit allows one. The estimate of a set with no holder, and how many writes are judged, are only tested.
 - **Last writes.** Every key starts as written at the start time. Reporting a write makes its key at least that recent, and no call makes any key seem older, even by forgetting it. So the age that `choose` asks an estimate for is never more than the time since any reported write of the key, or 0 for one in the future. That the estimate is right for that age is only tested.
 - **The margins.** `margin()` is the least, from 1 up, that would have predicted the stale reads in the latest `audit_window` audits that judged a set. That holds for all of them together, and for those with an estimate of at most 0.1, 0.01 and so on down to 0.00001. `margin_at(age)` is the least that also does so for the audits within each limit that `age` is at or under. An audit of a key that's over a limit leaves that limit's margin as it was, unless it pushes an audit within the limit out of the window. Only `record_audit` changes a margin. An audit never lowers an estimate, and only raises that of a set with a holder that it found stale. No risk is below its estimate.
-- **Audits.** An audit of a choice that `choose` returned judges the replicas that were asked, by their estimate from before the margin, and keeps the key's age at the time of the choice. For a quorum, it judges a set whose estimate was above 0 and met the target, if any that was weighed did. That it's the quickest such set, and what an audit of `safest` judges, are only tested.
+- **Audits.** An audit of a choice that `choose` returned judges the replicas that were asked, by their estimate from before the margin, and keeps the key's age at the time of the choice. For a quorum, it judges a set whose estimate was above 0 and met the target, if any that was weighed did. That it's the quickest such set is only tested. An audit of `safest` judges its own replicas in the same way.
 - **A broken write quorum.** An audit fails with `QuorumWasStale` exactly when it leaves fewer than `write_quorum` replicas that aren't listed as stale, and it's still counted. If it names an unknown replica, it fails for that instead, and changes nothing.
 - **The wait.** If a set that was weighed meets the target, `choose` returns a slower one only when some higher target gets more replicas than that set has. Which sets are weighed, and their expected waits, are only tested.
 - **Lost writes.** However many there are, at most twice `key_window` are kept. An arrival leaves every other lost write as it was. That the right ones are kept, and that reads go around them, is only tested.
 - **Holders.** A replica is only listed or used as a holder if it was reported to have, by that time, a write that's later than all of the key's other reported writes. That holds in any order of reports, whatever has been forgotten. The replicas named by `record_write_by` do hold the key, if that write is later than the key's others, the start and all that have been forgotten. That an arrival makes a holder, and that `key_window` writes are remembered, are only tested.
 - **What holders do.** A set short of a quorum that has a holder is estimated at 1 / (judged + 1), rounded up. Other sets' estimates are as they'd be with no holders. Holders never raise an estimate, or make one 0.
 - **What ends a holding.** Marking down a replica that's up ends its holdings and no others. An audit ends just those of the stale replicas, for the key that the choice carries, and none if it names an unknown replica. That a choice carries the right key, or none if it's strict, is only tested. Holders are kept for at most twice `key_window` keys.
+- **The replica limit.** Neither a choice from `choose` nor `safest` has more replicas than the limit. If the answer with no limit is within it, the limit gets the very same answer, whether that's a choice or an offer. The sets that are weighed under a limit are those that are weighed without one, less the larger ones, with the same estimates, risks and waits. No set of its size that's weighed has a lower estimate than `safest`, or the same estimate and a shorter wait, and `safest` carries its own risk.
+- **Setting a limit.** Setting, changing or lifting the replica limit changes nothing else, and no other call changes the limit. A new Chooser has none. A limit is refused exactly when it's under 1, and then nothing changes.
 - **Settings.** A new Chooser keeps each one as it was given. Only `audit_window` is proved to have its effect, and `key_window` to limit the lost writes and the holders.
 
 ## What's only tested
-- The parts named above, that arrivals and read times are accepted and learned from, that a replica that comes back loses its read times, which replicas are overdue, that a strict read gets the quickest quorum, and that `OutOfReach` only comes when no set meets the target. tests/model.tests compares all of these with a slow model that keeps every report. It covers 1 to 6 replicas with every search width, small windows, forgotten keys, holders, writes that are unfollowed, out of order or in the future, and audits of every kind of choice.
+- The parts named above, that arrivals and read times are accepted and learned from, that a replica that comes back loses its read times, which replicas are overdue, that a strict read gets the quickest quorum, and that `OutOfReach` only comes when no set meets the target. tests/model.tests compares all of these with a slow model that keeps every report. It covers 1 to 6 replicas with every search width, small windows, forgotten keys, holders, replica limits that come and go, writes that are unfollowed, out of order or in the future, and audits of every kind of choice.
 - That no replica is trusted with a last write that it lacks, once that write has left the window. tests/lost_writes.tests checks reads against what really happened, with writes that tie or come out of order, for as long as `key_window` promises the key.
 - That every replica that was reported to have a key's last write holds it, for as long as no write that's as late can have been forgotten. tests/true_holders.tests checks that against all that was reported.
 - That stale answers really stay under the target, with and without a lag that only audits can see. That's tested on the demo's store. The risk is an estimate from the recent past, so it takes some writes or audits to catch up with a sudden change.
