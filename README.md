@@ -110,27 +110,44 @@ Holders cost time and memory for each key whose last write was followed or came 
 - A strict read relies on each acknowledged write staying on at least `write_quorum` of these replicas. Sloppy quorums and wiped disks break that.
 
 ## What's proved
-These hold for every call that returns, whatever has been reported. Each says where its proof stops.
+These hold for every call that returns, whatever has been reported.
+
+Several of them speak of estimates, waits, or the sets that are weighed. They prove that the Chooser uses those rightly. **Working them out is only tested:** which sets are weighed, each set's expected wait, how many writes are judged, and the estimate of a set with no holder.
+
+**What a read asks**
 - **Strict reads.** A strict read shares a replica with any `write_quorum` replicas. It's refused exactly when fewer than a read quorum are up, whatever the replica limit is.
-- **Never fewer.** For the same key, time, reports and replica limit, a lower target never gets fewer replicas, even counting `safest`, and a strict read never gets fewer than any target does.
-- **The list.** A choice, `safest` included, has at least one replica, no repeats and none that's marked down. `safest` asks all that are up, or as many as the replica limit allows. Only `mark_down` and `mark_up` change the marks, and marking up a replica that's already up changes nothing.
-- **The risk** that `choose` returns is at most the target, and is the estimate times `margin_at` the key's age, rounded up and at most 1. It's 0 exactly for a quorum, which shares a replica with any `write_quorum` replicas. `choose` is never refused while a quorum is up and the replica limit allows one. The estimate of a set with no holder, and how many writes are judged, are only tested.
-- **Last writes.** Every key starts as written at the start time. Reporting a write makes its key at least that recent, and no call makes any key seem older, even by forgetting it. So the age that `choose` asks an estimate for is never more than the time since any reported write of the key, or 0 for one in the future. That the estimate is right for that age is only tested.
-- **The margins.** `margin()` is the least, from 1 up, that would have predicted the stale reads in the latest `audit_window` audits that judged a set. That holds for all of them together, and for those with an estimate of at most 0.1, 0.01 and so on down to 0.00001. `margin_at(age)` is the least that also does so for the audits within each limit that `age` is at or under. An audit of a key that's over a limit leaves that limit's margin as it was, unless it pushes an audit within the limit out of the window. Only `record_audit` changes a margin. An audit never lowers an estimate, and only raises that of a set with a holder that it found stale. No risk is below its estimate.
-- **Audits.** An audit of a choice that `choose` returned judges the replicas that were asked, by their estimate from before the margin, and keeps the key's age at the time of the choice. For a quorum, it judges a set whose estimate was above 0 and met the target, if any that was weighed did. That it's the quickest such set is only tested. An audit of `safest` judges its own replicas in the same way.
-- **A broken write quorum.** An audit fails with `QuorumWasStale` exactly when it leaves fewer than `write_quorum` replicas that aren't listed as stale, and it's still counted. If it names an unknown replica, it fails for that instead, and changes nothing.
-- **The wait.** If a set that was weighed meets the target, `choose` returns a slower one only when some higher target gets more replicas than that set has. Which sets are weighed, and their expected waits, are only tested.
-- **Lost writes.** However many there are, at most twice `key_window` are kept. An arrival leaves every other lost write as it was. That the right ones are kept, and that reads go around them, is only tested.
-- **Holders.** A replica is only listed or used as a holder if it was reported to have, by that time, a write that's later than all of the key's other reported writes. That holds in any order of reports, whatever has been forgotten. The replicas named by `record_write_by` do hold the key, if that write is later than the key's others, the start and all that have been forgotten. That an arrival makes a holder, and that `key_window` writes are remembered, are only tested.
-- **What holders do.** A set short of a quorum that has a holder is estimated at 1 / (judged + 1), rounded up. Other sets' estimates are as they'd be with no holders. Holders never raise an estimate, or make one 0.
-- **What ends a holding.** Marking down a replica that's up ends its holdings and no others. An audit ends just those of the stale replicas, for the key that the choice carries, and none if it names an unknown replica. That a choice carries the right key, or none if it's strict, is only tested. Holders are kept for at most twice `key_window` keys.
-- **The replica limit.** Neither a choice from `choose` nor `safest` has more replicas than the limit. If the answer with no limit is within it, the limit gets the very same answer, whether that's a choice or an offer. The sets that are weighed under a limit are those that are weighed without one, less the larger ones, with the same estimates, risks and waits. No set of its size that's weighed has a lower estimate than `safest`, or the same estimate and a shorter wait, and `safest` carries its own risk.
-- **Setting a limit.** Setting, changing or lifting the replica limit changes nothing else, and no other call changes the limit. A new Chooser has none. A limit is refused exactly when it's under 1, and then nothing changes.
-- **Settings.** A new Chooser keeps each one as it was given. Only `audit_window` is proved to have its effect, and `key_window` to limit the lost writes and the holders.
+- **The list.** A choice or an offer has at least one replica, no repeats and none that's marked down. Only `mark_down` and `mark_up` change the marks, and marking up a replica that's already up changes nothing.
+- **Never fewer.** With all else the same, a lower target never gets fewer replicas, even if it gets an offer. A strict read never gets fewer than any target does.
+- **The risk** of a choice is at most the target. It's the estimate times `margin_at` the key's age, rounded up and at most 1, so it's never below the estimate. It's 0 exactly for a read quorum, which is as safe as a strict read.
+- **The wait.** A quicker weighed set that meets the target is only passed over if some higher target gets more replicas than that set has.
+- **Out of reach.** `choose` never fails while a read quorum is up and the replica limit allows one. When it does fail, it makes an offer unless every replica is down. That it only fails when no weighed set meets the target is only tested.
+- **The offer** asks all the replicas that are up, or as many as the limit allows, and comes with its own risk. Of the weighed sets of its size, it has the lowest estimate, and then the shortest wait.
+
+**The replica limit**
+- **It's kept to.** No choice or offer from `choose` has more replicas than the limit.
+- **It only rules out larger sets.** The others keep their estimates, risks and waits. A choice or an offer that's already within the limit stays the same.
+- **Setting it loses nothing.** Setting, changing or lifting the limit changes nothing else, and no other call changes it. A new Chooser has none. A limit is refused exactly when it's under 1, and then nothing changes.
+
+**Writes and holders**
+- **A key never seems older than it is.** Its age is never more than the time since the start, or since any reported write of it, even once it's forgotten. If that time is in the future, the age is 0.
+- **No false holders.** A replica is only listed or used as a holder if it was reported to have, by that time, a write that's later than all of the key's other reported writes. That's so in any order of reports, whatever has been forgotten.
+- **Holders only help.** A set short of a quorum that has a holder is estimated at 1 / (judged + 1), rounded up. Holders change no other estimate, and never raise one or make it 0.
+- **Gaining and losing a holding.** `record_write_by` records the replicas that it names as holders, if its write is later than the key's others, the start and all that have been forgotten. Marking down a replica that's up ends its holdings and no others. An audit ends just those of the stale replicas, for one key at most. The rest is only tested: that this is the key that was read, that a strict read's audit ends none, that an arrival makes a holder, and that a holder goes on being listed and used until its holding ends.
+- **Memory.** Holders are kept for at most twice `key_window` keys, and so are lost writes. That the latest `key_window` writes are remembered is only tested.
+- **Lost writes.** The arrival of one write leaves every other lost write as it was. That the right ones are kept, and that reads go around them, is only tested.
+
+**Audits**
+- **What's judged.** An audit judges the replicas of the choice or offer, by their estimate before the margin, and by the key's age when they were chosen. If an ordinary read went to a quorum, its audit instead judges a smaller set whose estimate met the target, if one was weighed. That it's the quickest such set is only tested. A strict read's audit judges no set.
+- **The margins** are just high enough to have predicted the stale reads that were found, and at least 1. They come from the latest `audit_window` audits that judged a set. `margin()` covers all of those together, and also just those with an estimate of at most 0.1, 0.01 and so on down to 0.00001. `margin_at(age)` also covers the audits within each age limit that `age` is at or under, in the same way.
+- **What moves a margin.** Only `record_audit` does. An audit of a key that's over an age limit leaves that limit's margin as it was, unless it pushes an audit within that limit out of the window.
+- **An audit never lowers an estimate.** It only raises that of a set with a holder that it found stale.
+- **A broken write quorum.** An audit fails with `QuorumWasStale` exactly when fewer than `write_quorum` replicas are left off its stale list, and it's still counted. If it names an unknown replica, it fails for that instead, and changes nothing.
+
+A new Chooser keeps each setting as it was given. What the settings then do is only tested, apart from what's said above of `audit_window` and `key_window`.
 
 ## What's only tested
-- The parts named above, that arrivals and read times are accepted and learned from, that a replica that comes back loses its read times, which replicas are overdue, that a strict read gets the quickest quorum, and that `OutOfReach` only comes when no set meets the target. tests/model.tests compares all of these with a slow model that keeps every report. It covers 1 to 6 replicas with every search width, small windows, forgotten keys, holders, replica limits that come and go, writes that are unfollowed, out of order or in the future, and audits of every kind of choice.
+- The parts named above, that arrivals and read times are accepted and learned from, that a replica that comes back loses its read times, which replicas are overdue, and that a strict read gets the quickest quorum. tests/model.tests compares all of these with a slow model that keeps every report. It covers 1 to 6 replicas with every search width, small windows, forgotten keys, holders, replica limits that come and go, writes that are unfollowed, out of order or in the future, and audits of every kind of choice.
 - That no replica is trusted with a last write that it lacks, once that write has left the window. tests/lost_writes.tests checks reads against what really happened, with writes that tie or come out of order, for as long as `key_window` promises the key.
 - That every replica that was reported to have a key's last write holds it, for as long as no write that's as late can have been forgotten. tests/true_holders.tests checks that against all that was reported.
-- That stale answers really stay under the target, with and without a lag that only audits can see. That's tested on the demo's store. The risk is an estimate from the recent past, so it takes some writes or audits to catch up with a sudden change.
+- That stale answers really stay under the target, with and without a lag that only audits can see. That's tested on the demo's store, with every replica up and no replica limit. The risk is an estimate from the recent past, so it takes some writes or audits to catch up with a sudden change. While reads go on with offers, their clean audits ease the margin. So reads can keep going back to a replica that still lags, and be stale more often than the target.
 - That no call panics, which tests/extremes.tests tries with calls in any order and extreme times. Indexes and sums that aren't proved are checked at run time.
