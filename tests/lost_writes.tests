@@ -1,8 +1,8 @@
-// Reports writes and arrivals in any order, pushes them all out of the write window, and checks
-// each key's read against what really happened. Replica 2 is the slowest, and gets every write.
+// Reports writes and arrivals in any order, and checks each key's read against what really
+// happened, both in the write window and after it. Replica 2 is the slowest, and gets every write.
 
 import random
-import readquorum { Chooser, Replica, Settings, Write }
+import readquorum { Chooser, Millionths, Replica, Settings, Write }
 
 const start = Moment.epoch()
 const keys = 4
@@ -102,6 +102,33 @@ test "while the key window promises a key, no replica is trusted with a write th
       last = history.find_last_write(key) else continue
       if not history.is_promised(last) { continue }
       expect history.asked(key).any(replica => not history.writes[last].lacking.has(replica))
+    }
+  }
+}
+
+type AnyWriteWindow = Size where 1 <= it <= 20
+
+test "nor with one that's still in the window, whatever the time, the target and the limit" (
+  write_window: AnyWriteWindow,
+  key_window: KeyWindow,
+  seed: u32,
+) {
+  var history = History(Settings { replicas: 3, write_quorum: 1, write_window, key_window })
+  var rng = random.new(seed)
+  for _ in 0..60 {
+    history.step(edit rng)
+    history.chooser.set_replica_limit(1 + rng.below(3))
+    for key in List.filled_by(keys, n => "key {n}") {
+      last = history.find_last_write(key) else continue
+      if not history.is_promised(last) { continue }
+      write = history.writes[last]
+      now = write.at + [-1s, 0s, 1ms, 10s, 2h][rng.below(5)]
+      target = Millionths.units(rng.below(1_000_000))
+      choice = history.chooser.choose(key, now, target) catch e {
+        e.safest else panic("all are up")
+      }
+
+      expect choice.risk == 1 or choice.replicas.any(replica => not write.lacking.has(replica))
     }
   }
 }
