@@ -12,7 +12,7 @@
 6. When audits find more stale reads than were predicted, the margin tightens. An audit may raise an estimate, but never lowers one, and no risk is below its estimate.
 7. Among the sets that are weighed, I don't wait longer than my target and these rules need.
 8. Clean audits of keys older than a limit never lower that limit's margin, except by pushing audits out of the window.
-9. While a key is remembered, a replica that lacks its last write never becomes trusted with it because that write left the window.
+9. While a key is remembered, no replica is trusted with its followed last write before I've reported that write's arrival there, even once the write has left the window.
 10. Memory stays bounded by the settings, however many writes are lost or held.
 11. A replica is never taken to hold a key unless I reported that it has the latest of all that key's reported writes, in whatever order my reports came, and whatever has been forgotten.
 12. Holders never raise an estimate, or make one 0.
@@ -28,6 +28,7 @@ The owner has decided these:
 - The target is for each read, and not for reads on average, so the share of stale answers is usually well under it.
 - The search keeps its width, even where a set beyond the `search_width` quickest replicas would wait less.
 - An audit of a forgotten or never-written key keeps the age that its read was judged by.
+- If a key's last write is followed, a replica is taken as stale for that key until its arrival there is reported, however young the write is.
 - A replica holds a key from the time of its arrival of the key's last write, or from the acknowledgment of an unfollowed write that names it. A set short of a quorum that has a holder is estimated at 1 / (judged + 1).
 - A later write of the key ends its holdings, and so does a second write at its latest time. Marking down a replica that's up ends all of its own. An audit of an ordinary read ends those of the stale replicas, for that key. After those last two, a new arrival makes a holder again.
 - Nobody holds a key whose last write is no later than the start, or than any write that's been forgotten.
@@ -41,9 +42,9 @@ The rest follow from how it's built:
 - A key whose last write is in the future is treated as just written. Once such a key is forgotten, every key is, until that time comes, and only a write after that time can have holders.
 - A later write ends a key's holdings as soon as it's reported, even for a choice or a list at a time before it. An arrival from before its write's acknowledgment makes a holder from the arrival's own time.
 - A replica whose holding has been ended is estimated like any other. It isn't taken to be stale.
-- Overdue replicas are found from the key's latest followed write, unless a later write of that key is remembered. So a replica stays overdue when its key is forgotten, until the write leaves the window too.
-- A later write is one that was acknowledged later, whenever it's reported. Of two followed writes at the same time, the one that was reported later is the last. One that isn't followed doesn't replace a followed one from the same time. Those ties only decide who's overdue, since nobody holds such a key.
-- A replica with no delay above 0 in the window is overdue as soon as the write is reported, even if the write's time is in the future.
+- The replicas that lack a key's last write are found from its latest followed write, unless a later write of that key is remembered. So a replica is still taken as stale when its key is forgotten, until the write leaves the window too.
+- A later write is one that was acknowledged later, whenever it's reported. Of two followed writes at the same time, the one that was reported later is the last. One that isn't followed doesn't replace a followed one from the same time. Those ties only decide who's taken as stale, since nobody holds such a key.
+- A replica lacks a followed write as soon as the write is reported, even if its time is in the future. It stops lacking it as soon as the arrival is reported, and for a choice at a time before that arrival, it's estimated by the delays.
 - Writes that a replica missed while it was down count against it for every key until they arrive or leave the window.
 - A margin is the highest ratio of stale reads found to those predicted, among the audits with an estimate of at most 1, 0.1, and so on down to 0.00001. Clean audits lower it again, but never below 1.
 - An audit of an ordinary read that went to a quorum judges the quickest smaller set whose estimate met the target before the margin. If there's none, it still ends holdings, and checks that no read quorum was stale. An audit of a strict read only makes that check.

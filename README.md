@@ -69,7 +69,7 @@ Ask all the replicas in a choice at once, and use the newest answer. demo/main.s
 - **The estimate** for a set of replicas is the share of recent writes that none of them had at the age of the key's last write, counting one extra miss. So it starts at 1, and reads go to a quorum until enough is known. A quorum's risk is 0.
 - **A holder** is a replica that you've reported to have a key's last write. It holds the key from the time of its earliest arrival, even if the write has left the window, or from the acknowledgment for `record_write_by`. A set short of a quorum that has one is estimated as if it had missed none of the writes that were judged, which is 1 / (judged + 1). That's never 0, since there may be a write that you haven't reported yet.
 - **A holding ends** when the key has a write that was acknowledged later, or a second one at the same time, however it's reported. It also ends when the replica is marked down from being up, or an audit of an ordinary read of that key finds it stale. After those last two, a new report of the write's arrival makes it a holder again. Nobody holds a key whose last write is no later than the start, or than any write that's been forgotten.
-- **A replica is overdue** with a key's last write if no arrival has been reported for it, and the write is at least as old as that replica's own longest delay in the window, or at once if it has none above 0. It's then taken to be stale for that key, until the arrival is reported or the key has a later write. Only a followed write can be overdue.
+- **A replica lacks a key's last write** if that write is followed, and no arrival there has been reported. It's then taken to be stale for that key, however young the write is, until the arrival is reported or the key has a later write.
 - **A lost write** is a key's last write that leaves the window before it has reached every replica. Each that lacks it is taken to be stale for that key, until its arrival is reported, however late, or the key has a later write, followed or not. That's only sure to be remembered while the key is among the latest `key_window` writes.
 - **The risk** is the estimate times the read's margin, which rises when audits find more stale reads than were estimated.
 - **The margin** is worked out from all audits, and again for each limit of 1 ms, 10 ms, 100 ms, 1 s, 10 s and 100 s, from the audits whose key was at most that old at the time of the choice. A read takes the highest of the first and those of the limits that its own key's age is at or under. A few keys that are always stale can still hide among clean ones of their age. The audit of a forgotten or never-written key keeps the age that its read was judged by, which may be far under its real age. So its clean audits can lower the margin of a limit that it's really over. That matters soon after the start, or when `key_window` writes take less than 100 s.
@@ -146,8 +146,8 @@ Several of them speak of estimates, waits, or the sets that are weighed. They pr
 A new Chooser keeps each setting as it was given. What the settings then do is only tested, apart from what's said above of `audit_window` and `key_window`.
 
 ## What's only tested
-- The parts named above, that arrivals and read times are accepted and learned from, that a replica that comes back loses its read times, which replicas are overdue, and that a strict read gets the quickest quorum. tests/model.tests compares all of these with a slow model that keeps every report. It covers 1 to 6 replicas with every search width, small windows, forgotten keys, holders, replica limits that come and go, writes that are unfollowed, out of order or in the future, and audits of every kind of choice.
-- That no replica is trusted with a last write that it lacks, once that write has left the window. tests/lost_writes.tests checks reads against what really happened, with writes that tie or come out of order, for as long as `key_window` promises the key.
+- The parts named above, that arrivals and read times are accepted and learned from, that a replica that comes back loses its read times, which replicas lack a key's last write, and that a strict read gets the quickest quorum. tests/model.tests compares all of these with a slow model that keeps every report. It covers 1 to 6 replicas with every search width, small windows, forgotten keys, holders, replica limits that come and go, writes that are unfollowed, out of order or in the future, and audits of every kind of choice.
+- That no replica is trusted with a followed last write before its arrival is reported, whether or not that write has left the window. tests/lost_writes.tests checks reads against what really happened, with writes that tie or come out of order, for as long as `key_window` promises the key.
 - That every replica that was reported to have a key's last write holds it, for as long as no write that's as late can have been forgotten. tests/true_holders.tests checks that against all that was reported.
 - That stale answers really stay under the target, with and without a lag that only audits can see. That's tested on the demo's store, with every replica up and no replica limit. The risk is an estimate from the recent past, so it takes some writes or audits to catch up with a sudden change. While reads go on with offers, their clean audits ease the margin. So reads can keep going back to a replica that still lags, and be stale more often than the target.
 - That no call panics, which tests/extremes.tests tries with calls in any order and extreme times. Indexes and sums that aren't proved are checked at run time.

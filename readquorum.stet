@@ -594,18 +594,18 @@ internal fn Chooser.lateness(self, key: [u8], now: Moment) -> Lateness {
 
   var lateness = @delays.lateness(now, @age(key, now))
 
-  // A lost write is rare among writes, but it would spoil every read of its own key.
-  for replica in @overdue(key, now) { lateness.assume_stale(replica) }
+  // A slow or lost write may be rare among writes, but it would spoil every read of its own key.
+  for replica in @lacking(key) { lateness.assume_stale(replica) }
   lateness
 }
 
-// Returns the replicas that should have had the key's last write by now, and don't.
-fn Chooser.overdue(self, key: [u8], now: Moment) -> List<Replica> {
+// Returns the replicas that the key's last write isn't reported to have reached, if it's followed.
+fn Chooser.lacking(self, key: [u8]) -> List<Replica> {
   written = @last_writes.bounds(key)
-  lost = @lost_writes.get(key) else return @delays.overdue(key, written, now) else []
+  lost = @lost_writes.get(key) else return @delays.lacking(key, written) else []
 
   // A write in the window was reported after the lost one, so it's the last unless it's earlier.
-  @delays.overdue(key, Bounds { ..written, earliest: lost.acknowledged }, now) else lost.lacking
+  @delays.lacking(key, Bounds { ..written, earliest: lost.acknowledged }) else lost.lacking
 }
 
 // The chance that these replicas are all stale, before any margin. Even a holder may lack a write

@@ -198,7 +198,7 @@ test "a pair that the margin makes certain to be stale doesn't shut out a safer 
   expect chooser.choose("k", written, 0.8).asks([2], 0.125)
 }
 
-test "a key isn't read from a replica that's overdue with its last write, however rare that is" {
+test "a key isn't read from a replica that lacks its last write, however rare that is" {
   var chooser = trained()
   write = chooser.follow_write("k", written)
   for replica in [1, 2] { chooser.record_arrival(write, replica, written) }
@@ -328,7 +328,7 @@ test "the settings have the defaults that README.md gives" {
   }
 }
 
-test "a replica stays overdue when its key is forgotten" {
+test "a replica still lacks a write when its key is forgotten" {
   var chooser = taking_10ms(Settings { replicas: 2, write_quorum: 1, key_window: 2 }, start)
   chooser.record_arrival(chooser.follow_write("k", written), 1, written)
   for n in 0..10 {
@@ -337,13 +337,13 @@ test "a replica stays overdue when its key is forgotten" {
   }
 }
 
-test "a replica can be overdue with a write that was acknowledged before the start" {
+test "a replica can lack a write that was acknowledged before the start" {
   var chooser = taking_10ms(Settings { replicas: 2, write_quorum: 1 }, written)
   chooser.record_arrival(chooser.follow_write("k", written - 1ms), 1, written - 1ms)
   expect chooser.choose("k", written + 1m, 0.2).replicas == [1]
 }
 
-test "a replica isn't overdue with a write that's known to have been replaced" {
+test "a replica needn't have a write that's known to have been replaced" {
   var chooser = taking_10ms(Settings { replicas: 2, write_quorum: 1 }, start)
   chooser.record_arrival(chooser.follow_write("k", written), 1, written)
   chooser.record_write("k", written + 1s)

@@ -104,17 +104,10 @@ pub fn Delays.lateness(self, now: Moment, age: Duration) -> Lateness {
   Lateness { age, judged, lacked_by }
 }
 
-// Returns the replicas that still lack a key's last write, although none of their own arrivals on
-// record took longer. It's none if that write isn't in the window.
-pub fn Delays.overdue(self, key: [u8], written: Bounds, now: Moment) -> List<Replica>? {
-  followed = @writes[try @find_last_write(key, written)]
-  age = max(now - followed.acknowledged, 0s)
-  followed.lacking().filter(replica => not @has_taken_longer(replica, age))
-}
-
-fn Delays.has_taken_longer(self, replica: Replica, age: Duration) -> Bool {
-  // The write's longest delay rules most of them out without a look at the list.
-  @writes.any(each => each.longest > age and each.delays[replica] is some(delay) and delay > age)
+// Returns the replicas at which no arrival of a key's last write has been reported. It's none if
+// that write isn't in the window.
+pub fn Delays.lacking(self, key: [u8], written: Bounds) -> List<Replica>? {
+  @writes[try @find_last_write(key, written)].lacking()
 }
 
 // Finds the latest followed write that could be the key's last. Of two at the same time, it's the

@@ -63,21 +63,20 @@ test "an arrival of a write that has left the window isn't credited to another" 
 
 fn exactly(at: Moment) -> Bounds { Bounds { earliest: at, latest: at } }
 
-test "a replica is overdue once it has taken as long as its slowest arrival, and only for that write" {
+test "a replica lacks a write until its arrival is reported, and only that write" {
   var delays = Delays(3, 9)
   delays.add(start - 1s, [20ms, 10ms, 0ms])
   delays.add(start, [10ms, none, 0ms])
-  expect delays.overdue("k", exactly(start), start + 9ms) == []
-  expect delays.overdue("k", exactly(start), start + 10ms) == [1]
-  expect delays.overdue("other", exactly(start), much_later) is none
-  expect delays.overdue("k", exactly(start + 1s), much_later) is none
+  expect delays.lacking("k", exactly(start)) == [1]
+  expect delays.lacking("other", exactly(start)) is none
+  expect delays.lacking("k", exactly(start + 1s)) is none
 }
 
-test "a replica with no delay above 0 is overdue at once, even with a write in the future" {
+test "a replica lacks a write whatever its earlier delays were" {
   var delays = Delays(3, 9)
-  delays.add(start - 1s, [10ms, each(none, -1ms, 0ms), 0ms])
+  delays.add(start - 1s, [10ms, each(none, -1ms, 0ms, 1h), 0ms])
   delays.add(start, [none, none, 0ms])
-  expect delays.overdue("k", exactly(start), start - each(0ms, 1ms)) == [1]
+  expect delays.lacking("k", exactly(start)) == [0, 1]
 }
 
 test "a forgotten key is judged by its latest followed write, and of two at once, the last reported" {
@@ -86,5 +85,5 @@ test "a forgotten key is judged by its latest followed write, and of two at once
   delays.add(start + 1s, [0ms, none, 0ms])
   delays.add(start, [0ms, 0ms, none])
   written = Bounds { earliest: each(none, start), latest: start + each(1s, 2s) }
-  expect delays.overdue("k", written, much_later) == [1]
+  expect delays.lacking("k", written) == [1]
 }

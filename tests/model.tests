@@ -140,12 +140,10 @@ fn Model.estimate(self, key: Str, set: [Int]) -> Int {
   followed = @writes.filter(write => write.is_followed)
   recent = followed.last_items(@write_window)
 
-  var longest_to = List.filled(@replicas, 0s)
+  var longest = 0s
   for write in recent {
-    for replica, edit so_far in longest_to { so_far = max(so_far, write.delay(replica) else 0s) }
+    for replica in 0..@replicas { longest = max(longest, write.delay(replica) else 0s) }
   }
-
-  longest = longest_to.max() else 0s
 
   lost = @lost.map(n => @writes[n]).filter(write => write.key == key)
   known = remembered + lost.map(write => write.at)
@@ -154,7 +152,6 @@ fn Model.estimate(self, key: Str, set: [Int]) -> Int {
     .sorted_by(write => write.at)
   useful = set.filter(replica => if own.last() is some(last) {
     last.delay(replica) is not none
-      or (longest_to[replica] > 0s and @now - last.at < longest_to[replica])
   } else {
     lost.all(write => write.delay(replica) is not none)
   })

@@ -133,14 +133,14 @@ test "a write that was late to one replica doesn't excuse another" {
   expect store.answer("cart", each(20ms, 9m), 0.02) == ([1], 0.005)
 }
 
-test "a replica is overdue from its own longest delay on, whatever the others took" (seed: u32) {
+test "a replica isn't trusted with a write that it lacks, however long others took" (seed: u32) {
   var rng = random.new(seed), store = Store()
   longest = draw(21ms, 10m, edit rng)
   _ = store.follow("slow", [longest, 20ms, 0ms])
   _ = store.follow("late", [20ms, draw(0s, 1h, edit rng), draw(0s, 1h, edit rng)])
   store.now += 1h
   _ = store.lose_write("cart")
-  expect store.answer("cart", draw(20ms, longest - 1us, edit rng), 0.5).0 == [0]
+  expect store.answer("cart", draw(20ms, longest - 1us, edit rng), 0.5).0 == [1]
   expect store.answer("cart", draw(longest, 2h, edit rng), 0.5).0 == [1]
 }
 
