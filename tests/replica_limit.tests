@@ -11,8 +11,8 @@ fn with_cart(by: [Replica] = []) -> Chooser {
   chooser
 }
 
-fn Chooser.answer(self, target: Risk = 0.02, after: Duration = 5ms) -> Answer {
-  choice = @choose("cart", written + after, target) catch e {
+fn Chooser.answer(self, target: Risk = 0.02, after: Duration = 5ms, key: Str = "cart") -> Answer {
+  choice = @choose(key, written + after, target) catch e {
     safest = e.safest else return :nothing
     return :offered(safest.replicas, safest.risk)
   }
@@ -20,8 +20,8 @@ fn Chooser.answer(self, target: Risk = 0.02, after: Duration = 5ms) -> Answer {
   :chosen(choice.replicas, choice.risk)
 }
 
-fn Chooser.offer(self) -> Choice {
-  _ = @choose("cart", written + 5ms, 0.02) catch e { return e.safest else panic("one is up") }
+fn Chooser.offer(self, after: Duration = 5ms) -> Choice {
+  _ = @choose("cart", written + after, 0.02) catch e { return e.safest else panic("one is up") }
   panic("the target is out of reach")
 }
 
@@ -107,6 +107,22 @@ test "an audit of the offer judges its replicas, and the margin outlasts the lim
   chooser.lift_replica_limit()
   expect chooser.margin() == 1.492538
   expect chooser.answer() == :chosen([0, 1, 2], 0)
+}
+
+test "audits of the offer keep up the margin while the replica that it holds back is stale" {
+  var chooser = with_cart()
+  chooser.record_write("basket", written)
+  if each(true, false) { chooser.set_replica_limit(2) } else { chooser.mark_down(2) }
+  expect chooser.answer(after: 50ms, key: "basket") == :chosen([0], 0.01)
+
+  chooser.record_audit(chooser.choose("basket", written + 50ms, 0.02), [0])
+  expect chooser.margin() == 100
+  expect chooser.answer(after: 50ms) == :offered([0, 1], 1)
+
+  offer = chooser.offer(50ms)
+  for _ in 0..49 { chooser.record_audit(offer, [0]) }
+  expect chooser.margin() == 100
+  expect chooser.answer(after: 50ms) == :offered([0, 1], 1)
 }
 
 test "the offer has the lowest estimate, even if the margin makes every risk 1" {
