@@ -471,6 +471,11 @@ pub fn Chooser.choose(self, key: [u8], now: Moment, target: Risk) -> Choice fail
     every option in @options(key, now) { option.estimate == 0 or option.estimate > target }
   }
 
+  // An offer doesn't hide from its audit the set that a read would go back to if the margin eased.
+  claim if fails OutOfReach { safest: some(offer) } {
+    offer.on_trial is some(trial) and is_first_to_meet(trial.rung, @options(key, now), target)
+  }
+
   // An offer comes with its own risk, and an audit of it judges its own replicas. No set of its
   // size that's weighed has a lower estimate, or the same estimate and a shorter wait.
   claim if fails OutOfReach { safest: some(offer) } {
@@ -649,6 +654,14 @@ fn Chooser.check_exists(self, replica: Replica) fails UnknownReplica {
 
 spec fn were_all_stale(replicas: [Replica], stale: [Replica]) -> Bool {
   every replica in replicas { stale.has(replica) }
+}
+
+// True if the rung's estimate meets the target whenever any option's does, and no such option is
+// quicker.
+spec fn is_first_to_meet(rung: Rung, options: [Rung], target: Risk) -> Bool {
+  every option in options {
+    if 0 < option.estimate <= target { 0 < rung.estimate <= target and rung.wait <= option.wait }
+  }
 }
 
 // When the key is taken to have been last written.

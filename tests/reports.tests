@@ -1,7 +1,9 @@
 // Checks that no answer goes against what the caller has reported.
 
 import random
-import readquorum { Chooser, QuorumWasStale, Replica, Risk, Settings, UnknownReplica, Write }
+import readquorum {
+  Chooser, Millionths, QuorumWasStale, Replica, Risk, Settings, UnknownReplica, Write,
+}
 
 const write_window = 199
 
@@ -88,6 +90,29 @@ test "after a stale read, no clean audit of a key over a limit eases a read unde
   for _ in 0..20 {
     store.audit("cart", draw(limit + 1us, 20 * limit, edit rng), [])
     expect store.answer("cart", draw(0s, limit, edit rng), 0.999999) == ([0, 1, 2], 0)
+  }
+}
+
+test "a replica that every audit finds stale is never trusted again, whatever reads may ask" (
+  seed: u32,
+) {
+  var rng = random.new(seed), store = Store(1 + rng.below(2))
+  store.audit("first", 1s, [0])
+  for n in 0..200 {
+    store.chooser.set_replica_limit(1 + rng.below(3))
+    other = 1 + rng.below(2)
+    if rng.chance(0.3) { store.chooser.mark_down(other) }
+
+    // Each key is new, so only the margin can tell that replica 0 is no good for it.
+    target = Millionths.units(5000 + rng.below(995_000))
+    choice = store.chooser.choose("key {n}", store.now + 1s, target) catch e {
+      e.safest else panic("two are up")
+    }
+
+    expect choice.risk == 1 or choice.replicas != [0]
+    store.chooser.record_audit(choice, [0])
+    store.chooser.mark_up(other)
+    store.chooser.record_read(other, [2ms, 9ms][other - 1])
   }
 }
 
