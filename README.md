@@ -75,7 +75,8 @@ Ask all the replicas in a choice at once, and use the newest answer. demo/main.s
 - **The margin** is worked out from all audits, and again for each limit of 1 ms, 10 ms, 100 ms, 1 s, 10 s and 100 s, from the audits whose key was at most that old at the time of the choice. A read takes the highest of the first and those of the limits that its own key's age is at or under. A few keys that are always stale can still hide among clean ones of their age. The audit of a forgotten or never-written key keeps the age that its read was judged by, which may be far under its real age. So its clean audits can lower the margin of a limit that it's really over. That matters soon after the start, or when `key_window` writes take less than 100 s.
 - **The expected wait** is the mean time until the slowest of the set answers, from each replica's recent reads.
 - **The choice** is the quickest set that meets the target and is no smaller than the choice for any higher target. With more than `search_width` replicas up, not every set is weighed. Nor is a set that's over the replica limit.
-- **The offer**, `safest`, has as many replicas as the limit allows, or all that are up if they're fewer or there's no limit. Of the sets of that size that are weighed, it has the lowest estimate, and then the shortest expected wait. An audit of it judges those replicas.
+- **The offer**, `safest`, has as many replicas as the limit allows, or all that are up if they're fewer or there's no limit. Of the sets of that size that are weighed, it has the lowest estimate, and then the shortest expected wait.
+- **An audit judges** the replicas that were asked. If those were a quorum or an offer, it instead judges the quickest weighed set, short of a quorum, whose estimate met the target before the margin. If there's none, it judges an offer's own replicas, and nothing for a quorum.
 
 | Setting | Default | What it limits |
 |-|-|-|
@@ -137,7 +138,7 @@ Several of them speak of estimates, waits, or the sets that are weighed. They pr
 - **Lost writes.** The arrival of one write leaves every other lost write as it was. That the right ones are kept, and that reads go around them, is only tested.
 
 **Audits**
-- **What's judged.** An audit judges the replicas of the choice or offer, by their estimate before the margin, and by the key's age when they were chosen. If an ordinary read went to a quorum, its audit instead judges a smaller set whose estimate met the target, if one was weighed. That it's the quickest such set is only tested. A strict read's audit judges no set.
+- **What's judged.** An audit judges a set by its estimate before the margin, and by the key's age at the time of the choice. Short of a quorum, that's the set that was chosen. For a quorum or an offer, it's a set short of a quorum whose estimate met the target, and no such set that was weighed is quicker. If there's none, an offer's audit judges the offer, and a quorum's judges no set. Nor does a strict read's.
 - **The margins** are just high enough to have predicted the stale reads that were found, and at least 1. They come from the latest `audit_window` audits that judged a set. `margin()` covers all of those together, and also just those with an estimate of at most 0.1, 0.01 and so on down to 0.00001. `margin_at(age)` also covers the audits within each age limit that `age` is at or under, in the same way.
 - **What moves a margin.** Only `record_audit` does. An audit of a key that's over an age limit leaves that limit's margin as it was, unless it pushes an audit within that limit out of the window.
 - **An audit never lowers an estimate.** It only raises that of a set with a holder that it found stale.

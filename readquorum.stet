@@ -471,42 +471,50 @@ pub fn Chooser.choose(self, key: [u8], now: Moment, target: Risk) -> Choice fail
     every option in @options(key, now) { option.estimate == 0 or option.estimate > target }
   }
 
-  // An offer doesn't hide from its audit the set that a read would go back to if the margin eased.
-  claim if fails OutOfReach { safest: some(offer) } {
-    offer.on_trial is some(trial) and is_first_to_meet(trial.rung, @options(key, now), target)
+  // Neither a quorum nor an offer hides from its audit the set that reads would go back to if the
+  // margin eased. If there's no such set, an offer's audit judges the offer itself.
+  claim if succeeds and result.risk == 0 and result.on_trial is some(trial) {
+    is_first_to_meet(trial.rung, @options(key, now), target)
   }
 
-  // An offer comes with its own risk, and an audit of it judges its own replicas. No set of its
-  // size that's weighed has a lower estimate, or the same estimate and a shorter wait.
   claim if fails OutOfReach { safest: some(offer) } {
     offer.on_trial is some(Trial { rung, age })
       and @options(key, now).has(rung)
-      and (offer.replicas, offer.risk, age) == (rung.replicas, rung.risk, @age(key, now))
-      and every other in @options(key, now) {
-        if other.replicas.size == rung.replicas.size {
-          (rung.estimate, rung.wait) <= (other.estimate, other.wait)
-        }
-      }
+      and age == @age(key, now)
+      and is_first_to_meet(rung, @options(key, now), target)
+      and (rung.estimate <= target or rung.replicas == offer.replicas)
+  }
+
+  // An offer comes with its own risk, and is the safest set of its size that's weighed.
+  claim if fails OutOfReach { safest: some(offer) } {
+    any rung in @options(key, now) {
+      (offer.replicas, offer.risk) == (rung.replicas, rung.risk)
+        and is_safest_of_its_size(rung, @options(key, now))
+    }
   }
 
   age = @age(key, now)
   options = @options(key, now)
   rungs = ladder.build(options)
+
+  // An audit of a quorum or an offer says little about the sets that the margin keeps reads from,
+  // so that margin would never ease, or would ease while they're still stale. It tests the quickest
+  // option that meets the target before the margin instead.
+  but_for_margin = options.first_where(option => 0 < option.estimate <= target)
+
   chosen = rungs.first_where(rung => rung.risk <= target) else {
     // A margin can raise different estimates to the same risk of 1, so this goes by the estimate.
     most = @most_askable()
     widest = options.filter(option => option.replicas.size == most)
     safest = widest.min_by(option => (option.estimate, option.wait))
       else fail OutOfReach { safest: none }
-    is_held_back = most < @cluster.up_count()
-    fail OutOfReach { safest: Choice { ..choice_of(safest, safest, key, age), is_held_back } }
+    prove options.has(safest) and is_safest_of_its_size(safest, options)
+    offer = choice_of(safest, but_for_margin else safest, key, age)
+    fail OutOfReach { safest: Choice { ..offer, is_held_back: most < @cluster.up_count() } }
   }
 
   if chosen.risk > 0 { return choice_of(chosen, chosen, key, age) }
-
-  // An audit of a quorum says nothing about the estimates, so a margin that sent every read to one
-  // would never ease. It tests the quickest option that meets the target before the margin instead.
-  choice_of(chosen, options.first_where(option => 0 < option.estimate <= target), key, age)
+  choice_of(chosen, but_for_margin, key, age)
 }
 
 // Chooses the quickest replicas that are enough to overlap every acknowledged write, whatever the
@@ -661,6 +669,15 @@ spec fn were_all_stale(replicas: [Replica], stale: [Replica]) -> Bool {
 spec fn is_first_to_meet(rung: Rung, options: [Rung], target: Risk) -> Bool {
   every option in options {
     if 0 < option.estimate <= target { 0 < rung.estimate <= target and rung.wait <= option.wait }
+  }
+}
+
+// True if no option of the rung's size has a lower estimate, or the same one and a shorter wait.
+spec fn is_safest_of_its_size(rung: Rung, options: [Rung]) -> Bool {
+  every other in options {
+    if other.replicas.size == rung.replicas.size {
+      (rung.estimate, rung.wait) <= (other.estimate, other.wait)
+    }
   }
 }
 

@@ -320,9 +320,10 @@ fn audit(edit chooser: Chooser, edit model: Model, key: Str, edit rng: random.Rn
   }
 
   is_quorum = model.is_quorum(choice.replicas)
+  is_offer = choice.risk.units > target
   trials = if is_strict {
     []
-  } else if is_quorum {
+  } else if is_quorum or (is_offer and not model.trials(key, target).is_empty()) {
     model.trials(key, target)
   } else {
     [choice.replicas]

@@ -93,7 +93,7 @@ test "a limit under 1 is refused, and leaves things as they were" {
   expect chooser.answer() == :offered([0, 1], 0.34)
 }
 
-test "an audit of the offer judges its replicas, and the margin outlasts the limit" {
+test "an offer's audit judges it if no set met the target, and the margin outlasts the limit" {
   var chooser = with_cart()
   chooser.set_replica_limit(1)
   expect chooser.answer() == :offered([0], 0.67)
