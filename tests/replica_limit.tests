@@ -95,6 +95,7 @@ test "a limit under 1 is refused, and leaves things as they were" {
 
 test "an offer's audit judges it if no set met the target, and the margin outlasts the limit" {
   var chooser = with_cart()
+  chooser.record_write("basket", written)
   chooser.set_replica_limit(1)
   expect chooser.answer() == :offered([0], 0.67)
 
@@ -102,7 +103,8 @@ test "an offer's audit judges it if no set met the target, and the margin outlas
   expect chooser.margin() == 1.492538
 
   chooser.set_replica_limit(2)
-  expect chooser.answer() == :offered([0, 1], 0.507463)
+  expect chooser.answer(key: "basket") == :offered([0, 1], 0.507463)
+  expect chooser.answer() == :offered([1, 2], 0.507463)
 
   chooser.lift_replica_limit()
   expect chooser.margin() == 1.492538

@@ -1,0 +1,65 @@
+// Shows how long a replica that an audit found stale for a key is taken to stay so.
+
+import readquorum { Chooser, Replica, Risk }
+import ./trained { trained, written }
+
+fn Chooser.answer(self, key: Str = "cart", after: Duration = 50ms) -> (List<Replica>, Risk) {
+  choice = @choose(key, written + after, 0.02)
+  (choice.replicas, choice.risk)
+}
+
+fn Chooser.audit(edit self, key: Str, stale: [Replica]) {
+  @record_audit(@choose(key, written + 50ms, 0.02), stale)
+}
+
+// Clean audits of "basket" come first, so that the one stale read leaves the margin at 1.
+fn Chooser.find_cart_stale(edit self) {
+  @record_write("basket", written)
+  for _ in 0..99 { @audit("basket", []) }
+  expect @answer() == ([0], 0.01)
+
+  @audit("cart", [0])
+  expect @margin() == 1
+  expect @answer() == ([1], 0.01)
+}
+
+test "a replica that's found stale for a key is passed over until that key's next audit" {
+  var chooser = trained()
+  chooser.record_write("cart", written)
+  chooser.find_cart_stale()
+  expect chooser.answer(after: 1h) == ([1], 0.01)
+  expect chooser.answer("basket") == ([0], 0.01)
+
+  chooser.record_audit(chooser.choose_strict(), [])
+  for at in [written - 1ms, written] { chooser.record_write("cart", at) }
+  expect chooser.answer() == ([1], 0.01)
+
+  chooser.audit("cart", [])
+  expect chooser.answer() == ([0], 0.01)
+}
+
+test "a later write ends a finding" {
+  var chooser = trained()
+  chooser.record_write("cart", written)
+  chooser.find_cart_stale()
+  chooser.record_write("cart", written + 1s)
+  expect chooser.answer(after: 1050ms) == ([0], 0.01)
+}
+
+test "a replica that was found stale is trusted while it holds the key" {
+  var chooser = trained()
+  write = chooser.follow_write("cart", written)
+  for replica in 0..3 { chooser.record_arrival(write, replica, written) }
+  chooser.find_cart_stale()
+  chooser.record_arrival(write, 0, written + 50ms)
+  expect chooser.answer() == ([0], 0.01)
+
+  chooser.mark_down(0)
+  chooser.mark_up(0)
+  expect chooser.answer() == ([1], 0.01)
+}
+
+test "a replica can be found stale for a key that was never written" {
+  var chooser = trained()
+  chooser.find_cart_stale()
+}
