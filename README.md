@@ -41,7 +41,7 @@ fn main() {
   // choice that's offered, whose risk is above the target.
   chooser.set_replica_limit(1)
   limited = chooser.choose("cart", now + 50ms, 0.01) catch e { e.safest else fail e }
-  Console.print("{limited.replicas} at {limited.risk}")  // [0] at 1.000000
+  Console.print("{limited.replicas} at {limited.risk}")  // [1] at 1.000000
   chooser.lift_replica_limit()
 }
 ```
@@ -60,7 +60,7 @@ Ask all the replicas in a choice at once, and use the newest answer. demo/main.s
 | `record_write_by(key, acknowledged, replicas)` | Does the same, and names the replicas that acknowledged it, which then hold the key. Repeats and an empty list are fine. If one is unknown, it fails with `UnknownReplica`, and the write is still recorded, as if it had named nobody. |
 | `holders(key, now)` | Lists the replicas that hold the key at that time, in order of number, whether they're up or down. |
 | `record_read(replica, took)` | Reports how long one replica took to answer, or to time out. |
-| `record_audit(choice, stale)` | Reports which replicas were stale, when all that are up were asked at the time of a choice, whatever the replica limit is. It fails with `QuorumWasStale` if it lists a read quorum of different replicas, up or down, whatever the choice was. That means that the store broke its write quorum. The audit is still counted. Unless the read was strict, the stale replicas no longer hold its key. |
+| `record_audit(choice, stale)` | Reports which replicas were stale, when all that are up were asked at the time of a choice, whatever the replica limit is. It fails with `QuorumWasStale` if it lists a read quorum of different replicas, up or down, whatever the choice was. That means that the store broke its write quorum. The audit is still counted. Unless the read was strict, the stale replicas no longer hold its key, and are its new finding. |
 | `mark_down(replica)`, `mark_up(replica)` | Leaves a replica out of all choices, or brings it back. Marking down one that's up ends all of its holdings. One that was down loses its read times, and counts as never timed. Marking up one that's already up changes nothing. |
 | `margin()` | Returns the factor by which all the audits together have raised the estimates. |
 | `margin_at(age)` | Returns the factor that a read takes when its key's last write is that old. It's at least `margin()`. |
@@ -71,6 +71,7 @@ Ask all the replicas in a choice at once, and use the newest answer. demo/main.s
 - **A holding ends** when the key has a write that was acknowledged later, or a second one at the same time, however it's reported. It also ends when the replica is marked down from being up, or an audit of an ordinary read of that key finds it stale. After those last two, a new report of the write's arrival makes it a holder again. Nobody holds a key whose last write is no later than the start, or than any write that's been forgotten.
 - **A replica lacks a key's last write** if that write is followed, and no arrival there has been reported. It's then taken to be stale for that key, however young the write is, until the arrival is reported or the key has a later write.
 - **A lost write** is a key's last write that leaves the window before it has reached every replica. Each that lacks it is taken to be stale for that key, until its arrival is reported, however late, or the key has a later write, followed or not. That's only sure to be remembered while the key is among the latest `key_window` writes.
+- **A finding** is the replicas that a key's most recently reported audit listed, leaving out audits of strict reads and those that named an unknown replica. Each is taken to be stale for that key, except while it holds it. The key's next such audit replaces the finding, and a write acknowledged later than the key's last ends it. A key that's forgotten or was never written can have one too. Findings are only sure to be kept for the latest `audit_window` keys that were found stale.
 - **The risk** is the estimate times the read's margin, which rises when audits find more stale reads than were estimated.
 - **The margin** is worked out from all audits, and again for each limit of 1 ms, 10 ms, 100 ms, 1 s, 10 s and 100 s, from the audits whose key was at most that old at the time of the choice. A read takes the highest of the first and those of the limits that its own key's age is at or under. A few keys that are always stale can still hide among clean ones of their age. The audit of a forgotten or never-written key keeps the age that its read was judged by, which may be far under its real age. So its clean audits can lower the margin of a limit that it's really over. That matters soon after the start, or when `key_window` writes take less than 100 s.
 - **The expected wait** is the mean time until the slowest of the set answers, from each replica's recent reads.
@@ -83,7 +84,7 @@ Ask all the replicas in a choice at once, and use the newest answer. demo/main.s
 | `write_window` | 2,000 | The followed writes that are kept. A target below 1 / (write_window + 1) always takes a quorum. |
 | `key_window` | 100,000 | The latest writes whose keys are sure to be remembered, along with their holders and lost writes. No key is taken to be older than the latest write that was forgotten, or than the start. |
 | `read_window` | 64 | The reads that are kept for each replica. |
-| `audit_window` | 1,000 | The audits that set the margins. |
+| `audit_window` | 1,000 | The audits that set the margins, and the keys that can have a finding. |
 | `search_width` | 8 | The quickest replicas of which every combination is weighed. A slower one is only asked together with all that are quicker. |
 
 With those defaults, bench/main.stet measured 10 to 20 µs for a choice among 3 or 5 replicas, and about 0.2 ms among 25, with or without a holder. A replica limit doesn't make it quicker. An audit takes 25 to 40 µs. Marking a replica down visits every key that can have holders, which takes about 1 ms.

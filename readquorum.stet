@@ -8,6 +8,7 @@ import ./core/audits { Audit, Audits }
 import ./core/candidates
 import ./core/cluster { Cluster }
 import ./core/delays { Delays, Lateness }
+import ./core/findings { Findings }
 import ./core/history { Arrival, Followed, History, Named, Written }
 import ./core/holders { Holders }
 import ./core/ladder { Rung }
@@ -46,7 +47,7 @@ pub data Settings {
   key_window: Window = 100_000,
   // The reads that are kept for each replica.
   read_window: Window = 64,
-  // The audits that set the margins.
+  // The audits that set the margins, and the keys whose stale replicas are remembered.
   audit_window: Window = 1000,
   // Every combination of this many of the quickest replicas is weighed, so each one more can double
   // the cost of a choice. A slower replica is only asked together with all that are quicker.
@@ -130,6 +131,7 @@ pub type Chooser {
   delays: Delays,
   lost_writes: LostWrites,
   holdings: Holders,
+  internal readonly findings: Findings,
   latencies: Latencies,
   audits: Audits,
   search_width: Size,
@@ -176,6 +178,7 @@ pub fn Chooser.new(settings: Settings, now: Moment) -> Chooser fails InvalidQuor
       and result.delays.window == settings.write_window
       and result.latencies.window == settings.read_window
       and result.audits.window == settings.audit_window
+      and result.findings.capacity == settings.audit_window
       and result.search_width == settings.search_width
   }
 
@@ -187,6 +190,7 @@ pub fn Chooser.new(settings: Settings, now: Moment) -> Chooser fails InvalidQuor
     delays: Delays(replicas, settings.write_window),
     lost_writes: LostWrites(),
     holdings: Holders(replicas),
+    findings: Findings(replicas, settings.audit_window),
     latencies: Latencies(replicas, settings.read_window),
     audits: Audits(settings.audit_window),
     search_width: settings.search_width,
@@ -278,6 +282,7 @@ pub fn Chooser.record_write(edit self, key: [u8], acknowledged: Moment) {
 
   @lost_writes.record_write(key, acknowledged)
   @holdings.record_write(key, acknowledged)
+  @findings.record_write(key, acknowledged)
   @history =
     proof_only(History { ..@history, writes: @history.writes + [Written { key, acknowledged }] })
 }
@@ -362,14 +367,21 @@ pub fn Chooser.record_read(edit self, replica: Replica, took: Duration)
 }
 
 // Reports a full comparison, for which every replica that's up was asked at the time of the choice.
-// `stale` lists those that lacked a write acknowledged before then, and unless the read was strict,
-// they no longer hold its key. If they make up a read quorum, this fails with QuorumWasStale,
-// whatever the choice was, and the audit has still been counted.
+// `stale` lists those that lacked a write acknowledged before then. Unless the read was strict,
+// they no longer hold its key, and are taken as stale for it until its next audit or a later write.
+// If they make up a read quorum, this fails with QuorumWasStale, whatever the choice was, and the
+// audit has still been counted.
 pub fn Chooser.record_audit(edit self, choice: Choice, stale: [Replica])
     fails UnknownReplica | QuorumWasStale {
   spec are_known = every replica in stale { 0 <= replica < old @cluster.is_up.size }
 
-  claim identical(self, Chooser { ..old self, audits: @audits, holdings: @holdings })
+  claim identical(self, Chooser {
+    ..old self,
+    audits: @audits,
+    holdings: @holdings,
+    findings: @findings,
+  })
+
   claim @audits.window == old @audits.window
   claim every key: List<u8> {
     every replica: Replica {
@@ -401,7 +413,11 @@ pub fn Chooser.record_audit(edit self, choice: Choice, stale: [Replica])
   }
 
   for replica in stale { @check_exists(replica) }
-  if choice.key is some(key) { @holdings.end(key, stale) }
+  if choice.key is some(key) {
+    @holdings.end(key, stale)
+    @findings.record_audit(key, stale, @last_writes.latest(key))
+  }
+
   if choice.on_trial is some(Trial { rung, age }) {
     was_stale = are_all_in(rung.replicas, stale)
     @audits.record(Audit { age, estimate: rung.estimate, was_stale })
@@ -609,6 +625,10 @@ internal fn Chooser.lateness(self, key: [u8], now: Moment) -> Lateness {
 
   // A slow or lost write may be rare among writes, but it would spoil every read of its own key.
   for replica in @lacking(key) { lateness.assume_stale(replica) }
+
+  // So would a replica that an audit found stale. That's no bar to a holder, which `estimate` takes
+  // to have missed nothing.
+  for replica in @findings.of(key) { lateness.assume_stale(replica) }
   lateness
 }
 

@@ -138,8 +138,10 @@ test "a read is only stale if every replica that it asked is" {
 
   chooser.record_audit(pair, [1, 0])
   expect chooser.margin() == 5
-  expect chooser.choose("k", written, 0.5).asks([0, 1], 0.5)
-  expect chooser.choose("k", written, 1).asks([0], 1)
+
+  chooser.record_write("unaudited", written)
+  expect chooser.choose("unaudited", written, 0.5).asks([0, 1], 0.5)
+  expect chooser.choose("unaudited", written, 1).asks([0], 1)
 }
 
 test "a margin that sends reads to a quorum eases as their audits come out clean" {
@@ -295,7 +297,8 @@ test "an audit of a quorum judges the quickest set that met the target before th
   expect chooser.margin() == 10
 
   // Replica 0 is quicker, but its estimate of 0.5 misses the target, so the pair is on trial.
-  quorum = chooser.choose("k", written, 0.1)
+  chooser.record_write("unaudited", written)
+  quorum = chooser.choose("unaudited", written, 0.1)
   expect quorum.asks([0, 1, 2], 0)
   chooser.record_audit(quorum, [0])
   expect chooser.margin() == 5

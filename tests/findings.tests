@@ -1,6 +1,6 @@
 // Shows how long a replica that an audit found stale for a key is taken to stay so.
 
-import readquorum { Chooser, Replica, Risk }
+import readquorum { Chooser, QuorumWasStale, Replica, Risk, UnknownReplica }
 import ./trained { trained, written }
 
 fn Chooser.answer(self, key: Str = "cart", after: Duration = 50ms) -> (List<Replica>, Risk) {
@@ -62,4 +62,35 @@ test "a replica that was found stale is trusted while it holds the key" {
 test "a replica can be found stale for a key that was never written" {
   var chooser = trained()
   chooser.find_cart_stale()
+}
+
+test "a finding outlasts its key, and a write that's later than that key's last still ends it" {
+  var chooser = trained(key_window: 2)
+  chooser.record_write("cart", written)
+  chooser.find_cart_stale()
+  for n in 0..10 { chooser.record_write("key {n}", written + 1s) }
+  chooser.record_write("cart", written)
+  expect chooser.answer(after: 2s) == ([1], 0.01)
+
+  chooser.record_write("cart", written + 1us)
+  expect chooser.answer(after: 2s) == ([0], 0.01)
+}
+
+test "a write doesn't end a finding if a later one may have been forgotten before the audit" {
+  var chooser = trained(key_window: 2)
+  chooser.record_write("cart", written)
+  for n in 0..10 { chooser.record_write("key {n}", written - 1s) }
+  chooser.find_cart_stale()
+  chooser.record_write("cart", written - 1ms)
+  expect chooser.answer() == ([1], 0.01)
+}
+
+test "an audit that finds a quorum stale makes a finding, and one that's refused replaces none" {
+  var chooser = trained()
+  chooser.find_cart_stale()
+  expect chooser.audit("cart", [1, 3]) fails UnknownReplica { replica: 3 }
+  expect chooser.answer() == ([1], 0.01)
+
+  expect chooser.audit("cart", [0, 1, 2]) fails QuorumWasStale {}
+  expect chooser.choose("cart", written + 50ms, 0.999999).replicas == [0, 1, 2]
 }

@@ -8,7 +8,7 @@ import readquorum {
 const most_replicas = 6
 const usual_write_window = 12
 const read_window = 2
-const audit_window = 5
+const usual_audit_window = 5
 const keys = 5
 const start = Moment.epoch() + 1h
 
@@ -24,12 +24,16 @@ type Written {
 
 type Audited { age: Duration, estimate: Int, was_stale: Bool }
 
+// `last_write` is when the key was taken to have been last written at the time of the report.
+type Finding { key: Text, stale: List<Int>, last_write: Moment }
+
 // Risks and margins are in millionths.
 type Model {
   replicas: Size,
   write_quorum: Int,
   write_window: Int,
   key_window: Int,
+  audit_window: Int,
   search_width: Int,
   now: Moment = start,
   limit: Int? = none,
@@ -39,6 +43,8 @@ type Model {
   lost: List<Int> = [],
   reads: List<(Int, Duration)> = [],
   audits: List<Audited> = [],
+  // Those that stand, oldest first.
+  findings: List<Finding> = [],
 }
 
 // Returns the sets that are weighed, each with its quickest replica first. A replica beyond the
@@ -96,9 +102,20 @@ fn Model.remembered(self, key: Str) -> List<Moment> {
   @writes[@forgotten_count()..].filter(write => write.key == key).map(write => write.at)
 }
 
-fn Model.age(self, key: Str) -> Duration {
+fn Model.last_write(self, key: Str) -> Moment {
   forgotten = @writes[..@forgotten_count()].map(write => write.at)
-  max(@now - ((forgotten + @remembered(key) + [start]).max() else start), 0s)
+  (forgotten + @remembered(key) + [start]).max() else start
+}
+
+fn Model.age(self, key: Str) -> Duration { max(@now - @last_write(key), 0s) }
+
+fn Model.add_finding(edit self, key: Str, stale: [Int]) {
+  @findings.retain(finding => finding.key != key)
+  if not stale.is_empty() {
+    @findings.push(Finding { key, stale, last_write: @last_write(key) })
+  }
+
+  @findings = @findings.last_items(@audit_window)
 }
 
 fn Model.holders(self, key: Str) -> List<Int> {
@@ -110,6 +127,7 @@ fn Model.holders(self, key: Str) -> List<Int> {
 }
 
 fn Model.add_write(edit self, take write: Written) {
+  @findings.retain(finding => finding.key != write.key or write.at <= finding.last_write)
   is_followed = write.is_followed
   @writes.push(write)
   followed = List.filled_by(@writes.size, n => Int(n)).filter(n => @writes[n].is_followed)
@@ -150,11 +168,14 @@ fn Model.estimate(self, key: Str, set: [Int]) -> Int {
   own = recent
     .filter(write => write.key == key and known.all(at => at <= write.at))
     .sorted_by(write => write.at)
-  useful = set.filter(replica => if own.last() is some(last) {
-    last.delay(replica) is not none
-  } else {
-    lost.all(write => write.delay(replica) is not none)
-  })
+  found_stale = @findings.filter(finding => finding.key == key).flat_map(finding => finding.stale)
+  useful = set
+    .filter(replica => not found_stale.has(replica))
+    .filter(replica => if own.last() is some(last) {
+      last.delay(replica) is not none
+    } else {
+      lost.all(write => write.delay(replica) is not none)
+    })
 
   has_holder = @holders(key).any(replica => set.has(replica))
   var judged = 0, missed = 0
@@ -187,13 +208,13 @@ fn margin_of(all: [Audited]) -> Int {
   margin
 }
 
-fn Model.margin(self) -> Int { margin_of(@audits.last_items(audit_window)) }
+fn Model.margin(self) -> Int { margin_of(@audits.last_items(@audit_window)) }
 
 fn Model.margin_at(self, age: Duration) -> Int {
   var margin = @margin()
   for limit in [1ms, 10ms, 100ms, 1s, 10s, 100s] {
     if age > limit { continue }
-    audits = @audits.last_items(audit_window).filter(audit => audit.age <= limit)
+    audits = @audits.last_items(@audit_window).filter(audit => audit.age <= limit)
     margin = max(margin, margin_of(audits))
   }
 
@@ -338,6 +359,7 @@ fn audit(edit chooser: Chooser, edit model: Model, key: Str, edit rng: random.Rn
   // Nothing says which of two sets of the same wait and size goes on trial.
   if outcomes.any(outcome => outcome != outcomes[0]) { return }
   model.audits.extend(outcomes.first_items(1))
+  if not is_strict { model.add_finding(key, stale) }
   for edit write in model.writes {
     if write.key == key and not is_strict { write.reached.retain(each => not stale.has(each.0)) }
   }
@@ -423,7 +445,12 @@ type Shape {
   search_width: Size where it <= most_replicas,
 } where write_quorum <= replicas
 
-fn compare(shape: Shape, seed: u32, write_window: Int = usual_write_window) {
+fn compare(
+  shape: Shape,
+  seed: u32,
+  write_window: Int = usual_write_window,
+  audit_window: Int = usual_audit_window,
+) {
   Shape { replicas, write_quorum, key_window, search_width } = shape
   var chooser = Chooser(
     Settings {
@@ -437,7 +464,7 @@ fn compare(shape: Shape, seed: u32, write_window: Int = usual_write_window) {
     },
     start,
   )
-  var model = Model { replicas, write_quorum, write_window, key_window, search_width }
+  var model = Model { replicas, write_quorum, write_window, key_window, audit_window, search_width }
   var handles = List<Handle>(), rng = random.new(seed)
   for _ in 0..6 {
     for key in 0..keys { check_choices(chooser, model, "key {key}") }
@@ -477,4 +504,17 @@ test "and when a key's last write has often left the write window" (
 ) {
   set_time_limit(120s)
   compare(Shape { replicas: 3, write_quorum: 1, key_window, search_width: 3 }, seed, write_window)
+}
+
+test "and when findings are often pushed out" (
+  audit_window: ShortWindow,
+  key_window: KeyWindow,
+  seed: u32,
+) {
+  set_time_limit(120s)
+  compare(
+    Shape { replicas: 3, write_quorum: 1, key_window, search_width: 3 },
+    seed,
+    audit_window: audit_window,
+  )
 }

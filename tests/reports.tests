@@ -63,14 +63,15 @@ test "clean audits of an old key don't hide stale reads of a new one" {
   store.now += 4950ms
   store.chooser.record_write("cart", store.now)
   for _ in 0..995 { store.audit("old", 50ms, []) }
-  for _ in 0..5 { store.audit("cart", 50ms, [0]) }
+  choice = store.chooser.choose("cart", store.now + 50ms, 0.01)
+  for _ in 0..5 { store.chooser.record_audit(choice, [0]) }
 
   expect store.answer("cart", 50ms) == ([0, 1, 2], 0)
   expect store.answer("old", 50ms) == ([0], 0.005)
   expect store.chooser.margin() == 1
   expect [0s, 50ms, 1s, 1s + 1us].map(age => store.chooser.margin_at(age)) == [200, 200, 200, 1]
   expect store.answer("cart", 1s) == ([0, 1, 2], 0)
-  expect store.answer("cart", 1s + 1us) == ([0], 0.005)
+  expect store.answer("cart", 1s + 1us) == ([1], 0.005)
 }
 
 // Returns either end of the range, or anything between.
