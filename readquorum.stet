@@ -516,7 +516,7 @@ pub fn Chooser.choose(self, key: [u8], now: Moment, target: Risk) -> Choice fail
   // An audit of a quorum or an offer says little about the sets that the margin keeps reads from,
   // so that margin would never ease, or would ease while they're still stale. It tests the quickest
   // option that meets the target before the margin instead.
-  but_for_margin = options.first_where(option => 0 < option.estimate <= target)
+  but_for_margin: read Rung? = options.first_where(option => 0 < option.estimate <= target)
 
   chosen = rungs.first_where(rung => rung.risk <= target) else {
     // A margin can raise different estimates to the same risk of 1, so this goes by the estimate.
