@@ -136,6 +136,24 @@ test "the offer has the lowest estimate, even if the margin makes every risk 1" 
   expect chooser.answer() == :offered([2], 1)
 }
 
+test "of the sets with the lowest estimate, the offer has a holder, though a choice needn't" {
+  var chooser = with_cart(by: [2])
+  chooser.set_replica_limit(1)
+  expect chooser.answer(0.009, 50ms) == :offered([2], 0.01)
+  expect chooser.answer(0.02, 50ms) == :chosen([0], 0.01)
+}
+
+test "before anything is learned, the offer is the quickest set that has a holder" {
+  var chooser = Chooser(Settings { replicas: 3, write_quorum: 1, write_window: 99 }, written - 100s)
+  for replica, took in [1ms, 2ms, 9ms] { chooser.record_read(replica, took) }
+  chooser.record_write_by("cart", written, [2])
+  chooser.set_replica_limit(1)
+  expect chooser.answer(after: 50ms) == :offered([2], 1)
+
+  chooser.set_replica_limit(2)
+  expect chooser.answer(after: 50ms) == :offered([0, 2], 1)
+}
+
 test "beyond the search width, the offer is the quickest replicas" {
   var chooser = Chooser(Settings { replicas: 5, write_quorum: 1, search_width: 2 }, written - 1s)
   for replica in 0..5 { chooser.record_read(replica, (5 - replica) * 1ms) }
