@@ -509,6 +509,16 @@ pub fn Chooser.choose(self, key: [u8], now: Moment, target: Risk) -> Choice fail
     }
   }
 
+  // An offer never passes over a holder that a weighed set of its size has.
+  claim if fails OutOfReach { safest: some(offer) } {
+    every option in @options(key, now) {
+      if option.replicas.size == offer.replicas.size
+          and has_holder(option.replicas, @holders(key, now)) {
+        has_holder(offer.replicas, @holders(key, now))
+      }
+    }
+  }
+
   age = @age(key, now)
   options = @options(key, now)
   rungs = ladder.build(options)
@@ -682,6 +692,10 @@ fn Chooser.check_exists(self, replica: Replica) fails UnknownReplica {
 
 spec fn were_all_stale(replicas: [Replica], stale: [Replica]) -> Bool {
   every replica in replicas { stale.has(replica) }
+}
+
+spec fn has_holder(replicas: [Replica], holders: [Replica]) -> Bool {
+  any replica in replicas { holders.has(replica) }
 }
 
 // True if the rung's estimate meets the target whenever any option's does, and no such option is
