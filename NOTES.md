@@ -24,7 +24,7 @@
 
 ## Other rules
 The owner has decided these:
-- If too few replicas are up to meet an ordinary read's target, or the replica limit allows too few, the call fails, and offers `safest`. That has as many replicas as the limit allows, or all that are up if they're fewer. Of the sets of that size that are weighed, it has the lowest estimate, and then the shortest expected wait. An audit of it judges the quickest weighed set whose estimate met the target before the margin, and only if there's none, the offer's own replicas.
+- If too few replicas are up to meet an ordinary read's target, or the replica limit allows too few, the call fails, and offers `safest`. That has as many replicas as the limit allows, or all that are up if they're fewer. Of the sets of that size that are weighed, it has the lowest estimate, then a holder if any of those does, and then the shortest expected wait. An audit of it judges the quickest weighed set whose estimate met the target before the margin, and only if there's none, the offer's own replicas.
 - A new Chooser has no replica limit. One under 1 is refused and changes nothing, and one above the number of replicas is fine. Sets over the limit aren't weighed, but an audit still compares every replica that's up.
 - "Never fewer" beats the lowest wait. If one slow, fresh replica meets a low target, and two quick ones meet a higher one, the low target gets two replicas.
 - The target is for each read, and not for reads on average, so the share of stale answers is usually well under it.

@@ -76,7 +76,7 @@ Ask all the replicas in a choice at once, and use the newest answer. demo/main.s
 - **The margin** is worked out from all audits, and again for each limit of 1 ms, 10 ms, 100 ms, 1 s, 10 s and 100 s, from the audits whose key was at most that old at the time of the choice. A read takes the highest of the first and those of the limits that its own key's age is at or under. A few keys that are always stale can still hide among clean ones of their age. The audit of a forgotten or never-written key keeps the age that its read was judged by, which may be far under its real age. So its clean audits can lower the margin of a limit that it's really over. That matters soon after the start, or when `key_window` writes take less than 100 s.
 - **The expected wait** is the mean time until the slowest of the set answers, from each replica's recent reads.
 - **The choice** is the quickest set that meets the target and is no smaller than the choice for any higher target. With more than `search_width` replicas up, not every set is weighed. Nor is a set that's over the replica limit.
-- **The offer**, `safest`, has as many replicas as the limit allows, or all that are up if they're fewer or there's no limit. Of the sets of that size that are weighed, it has the lowest estimate, and then the shortest expected wait.
+- **The offer**, `safest`, has as many replicas as the limit allows, or all that are up if they're fewer or there's no limit. Of the sets of that size that are weighed, it has the lowest estimate, then a holder if any of those does, and then the shortest expected wait.
 - **An audit judges** the replicas that were asked. If those were a quorum or an offer, it instead judges the quickest weighed set, short of a quorum, whose estimate met the target before the margin. If there's none, it judges an offer's own replicas, and nothing for a quorum.
 
 | Setting | Default | What it limits |
@@ -123,7 +123,7 @@ Several of them speak of estimates, waits, or the sets that are weighed. They pr
 - **The risk** of a choice is at most the target. It's the estimate times `margin_at` the key's age, rounded up and at most 1, so it's never below the estimate. It's 0 exactly for a read quorum, which is as safe as a strict read.
 - **The wait.** A quicker weighed set that meets the target is only passed over if some higher target gets more replicas than that set has.
 - **Out of reach.** `choose` never fails while a read quorum is up and the replica limit allows one. When it does fail, it makes an offer unless every replica is down. That it only fails when no weighed set meets the target is only tested.
-- **The offer** asks all the replicas that are up, or as many as the limit allows, and comes with its own risk. Of the weighed sets of its size, it has the lowest estimate, and then the shortest wait.
+- **The offer** asks all the replicas that are up, or as many as the limit allows, and comes with its own risk. Of the weighed sets of its size, it has the lowest estimate, then a holder, and then the shortest wait. So it has a holder whenever any of them does.
 
 **The replica limit**
 - **It's kept to.** No choice or offer from `choose` has more replicas than the limit.

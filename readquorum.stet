@@ -505,7 +505,7 @@ pub fn Chooser.choose(self, key: [u8], now: Moment, target: Risk) -> Choice fail
   claim if fails OutOfReach { safest: some(offer) } {
     any rung in @options(key, now) {
       (offer.replicas, offer.risk) == (rung.replicas, rung.risk)
-        and is_safest_of_its_size(rung, @options(key, now))
+        and is_safest_of_its_size(rung, @options(key, now), @holders(key, now))
     }
   }
 
@@ -530,11 +530,14 @@ pub fn Chooser.choose(self, key: [u8], now: Moment, target: Risk) -> Choice fail
 
   chosen = rungs.first_where(rung => rung.risk <= target) else {
     // A margin can raise different estimates to the same risk of 1, so this goes by the estimate.
+    // A set can tie with a holder's just by having missed no write of other keys.
+    holders = @holders(key, now)
     most = @most_askable()
     widest = options.filter(option => option.replicas.size == most)
-    safest = widest.min_by(option => (option.estimate, option.wait))
-      else fail OutOfReach { safest: none }
-    prove options.has(safest) and is_safest_of_its_size(safest, options)
+    safest = widest.min_by(
+      option => (option.estimate, not is_any_in(option.replicas, holders), option.wait)
+    ) else fail OutOfReach { safest: none }
+    prove options.has(safest) and is_safest_of_its_size(safest, options, holders)
     offer = choice_of(safest, but_for_margin else safest, key, age)
     fail OutOfReach { safest: Choice { ..offer, is_held_back: most < @cluster.up_count() } }
   }
@@ -673,7 +676,7 @@ internal fn Chooser.estimate(
   }
 
   if replicas.size >= @cluster.read_quorum() { return 0 }
-  if replicas.any(replica => holders.has(replica)) { return lateness.least_risk() }
+  if is_any_in(replicas, holders) { return lateness.least_risk() }
   lateness.risk(replicas)
 }
 
@@ -684,6 +687,10 @@ fn choice_of(rung: Rung, take tried: Rung?, key: [u8], age: Duration) -> Choice 
 
 fn are_all_in(replicas: [Replica], others: [Replica]) -> Bool {
   replicas.all(replica => others.has(replica))
+}
+
+fn is_any_in(replicas: [Replica], others: [Replica]) -> Bool {
+  replicas.any(replica => others.has(replica))
 }
 
 fn Chooser.check_exists(self, replica: Replica) fails UnknownReplica {
@@ -706,11 +713,13 @@ spec fn is_first_to_meet(rung: Rung, options: [Rung], target: Risk) -> Bool {
   }
 }
 
-// True if no option of the rung's size has a lower estimate, or the same one and a shorter wait.
-spec fn is_safest_of_its_size(rung: Rung, options: [Rung]) -> Bool {
+// True if no option of the rung's size has a lower estimate, or ties with it and is better for
+// having a holder, or else for its wait.
+spec fn is_safest_of_its_size(rung: Rung, options: [Rung], holders: [Replica]) -> Bool {
   every other in options {
     if other.replicas.size == rung.replicas.size {
-      (rung.estimate, rung.wait) <= (other.estimate, other.wait)
+      (rung.estimate, not has_holder(rung.replicas, holders), rung.wait)
+        <= (other.estimate, not has_holder(other.replicas, holders), other.wait)
     }
   }
 }

@@ -232,6 +232,12 @@ fn Model.trials(self, key: Str, target: Int) -> List<List<Int>> {
   sets.filter(set => (@wait(set), set.size) == best)
 }
 
+// The offer has the lowest estimate, then a holder, and then the shortest wait.
+fn Model.rank_as_offer(self, key: Str, set: [Int]) -> (Int, Int, Int) {
+  has_holder = @holders(key).any(replica => set.has(replica))
+  (@estimate(key, set), if has_holder { 0 } else { 1 }, @wait(set))
+}
+
 // Most writes are reported at once, but some come out of order, and some from a clock that's ahead.
 fn write_time(now: Moment, edit rng: random.Rng) -> Moment {
   match rng.below(8) {
@@ -374,19 +380,15 @@ fn audit(edit chooser: Chooser, edit model: Model, key: Str, edit rng: random.Rn
   expect chooser.margin_at(model.age(key)).units == model.margin_at(model.age(key))
 }
 
-type Weighed { size: Int, wait: Int, risk: Int, estimate: Int }
+type Weighed { size: Int, wait: Int, risk: Int }
 
 // Tries each target at which the answer could change, from the highest down.
 fn check_choices(chooser: Chooser, model: Model, key: Str) {
   expect chooser.holders(key, model.now) == model.holders(key)
 
   sets = model.limited_sets()
-  weighed = sets.map(set => Weighed {
-    size: set.size,
-    wait: model.wait(set),
-    risk: model.risk(key, set),
-    estimate: model.estimate(key, set),
-  })
+  weighed =
+    sets.map(set => Weighed { size: set.size, wait: model.wait(set), risk: model.risk(key, set) })
 
   targets = weighed.flat_map(set => [set.risk, max(set.risk - 1, 0)]) + [0, 1_000_000]
   var fewest = 1
@@ -398,8 +400,8 @@ fn check_choices(chooser: Chooser, model: Model, key: Str) {
         size = min(model.replicas - model.down.size, model.limit else model.replicas)
         expect sets.has(safest.replicas) and safest.replicas.size == size
         expect safest.risk.units == model.risk(key, safest.replicas)
-        expect (model.estimate(key, safest.replicas), model.wait(safest.replicas))
-          == weighed.filter(set => set.size == size).map(set => (set.estimate, set.wait)).min()
+        expect model.rank_as_offer(key, safest.replicas)
+          == sets.filter(set => set.size == size).map(set => model.rank_as_offer(key, set)).min()
       }
 
       continue
