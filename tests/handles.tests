@@ -1,6 +1,7 @@
 // Shows what a Chooser does with the handle of a write that another Chooser followed.
 
-import readquorum { Chooser, Settings, UnknownReplica }
+import random
+import readquorum { Chooser, Replica, Risk, Settings, UnknownReplica, Write }
 
 const start = Moment.epoch()
 const restart = Moment.epoch() + 100s
@@ -18,4 +19,40 @@ test "a handle from the Chooser that was replaced is refused, and makes no holde
 
   first.record_arrival(stray, 0, at)
   expect first.holders("other", at) == [0]
+}
+
+const keys = 8
+
+fn Chooser.answers(self, now: Moment) -> List<(List<Replica>, List<Replica>, Risk)> {
+  List.filled_by(keys, n => {
+    choice = @choose("key {n}", now, 0.9)
+    (@holders("key {n}", now), choice.replicas, choice.risk)
+  })
+}
+
+type WriteWindow = Size where 1 <= it <= 2 * keys
+
+// The writes end up held, in the window or lost, so that a stray arrival has each of those to
+// spoil.
+test "no handle from a Chooser with another start changes an answer" (
+  other_start: Moment,
+  write_window: WriteWindow,
+  seed: u32,
+) {
+  var rng = random.new(seed), strays = List<Write>()
+  var chooser = Chooser(Settings { ..settings, write_window }, start)
+  var other = Chooser(settings, if other_start == start { start + 1us } else { other_start })
+  for n in 1..=3 * keys {
+    now = start + n * 1s
+    write = chooser.follow_write("key {rng.below(keys)}", now)
+    chooser.record_arrival(write, 1 + rng.below(2), now)
+    strays.push(other.follow_write("key {rng.below(keys)}", now))
+
+    before = chooser.answers(now)
+    for stray in strays {
+      chooser.record_arrival(stray, rng.below(3), now - rng.below(30) * 1s) catch _ {}
+    }
+
+    expect chooser.answers(now) == before
+  }
 }
