@@ -35,6 +35,7 @@ The owner has decided these:
 - A later write of the key ends its holdings, and so does a second write at its latest time. Marking down a replica that's up ends all of its own. An audit of an ordinary read ends those of the stale replicas, for that key. After those last two, a new arrival makes a holder again.
 - Each replica that a key's most recently reported audit lists is taken as stale for that key, except while it holds it. The audits that count are those that can end holdings. The key's next such audit replaces this finding, and a write acknowledged later than the key's last ends it. That covers keys that are forgotten or were never written. Findings need only be kept for the latest `audit_window` keys that were found stale.
 - Nobody holds a key whose last write is no later than the start, or than any write that's been forgotten.
+- An arrival whose handle came from a Chooser with a different start time fails, and changes nothing. An unknown replica fails first.
 - A late report of an earlier write doesn't keep a key's holders for longer. They go when their own write is forgotten.
 
 The rest follow from how it's built:
@@ -51,5 +52,6 @@ The rest follow from how it's built:
 - A later write is one that was acknowledged later, whenever it's reported. Of two followed writes at the same time, the one that was reported later is the last. One that isn't followed doesn't replace a followed one from the same time. Those ties only decide who's taken as stale, since nobody holds such a key.
 - A replica lacks a followed write as soon as the write is reported, even if its time is in the future. It stops lacking it as soon as the arrival is reported, and for a choice at a time before that arrival, it's estimated by the delays.
 - Writes that a replica missed while it was down count against it for every key until they arrive or leave the window.
+- An audit of another Chooser's choice isn't refused. It counts for that choice's key, by the estimate that it was made with.
 - A margin is the highest ratio of stale reads found to those predicted, among the audits with an estimate of at most 1, 0.1, and so on down to 0.00001. Clean audits lower it again, but never below 1.
 - An audit of an ordinary read that went to a quorum judges the quickest smaller set whose estimate met the target before the margin. If there's none, it still ends holdings, and checks that no read quorum was stale. An audit of a strict read only makes that check.

@@ -55,7 +55,7 @@ Ask all the replicas in a choice at once, and use the newest answer. demo/main.s
 | `choose_strict()` | Returns the quickest read quorum that's weighed, which is `replicas - write_quorum + 1` of them, or fails with `TooFewUp`. **It ignores the replica limit**, since fewer could miss a write. |
 | `set_replica_limit(limit)`, `lift_replica_limit()` | Sets or changes the most replicas that `choose` may return or offer, or lifts that limit. A new Chooser has none. One under 1 fails with `InvalidLimit`, and changes nothing. One above the number of replicas is fine. |
 | `follow_write(key, acknowledged)` | Reports a write, and returns a handle for its arrivals. |
-| `record_arrival(write, replica, at)` | Reports when that write reached a replica. Report the ones that acknowledged it too. |
+| `record_arrival(write, replica, at)` | Reports when that write reached a replica. Report the ones that acknowledged it too. It fails with `UnknownReplica`, or else with `ForeignWrite` if the handle came from a Chooser with a different start time, and then changes nothing. |
 | `record_write(key, acknowledged)` | Reports a write without following it. |
 | `record_write_by(key, acknowledged, replicas)` | Does the same, and names the replicas that acknowledged it, which then hold the key. Repeats and an empty list are fine. If one is unknown, it fails with `UnknownReplica`, and the write is still recorded, as if it had named nobody. |
 | `holders(key, now)` | Lists the replicas that hold the key at that time, in order of number, whether they're up or down. |
@@ -101,7 +101,7 @@ Holders cost time and memory for each key whose last write was followed or came 
 | Followed, and all lost | 25 | 2.3 µs | 155 MB | 50 ms |
 
 ## What it needs from you
-- Use one Chooser for each group of replicas that holds the same keys. Give a write's handle or a choice only to the Chooser that it came from, since another can't tell, and would learn the wrong thing.
+- Use one Chooser for each group of replicas that holds the same keys. Give a write's handle or a choice only to the Chooser that it came from. Choosers with the same start time can't tell their handles apart, and none can tell another's choice, so they would learn the wrong thing.
 - Report every write as soon as it's acknowledged, even one from another process, and take all times from one clock. A write that the Chooser doesn't know of is only seen by strict reads for sure.
 - Holders rely on the write that's acknowledged last being the newest. If your store can order two writes of a key the other way, a holder may lack the one that wins. Report each write once, since a second report looks like a tie.
 - Only say that a replica has a write once it can serve it. A holder is trusted at once, so one that serves writes later than it says gives stale reads until audits raise the margin, and that can send reads of other holders to a quorum too.

@@ -30,7 +30,7 @@ pub type Millionths = risk.Millionths
 pub type Margin = risk.Margin
 
 // Names a write whose arrivals will be reported. Use it only with the Chooser that it came from.
-pub type Write = delays.Write
+pub type Write { chooser_start: Moment, id: delays.Write }
 
 // How many of the latest reports are kept.
 pub type Window = Size where it >= 1
@@ -60,6 +60,9 @@ pub data UnknownReplica { replica: Replica }
 pub data NegativeWait { took: Duration }
 pub data TooFewUp { up: Size, needed: Int }
 
+// The handle came from a Chooser with another start time, so here it would name some other write.
+pub data ForeignWrite { chooser_start: Moment }
+
 // A whole read quorum was stale, so the store doesn't keep its write quorum, or has lost a write.
 pub data QuorumWasStale {}
 
@@ -83,6 +86,12 @@ NegativeWait is Shown {
 
 TooFewUp is Shown {
   fn text(self) -> Text { "the read needs {@needed} of the replicas up, and has {@up}" }
+}
+
+ForeignWrite is Shown {
+  fn text(self) -> Text {
+    "the write was followed by another Chooser, started at {@chooser_start}"
+  }
 }
 
 QuorumWasStale is Shown {
@@ -126,6 +135,7 @@ type ReplicaLimit = Int where it >= 1
 
 // Chooses replicas for the keys that share one set of them.
 pub type Chooser {
+  start: Moment,
   internal readonly cluster: Cluster,
   last_writes: LastWrites,
   delays: Delays,
@@ -144,6 +154,7 @@ pub type Chooser {
   claim every write in @history.writes { write.acknowledged <= @last_writes.latest(write.key) }
   claim every followed in @history.followed { @delays.has_issued(followed.write) }
   claim @history.followed.all_distinct(followed => followed.write)
+  claim every pub method { @start == old @start }
   claim every pub method { @cluster.write_quorum == old @cluster.write_quorum }
   claim every pub method { @last_writes.capacity == old @last_writes.capacity }
   claim every pub method except [mark_down, mark_up] { @cluster.is_up == old @cluster.is_up }
@@ -170,7 +181,7 @@ pub fn Chooser.new(settings: Settings, now: Moment) -> Chooser fails InvalidQuor
   }
 
   claim if succeeds {
-    result.audits.recent.is_empty() and result.replica_limit is none
+    result.start == now and result.audits.recent.is_empty() and result.replica_limit is none
   }
 
   claim if succeeds {
@@ -185,6 +196,7 @@ pub fn Chooser.new(settings: Settings, now: Moment) -> Chooser fails InvalidQuor
   Settings { replicas, write_quorum, .. } = settings
   if not 1 <= write_quorum <= replicas { fail InvalidQuorum { replicas, write_quorum } }
   Chooser {
+    start: now,
     cluster: Cluster(replicas, write_quorum),
     last_writes: LastWrites(settings.key_window, now),
     delays: Delays(replicas, settings.write_window),
@@ -327,6 +339,7 @@ fn Chooser.record_and_compare(edit self, key: [u8], acknowledged: Moment) -> Boo
 // `record_arrival` says otherwise.
 pub fn Chooser.follow_write(edit self, key: [u8], acknowledged: Moment) -> Write {
   claim @last_write(key) >= acknowledged
+  claim result.chooser_start == @start
 
   is_last = @record_and_compare(key, acknowledged)
   (write, departed) = @delays.follow(key, acknowledged)
@@ -335,26 +348,37 @@ pub fn Chooser.follow_write(edit self, key: [u8], acknowledged: Moment) -> Write
   @history = proof_only(
     History { ..@history, followed: @history.followed + [Followed { write, key, acknowledged }] }
   )
-  write
+  Write { chooser_start: @start, id: write }
 }
 
 // Reports when a write reached a replica, including one that had it before the acknowledgment.
 // Report a repair too, however late, or the replica goes on being taken as stale for that key.
 // If this is the key's last write, the replica holds the key from `at` on.
 pub fn Chooser.record_arrival(edit self, write: Write, replica: Replica, at: Moment)
-    fails UnknownReplica {
+    fails UnknownReplica | ForeignWrite {
+  claim if not 0 <= replica < @cluster.is_up.size {
+    fails UnknownReplica
+  } else if write.chooser_start != @start {
+    fails ForeignWrite
+  } else {
+    succeeds
+  }
+
+  claim if fails { identical(self, old self) }
   claim every key: List<u8> {
-    if (old @lost_writes).get(key) is some(lost) and lost.write != write {
+    if (old @lost_writes).get(key) is some(lost) and lost.write != write.id {
       identical(@lost_writes.get(key), lost)
     }
   }
 
   @check_exists(replica)
-  @delays.record_arrival(write, replica, at)
-  @lost_writes.record_arrival(write, replica)
-  @holdings.record_arrival(write, replica, at)
+  Write { chooser_start, id } = write
+  if chooser_start != @start { fail ForeignWrite { chooser_start } }
+  @delays.record_arrival(id, replica, at)
+  @lost_writes.record_arrival(id, replica)
+  @holdings.record_arrival(id, replica, at)
   @history = proof_only(
-    History { ..@history, arrivals: @history.arrivals + [Arrival { write, replica, at }] }
+    History { ..@history, arrivals: @history.arrivals + [Arrival { write: id, replica, at }] }
   )
 }
 

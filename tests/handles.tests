@@ -1,7 +1,7 @@
 // Shows what a Chooser does with the handle of a write that another Chooser followed.
 
 import random
-import readquorum { Chooser, Replica, Risk, Settings, UnknownReplica, Write }
+import readquorum { Chooser, ForeignWrite, Replica, Risk, Settings, UnknownReplica, Write }
 
 const start = Moment.epoch()
 const restart = Moment.epoch() + 100s
@@ -13,7 +13,7 @@ test "a handle from the Chooser that was replaced is refused, and makes no holde
   at = restart + 1s
   second.record_arrival(second.follow_write("cart", at), 2, at)
 
-  expect second.record_arrival(stray, 0, at) fails _
+  expect second.record_arrival(stray, 0, at) fails ForeignWrite { chooser_start: start }
   expect second.holders("cart", at) == [2]
   expect second.record_arrival(stray, 7, at) fails UnknownReplica { replica: 7 }
 
@@ -50,7 +50,8 @@ test "no handle from a Chooser with another start changes an answer" (
 
     before = chooser.answers(now)
     for stray in strays {
-      chooser.record_arrival(stray, rng.below(3), now - rng.below(30) * 1s) catch _ {}
+      at = now - rng.below(30) * 1s
+      expect chooser.record_arrival(stray, rng.below(3), at) fails ForeignWrite { .. }
     }
 
     expect chooser.answers(now) == before
