@@ -73,9 +73,29 @@ pub fn holders_never_raise_an_estimate(
   helped <= unhelped and (helped == 0) == (unhelped == 0)
 }
 
-// Whatever an audit finds, no risk is put below the estimate from before it. An estimate only
-// changes if its set has a holder that the audit found stale.
-pub fn audit_never_lowers_an_estimate(
+// Short of a quorum, a choice or an offer is certain to be stale unless it has a replica that holds
+// the key, or that neither lacks its followed last write nor is listed by its finding.
+pub fn stale_replicas_are_never_trusted(
+  chooser: Chooser,
+  key: [u8],
+  now: Moment,
+  target: Risk,
+) -> Bool {
+  claim result
+
+  choice = choice_or_safest(chooser, key, now, target) else return true
+  if choice.replicas.size >= chooser.cluster.read_quorum() or choice.risk == 1 { return true }
+  holders = chooser.holders(key, now)
+  lacking = chooser.lacking(key)
+  found = chooser.findings.of(key)
+  choice.replicas.any(
+    replica => holders.has(replica) or not (lacking.has(replica) or found.has(replica))
+  )
+}
+
+// Unless an audit changes a key's finding, it puts no risk below the estimate from before it, and
+// only changes the estimate of a set with a holder that it found stale.
+pub fn audit_only_lowers_an_estimate_through_a_finding(
   edit chooser: Chooser,
   audited: Choice,
   stale: [Replica],
@@ -87,7 +107,9 @@ pub fn audit_never_lowers_an_estimate(
 
   lateness = chooser.lateness(key, now)
   holders = chooser.holders(key, now)
+  found = copy chooser.findings.of(key)
   chooser.record_audit(audited, stale) catch _ {}
+  if chooser.findings.of(key) != found { return true }
   prove identical(chooser.lateness(key, now), lateness)
   spec left = chooser.holders(key, now)
   prove every replica in left { holders.has(replica) }
@@ -251,6 +273,11 @@ fn impose(edit chooser: Chooser, limit: Int, key: [u8], now: Moment) {
 pub fn choice_or_safest(chooser: Chooser, key: [u8], now: Moment, target: Risk) -> Choice? {
   claim if result is some(choice) {
     chooser.is_sound(choice) and chooser.allows(choice.replicas.size)
+  }
+
+  claim if result is some(choice) {
+    choice.risk
+      >= chooser.estimate(chooser.lateness(key, now), chooser.holders(key, now), choice.replicas)
   }
 
   claim (result is none) == (chooser.cluster.up_count() == 0)

@@ -152,6 +152,15 @@ pub type Chooser {
   claim @holdings.agree_with(@last_writes)
   claim @holdings.follow_from(@history)
   claim every write in @history.writes { write.acknowledged <= @last_writes.latest(write.key) }
+  claim @findings.replicas == @cluster.is_up.size
+  claim every key: List<u8> {
+    if @findings.ends_after(key) is some(last) { last <= @last_writes.latest(key) }
+  }
+
+  claim every write in @history.writes {
+    if @findings.ends_after(write.key) is some(last) { write.acknowledged <= last }
+  }
+
   claim every followed in @history.followed { @delays.has_issued(followed.write) }
   claim @history.followed.all_distinct(followed => followed.write)
   claim every pub method { @start == old @start }
@@ -162,7 +171,17 @@ pub type Chooser {
     @replica_limit == old @replica_limit
   }
 
+  claim every pub method { @findings.capacity == old @findings.capacity }
   claim every pub method except [record_audit] { identical(@audits, old @audits) }
+
+  // Apart from audits, a finding only ends with a write that's later than all of its key's others.
+  claim every pub method except [record_audit] {
+    every key: List<u8> {
+      @findings.of(key) == (old @findings).of(key)
+        or (@findings.of(key).is_empty() and @history.has_later_write(key, old @history))
+    }
+  }
+
   claim every pub method {
     every key: List<u8> { @last_write(key) >= (old self).last_write(key) }
   }
@@ -272,6 +291,8 @@ pub fn Chooser.lift_replica_limit(edit self) {
 // Chooser doesn't know of.
 pub fn Chooser.record_write(edit self, key: [u8], acknowledged: Moment) {
   claim @last_write(key) >= acknowledged
+
+  claim if acknowledged > (old self).last_write(key) { @findings.of(key).is_empty() }
 
   // A key loses its holders to a write that's no earlier than its last, or to forgetting.
   claim every other: List<u8> {
@@ -415,6 +436,21 @@ pub fn Chooser.record_audit(edit self, choice: Choice, stale: [Replica])
         } else {
           (old @holdings).since(key, replica)
         }
+    }
+  }
+
+  // The stale replicas become the key's finding. Another key's only goes if it's pushed out.
+  claim every key: List<u8> {
+    if are_known and choice.key == key {
+      every replica in 0..@cluster.is_up.size {
+        @findings.of(key).has(replica) == stale.has(replica)
+      }
+    } else {
+      @findings.of(key) == (old @findings).of(key)
+        or (are_known
+          and not stale.is_empty()
+          and choice.key is some(audited)
+          and (old @findings).is_pushed_out(key, audited))
     }
   }
 
@@ -657,20 +693,15 @@ internal fn Chooser.age(self, key: [u8], now: Moment) -> Duration {
 // Finds the followed writes that a read would have missed at the age of this key's last write.
 internal fn Chooser.lateness(self, key: [u8], now: Moment) -> Lateness {
   claim result.age == max(now - @last_write(key), 0s)
+  claim identical(result, @delays.lateness(now, @age(key, now), @lacking(key) + @findings.of(key)))
 
-  var lateness = @delays.lateness(now, @age(key, now))
-
-  // A slow or lost write may be rare among writes, but it would spoil every read of its own key.
-  for replica in @lacking(key) { lateness.assume_stale(replica) }
-
-  // So would a replica that an audit found stale. That's no bar to a holder, which `estimate` takes
-  // to have missed nothing.
-  for replica in @findings.of(key) { lateness.assume_stale(replica) }
-  lateness
+  // A slow or lost write may be rare among writes, but it would spoil every read of its own key. So
+  // would a replica that an audit found stale, unless it's a holder, which `estimate` allows for.
+  @delays.lateness(now, @age(key, now), @lacking(key) + @findings.of(key))
 }
 
 // Returns the replicas that the key's last write isn't reported to have reached, if it's followed.
-fn Chooser.lacking(self, key: [u8]) -> List<Replica> {
+internal fn Chooser.lacking(self, key: [u8]) -> List<Replica> {
   written = @last_writes.bounds(key)
   lost = @lost_writes.get(key) else return @delays.lacking(key, written) else []
 

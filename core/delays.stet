@@ -31,7 +31,13 @@ pub type Delays {
 } where window >= 1
 
 // How many writes were judged at one age, and which of them each replica still lacked by then.
-pub type Lateness { pub readonly age: Duration, pub readonly judged: Size, lacked_by: List<BitSet> }
+pub type Lateness {
+  pub readonly age: Duration,
+  pub readonly judged: Size,
+  lacked_by: List<BitSet>,
+  // The replicas that are taken to be stale, whichever writes they had.
+  pub readonly stale: BitSet,
+}
 
 pub fn Delays.new(replicas: Size, window: Int) -> Delays {
   require window >= 1
@@ -82,8 +88,11 @@ pub fn Delays.record_arrival(edit self, write: Write, replica: Replica, at: Mome
   followed.longest = followed.delays.filter_map(each => each).max() else delay
 }
 
-// Finds the writes that a read would have missed, had it come `age` after their acknowledgment.
-pub fn Delays.lateness(self, now: Moment, age: Duration) -> Lateness {
+// Finds the writes that a read would have missed, had it come `age` after their acknowledgment. The
+// `stale` replicas will do nothing to lower a risk.
+pub fn Delays.lateness(self, now: Moment, age: Duration, stale: [Replica] = []) -> Lateness {
+  claim every replica in stale { result.stale.has(replica) }
+
   // A write that's younger than `age`, and than the longest delay on record, may just be on its
   // way. It's left out whether or not it has arrived, since judging only the quick ones would
   // flatter the replicas. The older half always counts, so one very late arrival can't set all of
@@ -101,7 +110,9 @@ pub fn Delays.lateness(self, now: Moment, age: Duration) -> Lateness {
     judged += 1
   }
 
-  Lateness { age, judged, lacked_by }
+  var taken_as_stale = BitSet()
+  for replica in stale { taken_as_stale.add(replica) }
+  Lateness { age, judged, lacked_by, stale: taken_as_stale }
 }
 
 // Returns the replicas at which no arrival of a key's last write has been reported. It's none if
@@ -131,11 +142,6 @@ fn Delays.longest(self) -> Duration {
   longest
 }
 
-// From here on, the replica does nothing to lower a risk.
-pub fn Lateness.assume_stale(edit self, replica: Replica) {
-  _ = @lacked_by[replica].add_range(0, @judged)
-}
-
 // The risk of replicas that missed none of the judged writes.
 pub fn Lateness.least_risk(self) -> Risk { risk.from_ratio(1, @judged + 1) }
 
@@ -146,8 +152,13 @@ pub fn Lateness.risk(self, replicas: [Replica]) -> Risk {
 
   claim result >= @least_risk() > 0
   claim result.units * (@judged + 1) >= 1_000_000
+  claim result == 1 or any replica in replicas { not @stale.has(replica) }
 
-  var missed = copy @lacked_by[replicas[0]]
-  for replica in replicas[1..] { missed.retain_all(@lacked_by[replica]) }
+  first = replicas.find_where(replica => not @stale.has(replica)) else return 1
+  var missed = copy @lacked_by[replicas[first]]
+  for replica in replicas[first + 1..] {
+    if not @stale.has(replica) { missed.retain_all(@lacked_by[replica]) }
+  }
+
   risk.from_ratio(missed.count() + 1, @judged + 1)
 }

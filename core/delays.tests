@@ -87,3 +87,22 @@ test "a forgotten key is judged by its latest followed write, and of two at once
   written = Bounds { earliest: each(none, start), latest: start + each(1s, 2s) }
   expect delays.lacking("k", written) == [1]
 }
+
+type OneOfThree = Replica where 0 <= it < 3
+
+test "taking more replicas as stale never lowers a risk" (
+  writes: List<[Duration?; 3]>,
+  age: Duration,
+  stale: List<OneOfThree>,
+  more: OneOfThree,
+) {
+  var delays = Delays(3, 9)
+  for write in writes { delays.add(start, write) }
+  fewer = stale.map(replica => Int(replica))
+  before = delays.lateness(much_later, age, fewer)
+  after = delays.lateness(much_later, age, fewer + [more])
+  for mask in 1..8 {
+    asked = [0, 1, 2].filter(replica => ((mask >> replica) & 1) == 1)
+    expect after.risk(asked) >= before.risk(asked)
+  }
+}

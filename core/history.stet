@@ -35,3 +35,10 @@ pub spec fn History.vouches_for(self, key: List<u8>, replica: Replica, now: Mome
       }
     })
 }
+
+// True if a write of the key has been added that's later than all of those from before.
+pub spec fn History.has_later_write(self, key: List<u8>, before: History) -> Bool {
+  @writes.last() is some(added)
+    and added.key == key
+    and every write in before.writes { write.key != key or write.acknowledged < added.acknowledged }
+}
