@@ -110,6 +110,8 @@ pub fn audit_only_lowers_an_estimate_through_a_finding(
   found = copy chooser.findings.of(key)
   chooser.record_audit(audited, stale) catch _ {}
   if chooser.findings.of(key) != found { return true }
+
+  // With the same finding, the holders are all that's left to move an estimate.
   prove identical(chooser.lateness(key, now), lateness)
   spec left = chooser.holders(key, now)
   prove every replica in left { holders.has(replica) }
