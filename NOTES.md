@@ -2,7 +2,6 @@
 
 ## Open questions
 - **Should a read quorum still be free of risk when all of its replicas are taken as stale?** Rules 9 and 16 are read as being about sets short of a quorum. The ticket's case 2 gives a quorum at 0 with no arrival reported. So a quorum is also given at 0 after an audit has found all of it stale, even if a slower replica wasn't listed. That only happens if the store breaks its write quorum, and the audit then fails with `QuorumWasStale`.
-- **Should the replica limit apply to strict reads?** The ticket says that a read asks at most that many replicas, and doesn't mention strict ones. Under a limit below a read quorum, a strict read could only keep to it by missing writes, or by being refused while enough replicas are up. Rule 1 forbids both, so today a strict read ignores the limit, and still asks a read quorum.
 
 ## Rules that must always hold
 1. A strict read of mine meets every acknowledged write, or is refused. It's refused only when too few replicas are up.
@@ -25,6 +24,7 @@
 ## Other rules
 The owner has decided these:
 - If too few replicas are up to meet an ordinary read's target, or the replica limit allows too few, the call fails, and offers `safest`. That has as many replicas as the limit allows, or all that are up if they're fewer. Of the sets of that size that are weighed, it has the lowest estimate, then a holder if any of those does, and then the shortest expected wait. An audit of it judges the quickest weighed set whose estimate met the target before the margin, and only if there's none, the offer's own replicas.
+- A strict read ignores the replica limit, and still asks a read quorum.
 - A new Chooser has no replica limit. One under 1 is refused and changes nothing, and one above the number of replicas is fine. Sets over the limit aren't weighed, but an audit still compares every replica that's up.
 - "Never fewer" beats the lowest wait. If one slow, fresh replica meets a low target, and two quick ones meet a higher one, the low target gets two replicas.
 - The target is for each read, and not for reads on average, so the share of stale answers is usually well under it.

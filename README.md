@@ -6,8 +6,15 @@ Add it with `stet add PATH/TO/readquorum local/readquorum`.
 ```stet
 import local/readquorum { Chooser, Settings }
 
+type SteadyClock { start: Moment, began: MonotonicTime }
+
+fn SteadyClock.now(self) -> Moment { @start + (Clock.monotonic() - @began) }
+
 fn main() {
-  var now = Clock.now()
+  // The wall clock can step back, so it's only read once. This example then moves `now` on by hand,
+  // where a real client would call `clock.now()` for each report and choice.
+  clock = SteadyClock { start: Clock.now(), began: Clock.monotonic() }
+  var now = clock.now()
   var chooser = Chooser(Settings { replicas: 3, write_quorum: 2 }, now)
   for replica, took in [1ms, 2ms, 9ms] { chooser.record_read(replica, took) }
 
@@ -102,7 +109,9 @@ Holders cost time and memory for each key whose last write was followed or came 
 
 ## What it needs from you
 - Use one Chooser for each group of replicas that holds the same keys. Give a write's handle or a choice only to the Chooser that it came from. Choosers with the same start time can't tell their handles apart, and none can tell another's choice, so they would learn the wrong thing.
-- Report every write as soon as it's acknowledged, even one from another process, and take all times from one clock. A write that the Chooser doesn't know of is only seen by strict reads for sure.
+- Report every write as soon as it's acknowledged, even one from another process. A write that the Chooser doesn't know of is only seen by strict reads for sure.
+- Take all times from one clock that never steps back, or a later write can look like an earlier one, and leave false holders. `Clock.now()` can step back, so read it once, and add the time that has passed on `Clock.monotonic()`, as `SteadyClock` does above. A write that's dated far ahead can send every read to a quorum: once it's forgotten, every key counts as just written until that date.
+- Report arrivals promptly. A replica is taken to lack a followed write until you do, so arrivals that are reported late make reads of that key ask more replicas.
 - Holders rely on the write that's acknowledged last being the newest. If your store can order two writes of a key the other way, a holder may lack the one that wins. Report each write once, since a second report looks like a tie.
 - Only say that a replica has a write once it can serve it. A holder is trusted at once, so one that serves writes later than it says gives stale reads until audits raise the margin, and that can send reads of other holders to a quorum too.
 - If `write_window` writes take less than several times the slowest delay, follow a random sample and use `record_write_by` or `record_write` for the rest. Otherwise late writes look lost, and reads ask more replicas than they need. The smaller the sample, the longer it takes to notice a replica that has stopped getting writes.
@@ -111,16 +120,23 @@ Holders cost time and memory for each key whose last write was followed or came 
 - Under a replica limit, handle `OutOfReach` even while every replica is up, and look at the offer's risk, which can be as high as 1. Strict reads and audits aren't limited, so cut those down yourself if the store needs it.
 - A strict read relies on each acknowledged write staying on at least `write_quorum` of these replicas. Sloppy quorums and wiped disks break that.
 
+## Its limits
+- The estimate takes all keys to spread alike, so only audits reveal a slow key whose writes aren't followed.
+- A new Chooser knows nothing of lost writes, or of findings. Repair the replicas before you replace one, or it will come to trust them with the writes that they missed.
+- A replica limit of 1 can keep reads on a replica whose lag is hidden. Audits raise the offer's risk, but a finding only moves reads of its own key, until that key's next write. A limit of 2 can still offer that replica together with one that lacks the write.
+- Large windows and search widths are slow. A choice takes time in proportion to `write_window`, and an audit to `audit_window`. Each step of `search_width` can double a choice's time, even under a replica limit.
+
 ## What's proved
 These hold for every call that returns, whatever has been reported.
 
-Several of them speak of estimates, waits, or the sets that are weighed. They prove that the Chooser uses those rightly. **Working them out is only tested:** which sets are weighed, each set's expected wait, how many writes are judged, and the estimate of a set with no holder.
+Several of them speak of estimates, waits, or the sets that are weighed. They prove that the Chooser uses those rightly. **Working them out is only tested:** which sets are weighed, each set's expected wait, how many writes are judged, and the estimate of a set with no holder, unless all of it is taken as stale.
 
 **What a read asks**
 - **Strict reads.** A strict read shares a replica with any `write_quorum` replicas. It's refused exactly when fewer than a read quorum are up, whatever the replica limit is.
 - **The list.** A choice or an offer has at least one replica, no repeats and none that's marked down. Only `mark_down` and `mark_up` change the marks, and marking up a replica that's already up changes nothing.
 - **Never fewer.** With all else the same, a lower target never gets fewer replicas, even if it gets an offer. A strict read never gets fewer than any target does.
 - **The risk** of a choice is at most the target. It's the estimate times `margin_at` the key's age, rounded up and at most 1, so it's never below the estimate. It's 0 exactly for a read quorum, which is as safe as a strict read.
+- **Stale replicas aren't trusted.** Short of a quorum, a choice or an offer has a risk of 1 unless one of its replicas holds the key, or neither lacks the key's followed last write nor is in its finding. Working out which replicas lack that write is only tested.
 - **The wait.** A quicker weighed set that meets the target is only passed over if some higher target gets more replicas than that set has.
 - **Out of reach.** `choose` never fails while a read quorum is up and the replica limit allows one. When it does fail, it makes an offer unless every replica is down. That it only fails when no weighed set meets the target is only tested.
 - **The offer** asks all the replicas that are up, or as many as the limit allows, and comes with its own risk. Of the weighed sets of its size, it has the lowest estimate, then a holder, and then the shortest wait. So it has a holder whenever any of them does.
@@ -135,21 +151,25 @@ Several of them speak of estimates, waits, or the sets that are weighed. They pr
 - **No false holders.** A replica is only listed or used as a holder if it was reported to have, by that time, a write that's later than all of the key's other reported writes. That's so in any order of reports, whatever has been forgotten.
 - **Holders only help.** A set short of a quorum that has a holder is estimated at 1 / (judged + 1), rounded up. Holders change no other estimate, and never raise one or make it 0.
 - **Gaining and losing a holding.** `record_write_by` records the replicas that it names as holders, if its write is later than the key's others, the start and all that have been forgotten. Marking down a replica that's up ends its holdings and no others. An audit ends just those of the stale replicas, for one key at most. The rest is only tested: that this is the key that was read, that a strict read's audit ends none, that an arrival makes a holder, and that a holder goes on being listed and used until its holding ends.
-- **Memory.** Holders are kept for at most twice `key_window` keys, and so are lost writes. That the latest `key_window` writes are remembered is only tested.
-- **Lost writes.** The arrival of one write leaves every other lost write as it was. That the right ones are kept, and that reads go around them, is only tested.
+- **Handles.** A handle carries its Chooser's start time. An arrival is refused exactly when the replica is unknown, which comes first, or that time isn't this Chooser's. Then nothing changes.
+- **Memory.** Holders are kept for at most twice `key_window` keys, and so are lost writes. Findings are kept for at most `audit_window` keys, and none is longer than the number of replicas. That the latest `key_window` writes are remembered is only tested.
+- **Lost writes.** The arrival of one write leaves every other lost write as it was. That the right ones are kept, and that their replicas count as lacking them, is only tested.
 
 **Audits**
 - **What's judged.** An audit judges a set by its estimate before the margin, and by the key's age at the time of the choice. Short of a quorum, that's the set that was chosen. For a quorum or an offer, it's a set short of a quorum whose estimate met the target, and no such set that was weighed is quicker. If there's none, an offer's audit judges the offer, and a quorum's judges no set. Nor does a strict read's.
 - **The margins** are just high enough to have predicted the stale reads that were found, and at least 1. They come from the latest `audit_window` audits that judged a set. `margin()` covers all of those together, and also just those with an estimate of at most 0.1, 0.01 and so on down to 0.00001. `margin_at(age)` also covers the audits within each age limit that `age` is at or under, in the same way.
 - **What moves a margin.** Only `record_audit` does. An audit of a key that's over an age limit leaves that limit's margin as it was, unless it pushes an audit within that limit out of the window.
-- **An audit never lowers an estimate.** It only raises that of a set with a holder that it found stale.
+- **Findings.** An audit that names a key makes its stale list that key's finding. It changes no other key's, except to push out the oldest when a new one would be more than `audit_window`. Apart from audits, a finding only ends with a write that's later than all of its key's reported writes. `record_write` always ends it if the write is also later than the start and all that have been forgotten. That the other two ways to report a write do so, that the key is the one that was read, and that a strict read names none, is only tested.
+- **What an audit does to an estimate.** Unless it changes a key's finding, it never lowers an estimate for that key, and only raises that of a set with a holder that it found stale. That adding replicas to a finding never lowers one is only tested.
 - **A broken write quorum.** An audit fails with `QuorumWasStale` exactly when fewer than `write_quorum` replicas are left off its stale list, and it's still counted. If it names an unknown replica, it fails for that instead, and changes nothing.
 
 A new Chooser keeps each setting as it was given. What the settings then do is only tested, apart from what's said above of `audit_window` and `key_window`.
 
 ## What's only tested
-- The parts named above, that arrivals and read times are accepted and learned from, that a replica that comes back loses its read times, which replicas lack a key's last write, and that a strict read gets the quickest quorum. tests/model.tests compares all of these with a slow model that keeps every report. It covers 1 to 6 replicas with every search width, small windows, forgotten keys, holders, replica limits that come and go, writes that are unfollowed, out of order or in the future, and audits of every kind of choice.
+- The parts named above, that arrivals and read times are accepted and learned from, that a replica that comes back loses its read times, which replicas lack a key's last write, and that a strict read gets the quickest quorum. tests/model.tests compares all of these with a slow model that keeps every report. It covers 1 to 6 replicas with every search width, small windows, forgotten keys, holders, findings, replica limits that come and go, writes that are unfollowed, out of order or in the future, and audits of every kind of choice.
 - That no replica is trusted with a followed last write before its arrival is reported, whether or not that write has left the window. tests/lost_writes.tests checks reads against what really happened, with writes that tie or come out of order, for as long as `key_window` promises the key.
+- That a finding stands for as long as it should, in whatever order the writes and audits come. tests/true_findings.tests checks reads against every key's real last write and latest audit.
 - That every replica that was reported to have a key's last write holds it, for as long as no write that's as late can have been forgotten. tests/true_holders.tests checks that against all that was reported.
-- That stale answers really stay under the target, with and without a lag that only audits can see. That's tested on the demo's store, with every replica up and no replica limit. The risk is an estimate from the recent past, so it takes some writes or audits to catch up with a sudden change. While reads go on with offers, their clean audits ease the margin. So reads can keep going back to a replica that still lags, and be stale more often than the target.
+- That stale answers really stay under the target, with and without a lag that only audits can see. That's tested on the demo's store, with every replica up and no replica limit. The risk is an estimate from the recent past, so it takes some writes or audits to catch up with a sudden change. An offer doesn't meet the target, so reads that go on with offers can be stale more often than that.
+- That the margin keeps reads off a replica that every audit finds stale, under any limits and marks. tests/reports.tests checks that with keys that are all new.
 - That no call panics, which tests/extremes.tests tries with calls in any order and extreme times. Indexes and sums that aren't proved are checked at run time.
