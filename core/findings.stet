@@ -33,6 +33,10 @@ pub fn Findings.record_audit(edit self, key: [u8], stale: [Replica], last_write:
   claim every replica in 0..@replicas { @of(key).has(replica) == stale.has(replica) }
   claim @ends_after(key) == if stale.is_empty() { none } else { last_write }
 
+  claim if @by_key.get(key) is some(newest) {
+    every other, finding in @by_key { other == key or finding.serial < newest.serial }
+  }
+
   // Another key's finding only goes to make room, and then none that's left is older.
   claim every other: List<u8> {
     other == key
