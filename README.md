@@ -121,6 +121,7 @@ Holders cost time and memory for each key whose last write was followed or came 
 - A strict read relies on each acknowledged write staying on at least `write_quorum` of these replicas. Sloppy quorums and wiped disks break that.
 
 ## Its limits
+- A read quorum keeps its risk of 0 even when all of it is taken as stale, as after `QuorumWasStale`.
 - The estimate takes all keys to spread alike, so only audits reveal a slow key whose writes aren't followed.
 - A new Chooser knows nothing of lost writes, or of findings. Repair the replicas before you replace one, or it will come to trust them with the writes that they missed.
 - A replica limit of 1 can keep reads on a replica whose lag is hidden. Audits raise the offer's risk, but a finding only moves reads of its own key, until that key's next write. A limit of 2 can still offer that replica together with one that lacks the write.
