@@ -2,6 +2,7 @@
 // may be refused, but it mustn't panic.
 
 import readquorum { Choice, Chooser, Millionths, Settings, Write }
+import ./helpers { choice_or_offer }
 
 type Small = Size where 1 <= it <= 4
 type Key = u8 where it < 3
@@ -42,10 +43,7 @@ fn Caller.make(edit self, call: Call) {
     :read(replica, took) => @chooser.record_read(replica, took)
     :choose(key, now, target) => {
       _ = @chooser.holders([key], now)
-      @choices.push(@chooser.choose([key], now, Millionths.units(target)) catch e {
-        e.safest else return
-      })
-
+      @choices.push(choice_or_offer(@chooser, [key], now, Millionths.units(target)) else return)
       @choices.push(@chooser.choose_strict())
     }
     :audit(which, stale) => if not @choices.is_empty() {

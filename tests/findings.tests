@@ -1,12 +1,7 @@
 // Shows how long a replica that an audit found stale for a key is taken to stay so.
 
 import readquorum { Chooser, QuorumWasStale, Replica, Risk, UnknownReplica }
-import ./trained { trained, written }
-
-fn Chooser.answer(self, key: Str = "cart", after: Duration = 50ms) -> (List<Replica>, Risk) {
-  choice = @choose(key, written + after, 0.02)
-  (choice.replicas, choice.risk)
-}
+import ./helpers { answer, trained, written }
 
 fn Chooser.audit(edit self, key: Str, stale: [Replica]) {
   @record_audit(@choose(key, written + 50ms, 0.02), stale)
@@ -16,26 +11,26 @@ fn Chooser.audit(edit self, key: Str, stale: [Replica]) {
 fn Chooser.find_cart_stale(edit self) {
   @record_write("basket", written)
   for _ in 0..99 { @audit("basket", []) }
-  expect @answer() == ([0], 0.01)
+  expect answer(self, "cart", written + 50ms, 0.02) == :chosen([0], 0.01)
 
   @audit("cart", [0])
   expect @margin() == 1
-  expect @answer() == ([1], 0.01)
+  expect answer(self, "cart", written + 50ms, 0.02) == :chosen([1], 0.01)
 }
 
 test "a replica that's found stale for a key is passed over until that key's next audit" {
   var chooser = trained()
   chooser.record_write("cart", written)
   chooser.find_cart_stale()
-  expect chooser.answer(after: 1h) == ([1], 0.01)
-  expect chooser.answer("basket") == ([0], 0.01)
+  expect answer(chooser, "cart", written + 1h, 0.02) == :chosen([1], 0.01)
+  expect answer(chooser, "basket", written + 50ms, 0.02) == :chosen([0], 0.01)
 
   chooser.record_audit(chooser.choose_strict(), [])
   for at in [written - 1ms, written] { chooser.record_write("cart", at) }
-  expect chooser.answer() == ([1], 0.01)
+  expect answer(chooser, "cart", written + 50ms, 0.02) == :chosen([1], 0.01)
 
   chooser.audit("cart", [])
-  expect chooser.answer() == ([0], 0.01)
+  expect answer(chooser, "cart", written + 50ms, 0.02) == :chosen([0], 0.01)
 }
 
 test "a later write ends a finding" {
@@ -43,7 +38,7 @@ test "a later write ends a finding" {
   chooser.record_write("cart", written)
   chooser.find_cart_stale()
   chooser.record_write("cart", written + 1s)
-  expect chooser.answer(after: 1050ms) == ([0], 0.01)
+  expect answer(chooser, "cart", written + 1050ms, 0.02) == :chosen([0], 0.01)
 }
 
 test "a replica that was found stale is trusted while it holds the key" {
@@ -52,11 +47,11 @@ test "a replica that was found stale is trusted while it holds the key" {
   for replica in 0..3 { chooser.record_arrival(write, replica, written) }
   chooser.find_cart_stale()
   chooser.record_arrival(write, 0, written + 50ms)
-  expect chooser.answer() == ([0], 0.01)
+  expect answer(chooser, "cart", written + 50ms, 0.02) == :chosen([0], 0.01)
 
   chooser.mark_down(0)
   chooser.mark_up(0)
-  expect chooser.answer() == ([1], 0.01)
+  expect answer(chooser, "cart", written + 50ms, 0.02) == :chosen([1], 0.01)
 }
 
 test "a replica can be found stale for a key that was never written" {
@@ -70,10 +65,10 @@ test "a finding outlasts its key, and a write that's later than that key's last 
   chooser.find_cart_stale()
   for n in 0..10 { chooser.record_write("key {n}", written + 1s) }
   chooser.record_write("cart", written)
-  expect chooser.answer(after: 2s) == ([1], 0.01)
+  expect answer(chooser, "cart", written + 2s, 0.02) == :chosen([1], 0.01)
 
   chooser.record_write("cart", written + 1us)
-  expect chooser.answer(after: 2s) == ([0], 0.01)
+  expect answer(chooser, "cart", written + 2s, 0.02) == :chosen([0], 0.01)
 }
 
 test "a write doesn't end a finding if a later one may have been forgotten before the audit" {
@@ -82,14 +77,14 @@ test "a write doesn't end a finding if a later one may have been forgotten befor
   for n in 0..10 { chooser.record_write("key {n}", written - 1s) }
   chooser.find_cart_stale()
   chooser.record_write("cart", written - 1ms)
-  expect chooser.answer() == ([1], 0.01)
+  expect answer(chooser, "cart", written + 50ms, 0.02) == :chosen([1], 0.01)
 }
 
 test "an audit that finds a quorum stale makes a finding, and one that's refused replaces none" {
   var chooser = trained()
   chooser.find_cart_stale()
   expect chooser.audit("cart", [1, 3]) fails UnknownReplica { replica: 3 }
-  expect chooser.answer() == ([1], 0.01)
+  expect answer(chooser, "cart", written + 50ms, 0.02) == :chosen([1], 0.01)
 
   expect chooser.audit("cart", [0, 1, 2]) fails QuorumWasStale {}
   expect chooser.choose("cart", written + 50ms, 0.999999).replicas == [0, 1, 2]

@@ -2,8 +2,8 @@
 
 import random
 import readquorum { Chooser, ForeignWrite, Replica, Risk, Settings, UnknownReplica, Write }
+import ./helpers { start }
 
-const start = Moment.epoch()
 const restart = Moment.epoch() + 100s
 const settings = Settings { replicas: 3, write_quorum: 1, write_window: 99 }
 
@@ -23,7 +23,7 @@ test "a handle from the Chooser that was replaced is refused, and makes no holde
 
 const keys = 8
 
-fn Chooser.answers(self, now: Moment) -> List<(List<Replica>, List<Replica>, Risk)> {
+fn Chooser.snapshot(self, now: Moment) -> List<(List<Replica>, List<Replica>, Risk)> {
   List.filled_by(keys, n => {
     choice = @choose("key {n}", now, 0.9)
     (@holders("key {n}", now), choice.replicas, choice.risk)
@@ -48,12 +48,12 @@ test "no handle from a Chooser with another start changes an answer" (
     chooser.record_arrival(write, 1 + rng.below(2), now)
     strays.push(other.follow_write("key {rng.below(keys)}", now))
 
-    before = chooser.answers(now)
+    before = chooser.snapshot(now)
     for stray in strays {
       at = now - rng.below(30) * 1s
       expect chooser.record_arrival(stray, rng.below(3), at) fails ForeignWrite { .. }
     }
 
-    expect chooser.answers(now) == before
+    expect chooser.snapshot(now) == before
   }
 }

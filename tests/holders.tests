@@ -1,7 +1,7 @@
 // Shows what makes a replica the holder of a key, what ends that, and what it does for a read.
 
 import readquorum { Chooser, QuorumWasStale, Replica, Risk, Settings, UnknownReplica }
-import ./trained { trained, written }
+import ./helpers { answer, choice_or_offer, trained, written }
 
 fn Chooser.cart_holders(self, after: Duration = 5ms) -> List<Replica> {
   @holders("cart", written + after)
@@ -117,9 +117,7 @@ test "marking a replica down ends all of its holdings, but only if it was up" {
 test "an audit of any ordinary choice ends the stale replicas' holdings of its key, however new" {
   var chooser = trained()
   if each(true, false) { chooser.mark_down(2) }
-  choice = chooser.choose("cart", written, each(0, 0.5)) catch e {
-    e.safest else panic("two are up")
-  }
+  choice = try choice_or_offer(chooser, "cart", written, each(0, 0.5))
 
   write = chooser.follow_write("cart", written + 1ms)
   for replica in 0..3 { chooser.record_arrival(write, replica, written + 1ms) }
@@ -146,19 +144,16 @@ test "an audit of a strict read, or one that names an unknown replica, ends no h
   expect chooser.holders(key, written) == [0]
 }
 
-fn Chooser.answer(self, after: Duration = 5ms, target: Risk = 0.02) -> (List<Replica>, Risk) {
-  choice = @choose("cart", written + after, target)
-  (choice.replicas, choice.risk)
-}
-
 test "a read goes to the quickest holder, unless it's strict or its target is too low" {
   var chooser = trained()
   write = chooser.follow_write("cart", written)
   chooser.record_arrival(write, 1, written)
   chooser.record_arrival(write, 0, written + 8ms)
-  expect chooser.cart_holders() == [1] and chooser.answer() == ([1], 0.01)
-  expect chooser.cart_holders(8ms) == [0, 1] and chooser.answer(8ms) == ([0], 0.01)
-  expect chooser.answer(each(5ms, 8ms), 0.009) == ([0, 1, 2], 0)
+  expect chooser.cart_holders() == [1]
+  expect answer(chooser, "cart", written + 5ms, 0.02) == :chosen([1], 0.01)
+  expect chooser.cart_holders(8ms) == [0, 1]
+  expect answer(chooser, "cart", written + 8ms, 0.02) == :chosen([0], 0.01)
+  expect answer(chooser, "cart", written + each(5ms, 8ms), 0.009) == :chosen([0, 1, 2], 0)
 
   strict = chooser.choose_strict()
   expect strict.replicas == [0, 1, 2] and strict.risk == 0
@@ -167,8 +162,8 @@ test "a read goes to the quickest holder, unless it's strict or its target is to
 test "a slow holder isn't asked alone if a higher target gets two replicas" {
   var chooser = trained()
   chooser.record_write_by("cart", written, [2])
-  expect chooser.answer(target: 0.5) == ([0, 1], 0.34)
-  expect chooser.answer() == ([0, 2], 0.01)
+  expect answer(chooser, "cart", written + 5ms, 0.5) == :chosen([0, 1], 0.34)
+  expect answer(chooser, "cart", written + 5ms, 0.02) == :chosen([0, 2], 0.01)
 }
 
 test "a read goes by the latest write, whatever is reported after it" {
@@ -178,23 +173,28 @@ test "a read goes by the latest write, whatever is reported after it" {
   chooser.record_write_by("cart", written + 2ms, [0])
   chooser.record_write_by("cart", written + 1ms, [1])
   chooser.record_arrival(first, 2, written + 3ms)
-  expect chooser.cart_holders(7ms) == [0] and chooser.answer(7ms) == ([0], 0.01)
+  expect chooser.cart_holders(7ms) == [0]
+  expect answer(chooser, "cart", written + 7ms, 0.02) == :chosen([0], 0.01)
 
   chooser.record_write("cart", written + 8ms)
-  expect chooser.cart_holders(13ms) == [] and chooser.answer(13ms) == ([0, 1, 2], 0)
+  expect chooser.cart_holders(13ms) == []
+  expect answer(chooser, "cart", written + 13ms, 0.02) == :chosen([0, 1, 2], 0)
 }
 
 test "a read has no holder after a tie, or a write that names an unknown replica" {
   var chooser = trained()
   chooser.record_write_by("cart", written, [0])
   chooser.record_write_by("cart", written, [0, 1])
-  expect chooser.cart_holders() == [] and chooser.answer() == ([0, 1, 2], 0)
+  expect chooser.cart_holders() == []
+  expect answer(chooser, "cart", written + 5ms, 0.02) == :chosen([0, 1, 2], 0)
 
   chooser.record_write_by("cart", written + 1us, [1, 1])
-  expect chooser.cart_holders(5001us) == [1] and chooser.answer(5001us) == ([1], 0.01)
+  expect chooser.cart_holders(5001us) == [1]
+  expect answer(chooser, "cart", written + 5001us, 0.02) == :chosen([1], 0.01)
 
   expect chooser.record_write_by("cart", written + 2us, [1, 7]) fails UnknownReplica { replica: 7 }
-  expect chooser.cart_holders(5002us) == [] and chooser.answer(5002us) == ([0, 1, 2], 0)
+  expect chooser.cart_holders(5002us) == []
+  expect answer(chooser, "cart", written + 5002us, 0.02) == :chosen([0, 1, 2], 0)
 }
 
 test "a write that has left the window keeps its holders, and can gain more" {
@@ -207,10 +207,12 @@ test "a write that has left the window keeps its holders, and can gain more" {
   }
 
   after = 99s + 5ms
-  expect chooser.cart_holders(after) == [1] and chooser.answer(after) == ([1], 0.01)
+  expect chooser.cart_holders(after) == [1]
+  expect answer(chooser, "cart", written + after, 0.02) == :chosen([1], 0.01)
 
   chooser.record_arrival(first, 0, written + 99s)
-  expect chooser.cart_holders(after) == [0, 1] and chooser.answer(after) == ([0], 0.01)
+  expect chooser.cart_holders(after) == [0, 1]
+  expect answer(chooser, "cart", written + after, 0.02) == :chosen([0], 0.01)
 }
 
 test "a read goes around a replica that has been down, until the write arrives there again" {
@@ -220,10 +222,12 @@ test "a read goes around a replica that has been down, until the write arrives t
   chooser.mark_down(0)
   chooser.mark_up(0)
   chooser.record_read(0, 1ms)
-  expect chooser.cart_holders() == [1] and chooser.answer() == ([1], 0.01)
+  expect chooser.cart_holders() == [1]
+  expect answer(chooser, "cart", written + 5ms, 0.02) == :chosen([1], 0.01)
 
   chooser.record_arrival(write, 0, written + 4ms)
-  expect chooser.cart_holders() == [0, 1] and chooser.answer() == ([0], 0.01)
+  expect chooser.cart_holders() == [0, 1]
+  expect answer(chooser, "cart", written + 5ms, 0.02) == :chosen([0], 0.01)
 }
 
 test "a read goes around a holder that was found stale, and takes the margin" {
@@ -235,10 +239,11 @@ test "a read goes around a holder that was found stale, and takes the margin" {
   for _ in 0..99 { chooser.record_audit(first, []) }
   chooser.record_audit(first, [0])
   expect chooser.margin() == 1
-  expect chooser.cart_holders() == [1] and chooser.answer() == ([1], 0.01)
+  expect chooser.cart_holders() == [1]
+  expect answer(chooser, "cart", written + 5ms, 0.02) == :chosen([1], 0.01)
 
   chooser.record_audit(first, [0])
-  expect chooser.answer() == ([1], 0.019802)
+  expect answer(chooser, "cart", written + 5ms, 0.02) == :chosen([1], 0.019802)
 }
 
 test "a read has no holder if a later write of its key may have been forgotten" {
@@ -246,8 +251,10 @@ test "a read has no holder if a later write of its key may have been forgotten" 
   chooser.record_write("cart", written)
   for n in 0..10 { chooser.record_write("key {n}", written) }
   chooser.record_write_by("cart", written - 1ms, [0])
-  expect chooser.cart_holders() == [] and chooser.answer() == ([0, 1, 2], 0)
+  expect chooser.cart_holders() == []
+  expect answer(chooser, "cart", written + 5ms, 0.02) == :chosen([0, 1, 2], 0)
 
   chooser.record_write_by("cart", written + 1ms, [0])
-  expect chooser.cart_holders(6ms) == [0] and chooser.answer(6ms) == ([0], 0.01)
+  expect chooser.cart_holders(6ms) == [0]
+  expect answer(chooser, "cart", written + 6ms, 0.02) == :chosen([0], 0.01)
 }

@@ -3,8 +3,8 @@
 
 import random
 import readquorum { Chooser, Millionths, Replica, Settings, Write }
+import ./helpers { choice_or_offer, start, timed }
 
-const start = Moment.epoch()
 const keys = 4
 
 // There's no handle if the write isn't followed.
@@ -12,9 +12,7 @@ type Written { key: Text, at: Moment, handle: Write?, lacking: List<Replica> = [
 type History { chooser: Chooser, settings: Settings, writes: List<Written> = [] }
 
 fn History.new(settings: Settings) -> History {
-  var chooser = Chooser(settings, start)
-  for replica, took in [1ms, 2ms, 9ms] { chooser.record_read(replica, took) }
-  History { chooser, settings }
+  History { chooser: timed(settings, start), settings }
 }
 
 fn History.follow(edit self, key: Str, at: Moment, take lacking: List<Replica>) {
@@ -124,10 +122,7 @@ test "nor with one that's still in the window, whatever the time, the target and
       write = history.writes[last]
       now = write.at + [-1s, 0s, 1ms, 10s, 2h][rng.below(5)]
       target = Millionths.units(rng.below(1_000_000))
-      choice = history.chooser.choose(key, now, target) catch e {
-        e.safest else panic("all are up")
-      }
-
+      choice = try choice_or_offer(history.chooser, key, now, target)
       expect choice.risk == 1 or choice.replicas.any(replica => not write.lacking.has(replica))
     }
   }

@@ -4,6 +4,7 @@ import random
 import readquorum {
   Choice, Chooser, InvalidLimit, Millionths, QuorumWasStale, Risk, Settings, UnknownReplica, Write,
 }
+import ./helpers { choice_or_offer }
 
 const most_replicas = 6
 const usual_write_window = 12
@@ -338,7 +339,7 @@ fn audit(edit chooser: Chooser, edit model: Model, key: Str, edit rng: random.Rn
   choice = if is_strict {
     chooser.choose_strict() catch _ { return }
   } else {
-    chooser.choose(key, model.now, Millionths.units(target)) catch e { e.safest else return }
+    choice_or_offer(chooser, key, model.now, Millionths.units(target)) else return
   }
 
   var stale = List<Int>()

@@ -1,9 +1,7 @@
 // Shows what a replica limit does to a read, and what's offered when it puts a target out of reach.
 
 import readquorum { Choice, Chooser, InvalidLimit, OutOfReach, Replica, Risk, Settings }
-import ./trained { trained, written }
-
-type Answer = chosen(List<Replica>, Risk) | offered(List<Replica>, Risk) | nothing
+import ./helpers { answer, offer, timed, trained, written }
 
 fn with_cart(by: [Replica] = []) -> Chooser {
   var chooser = trained()
@@ -11,120 +9,106 @@ fn with_cart(by: [Replica] = []) -> Chooser {
   chooser
 }
 
-fn Chooser.answer(self, target: Risk = 0.02, after: Duration = 5ms, key: Str = "cart") -> Answer {
-  choice = @choose(key, written + after, target) catch e {
-    safest = e.safest else return :nothing
-    return :offered(safest.replicas, safest.risk)
-  }
-
-  :chosen(choice.replicas, choice.risk)
-}
-
-fn Chooser.offer(self, after: Duration = 5ms) -> Choice {
-  _ = @choose("cart", written + after, 0.02) catch e { return e.safest else panic("one is up") }
-  panic("the target is out of reach")
-}
-
 test "a limit can be set, changed and lifted" {
   var chooser = with_cart()
-  expect chooser.answer() == :chosen([0, 1, 2], 0)
+  expect answer(chooser, "cart", written + 5ms, 0.02) == :chosen([0, 1, 2], 0)
 
   chooser.set_replica_limit(2)
-  expect chooser.answer() == :offered([0, 1], 0.34)
+  expect answer(chooser, "cart", written + 5ms, 0.02) == :offered([0, 1], 0.34)
 
   chooser.set_replica_limit(1)
-  expect chooser.answer() == :offered([0], 0.67)
+  expect answer(chooser, "cart", written + 5ms, 0.02) == :offered([0], 0.67)
 
   chooser.lift_replica_limit()
-  expect chooser.answer() == :chosen([0, 1, 2], 0)
+  expect answer(chooser, "cart", written + 5ms, 0.02) == :chosen([0, 1, 2], 0)
 
   chooser.set_replica_limit(each(3, 7, Int.max_value()))
-  expect chooser.answer() == :chosen([0, 1, 2], 0)
+  expect answer(chooser, "cart", written + 5ms, 0.02) == :chosen([0, 1, 2], 0)
 }
 
 test "a target that can be met within the limit gets its usual choice" {
   var chooser = with_cart()
   chooser.set_replica_limit(2)
-  expect chooser.answer(0.7) == :chosen([0], 0.67)
-  expect chooser.answer(0.5) == :chosen([0, 1], 0.34)
-  expect chooser.answer(0.02, 50ms) == :chosen([0], 0.01)
+  expect answer(chooser, "cart", written + 5ms, 0.7) == :chosen([0], 0.67)
+  expect answer(chooser, "cart", written + 5ms, 0.5) == :chosen([0, 1], 0.34)
+  expect answer(chooser, "cart", written + 50ms, 0.02) == :chosen([0], 0.01)
 }
 
 test "a slow holder is asked alone once the limit rules out the pairs" {
   var chooser = with_cart(by: [2])
-  expect chooser.answer() == :chosen([0, 2], 0.01)
+  expect answer(chooser, "cart", written + 5ms, 0.02) == :chosen([0, 2], 0.01)
 
   chooser.set_replica_limit(1)
-  expect chooser.answer() == :chosen([2], 0.01)
-  expect chooser.answer(0.009) == :offered([2], 0.01)
+  expect answer(chooser, "cart", written + 5ms, 0.02) == :chosen([2], 0.01)
+  expect answer(chooser, "cart", written + 5ms, 0.009) == :offered([2], 0.01)
 }
 
 test "the offer has as many replicas as the limit allows, even if fewer are as safe" {
   var chooser = with_cart(by: [1])
   chooser.set_replica_limit(2)
-  expect chooser.answer() == :chosen([1], 0.01)
-  expect chooser.answer(0.009) == :offered([0, 1], 0.01)
+  expect answer(chooser, "cart", written + 5ms, 0.02) == :chosen([1], 0.01)
+  expect answer(chooser, "cart", written + 5ms, 0.009) == :offered([0, 1], 0.01)
 }
 
 test "the offer only has replicas that are up" {
   var chooser = with_cart()
   chooser.mark_down(0)
   chooser.set_replica_limit(1)
-  expect chooser.answer() == :offered([1], 0.67)
+  expect answer(chooser, "cart", written + 5ms, 0.02) == :offered([1], 0.67)
 
   chooser.set_replica_limit(2)
-  expect chooser.answer() == :offered([1, 2], 0.34)
+  expect answer(chooser, "cart", written + 5ms, 0.02) == :offered([1, 2], 0.34)
 
   chooser.mark_down(1)
-  expect chooser.answer() == :offered([2], 0.67)
+  expect answer(chooser, "cart", written + 5ms, 0.02) == :offered([2], 0.67)
 
   chooser.mark_down(2)
-  expect chooser.answer() == :nothing
+  expect answer(chooser, "cart", written + 5ms, 0.02) == :nothing
 }
 
 test "a limit under 1 is refused, and leaves things as they were" {
   var chooser = with_cart()
   limit = each(0, -1, Int.min_value())
   expect chooser.set_replica_limit(limit) fails InvalidLimit { .. }
-  expect chooser.answer() == :chosen([0, 1, 2], 0)
+  expect answer(chooser, "cart", written + 5ms, 0.02) == :chosen([0, 1, 2], 0)
 
   chooser.set_replica_limit(2)
   expect chooser.set_replica_limit(limit) fails InvalidLimit { .. }
-  expect chooser.answer() == :offered([0, 1], 0.34)
+  expect answer(chooser, "cart", written + 5ms, 0.02) == :offered([0, 1], 0.34)
 }
 
 test "an offer's audit judges it if no set met the target, and the margin outlasts the limit" {
   var chooser = with_cart()
   chooser.record_write("basket", written)
   chooser.set_replica_limit(1)
-  expect chooser.answer() == :offered([0], 0.67)
+  expect answer(chooser, "cart", written + 5ms, 0.02) == :offered([0], 0.67)
 
-  chooser.record_audit(chooser.offer(), [0])
+  chooser.record_audit(offer(chooser, "cart", written + 5ms, 0.02), [0])
   expect chooser.margin() == 1.492538
 
   chooser.set_replica_limit(2)
-  expect chooser.answer(key: "basket") == :offered([0, 1], 0.507463)
-  expect chooser.answer() == :offered([1, 2], 0.507463)
+  expect answer(chooser, "basket", written + 5ms, 0.02) == :offered([0, 1], 0.507463)
+  expect answer(chooser, "cart", written + 5ms, 0.02) == :offered([1, 2], 0.507463)
 
   chooser.lift_replica_limit()
   expect chooser.margin() == 1.492538
-  expect chooser.answer() == :chosen([0, 1, 2], 0)
+  expect answer(chooser, "cart", written + 5ms, 0.02) == :chosen([0, 1, 2], 0)
 }
 
 test "audits of the offer keep up the margin while the replica that it holds back is stale" {
   var chooser = with_cart()
   chooser.record_write("basket", written)
   if each(true, false) { chooser.set_replica_limit(2) } else { chooser.mark_down(2) }
-  expect chooser.answer(after: 50ms, key: "basket") == :chosen([0], 0.01)
+  expect answer(chooser, "basket", written + 50ms, 0.02) == :chosen([0], 0.01)
 
   chooser.record_audit(chooser.choose("basket", written + 50ms, 0.02), [0])
   expect chooser.margin() == 100
-  expect chooser.answer(after: 50ms) == :offered([0, 1], 1)
+  expect answer(chooser, "cart", written + 50ms, 0.02) == :offered([0, 1], 1)
 
-  offer = chooser.offer(50ms)
-  for _ in 0..49 { chooser.record_audit(offer, [0]) }
+  offered = offer(chooser, "cart", written + 50ms, 0.02)
+  for _ in 0..49 { chooser.record_audit(offered, [0]) }
   expect chooser.margin() == 100
-  expect chooser.answer(after: 50ms) == :offered([0, 1], 1)
+  expect answer(chooser, "cart", written + 50ms, 0.02) == :offered([0, 1], 1)
 }
 
 test "the offer has the lowest estimate, even if the margin makes every risk 1" {
@@ -133,25 +117,24 @@ test "the offer has the lowest estimate, even if the margin makes every risk 1" 
   expect chooser.margin() == 100
 
   chooser.set_replica_limit(1)
-  expect chooser.answer() == :offered([2], 1)
+  expect answer(chooser, "cart", written + 5ms, 0.02) == :offered([2], 1)
 }
 
 test "of the sets with the lowest estimate, the offer has a holder, though a choice needn't" {
   var chooser = with_cart(by: [2])
   chooser.set_replica_limit(1)
-  expect chooser.answer(0.009, 50ms) == :offered([2], 0.01)
-  expect chooser.answer(0.02, 50ms) == :chosen([0], 0.01)
+  expect answer(chooser, "cart", written + 50ms, 0.009) == :offered([2], 0.01)
+  expect answer(chooser, "cart", written + 50ms, 0.02) == :chosen([0], 0.01)
 }
 
 test "before anything is learned, the offer is the quickest set that has a holder" {
-  var chooser = Chooser(Settings { replicas: 3, write_quorum: 1, write_window: 99 }, written - 100s)
-  for replica, took in [1ms, 2ms, 9ms] { chooser.record_read(replica, took) }
+  var chooser = timed(Settings { replicas: 3, write_quorum: 1, write_window: 99 }, written - 100s)
   chooser.record_write_by("cart", written, [2])
   chooser.set_replica_limit(1)
-  expect chooser.answer(after: 50ms) == :offered([2], 1)
+  expect answer(chooser, "cart", written + 50ms, 0.02) == :offered([2], 1)
 
   chooser.set_replica_limit(2)
-  expect chooser.answer(after: 50ms) == :offered([0, 2], 1)
+  expect answer(chooser, "cart", written + 50ms, 0.02) == :offered([0, 2], 1)
 }
 
 test "beyond the search width, the offer is the quickest replicas" {
@@ -159,7 +142,7 @@ test "beyond the search width, the offer is the quickest replicas" {
   for replica in 0..5 { chooser.record_read(replica, (5 - replica) * 1ms) }
   chooser.record_arrival(chooser.follow_write("cart", written), 0, written)
   chooser.set_replica_limit(3)
-  expect chooser.answer() == :offered([4, 3, 2], 1)
+  expect answer(chooser, "cart", written + 5ms, 0.02) == :offered([4, 3, 2], 1)
 }
 
 test "a strict read asks a quorum, whatever the limit is" {

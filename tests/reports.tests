@@ -4,6 +4,7 @@ import random
 import readquorum {
   Chooser, Millionths, QuorumWasStale, Replica, Risk, Settings, UnknownReplica, Write,
 }
+import ./helpers { answer, choice_or_offer, start, timed }
 
 const write_window = 199
 
@@ -13,10 +14,8 @@ type Store { chooser: Chooser, write_quorum: Int, now: Moment }
 // Three replicas that answer in 1, 2 and 9 ms, with a window full of usual writes. So one replica
 // has an estimate of 0.005 for a key that's at least 20 ms old.
 fn Store.new(write_quorum: Int = 1) -> Store {
-  now = Moment.epoch()
   settings = Settings { replicas: 3, write_quorum, write_window }
-  var store = Store { chooser: Chooser(settings, now), write_quorum, now }
-  for replica, took in [1ms, 2ms, 9ms] { store.chooser.record_read(replica, took) }
+  var store = Store { chooser: timed(settings, start), write_quorum, now: start }
   store.fill_window()
   store
 }
@@ -42,16 +41,6 @@ fn Store.fill_window(edit self) {
   for _ in 0..write_window { @write_as_usual("other") }
 }
 
-fn Store.answer(
-  self,
-  key: Str,
-  after: Duration = 1s,
-  target: Risk = 0.01,
-) -> (List<Replica>, Risk) {
-  choice = @chooser.choose(key, @now + after, target)
-  (choice.replicas, choice.risk)
-}
-
 fn Store.audit(edit self, key: Str, after: Duration, stale: [Replica]) {
   @chooser.record_audit(@chooser.choose(key, @now + after, 0.01), stale)
 }
@@ -66,12 +55,12 @@ test "clean audits of an old key don't hide stale reads of a new one" {
   choice = store.chooser.choose("cart", store.now + 50ms, 0.01)
   for _ in 0..5 { store.chooser.record_audit(choice, [0]) }
 
-  expect store.answer("cart", 50ms) == ([0, 1, 2], 0)
-  expect store.answer("old", 50ms) == ([0], 0.005)
+  expect answer(store.chooser, "cart", store.now + 50ms, 0.01) == :chosen([0, 1, 2], 0)
+  expect answer(store.chooser, "old", store.now + 50ms, 0.01) == :chosen([0], 0.005)
   expect store.chooser.margin() == 1
   expect [0s, 50ms, 1s, 1s + 1us].map(age => store.chooser.margin_at(age)) == [200, 200, 200, 1]
-  expect store.answer("cart", 1s) == ([0, 1, 2], 0)
-  expect store.answer("cart", 1s + 1us) == ([1], 0.005)
+  expect answer(store.chooser, "cart", store.now + 1s, 0.01) == :chosen([0, 1, 2], 0)
+  expect answer(store.chooser, "cart", store.now + 1s + 1us, 0.01) == :chosen([1], 0.005)
 }
 
 // Returns either end of the range, or anything between.
@@ -90,7 +79,8 @@ test "after a stale read, no clean audit of a key over a limit eases a read unde
   store.audit("cart", draw(0s, limit, edit rng), [0])
   for _ in 0..20 {
     store.audit("cart", draw(limit + 1us, 20 * limit, edit rng), [])
-    expect store.answer("cart", draw(0s, limit, edit rng), 0.999999) == ([0, 1, 2], 0)
+    expect answer(store.chooser, "cart", store.now + draw(0s, limit, edit rng), 0.999999)
+      == :chosen([0, 1, 2], 0)
   }
 }
 
@@ -106,10 +96,7 @@ test "a replica that every audit finds stale is never trusted again, whatever re
 
     // Each key is new, so only the margin can tell that replica 0 is no good for it.
     target = Millionths.units(5000 + rng.below(995_000))
-    choice = store.chooser.choose("key {n}", store.now + 1s, target) catch e {
-      e.safest else panic("two are up")
-    }
-
+    choice = try choice_or_offer(store.chooser, "key {n}", store.now + 1s, target)
     expect choice.risk == 1 or choice.replicas != [0]
     store.chooser.record_audit(choice, [0])
     store.chooser.mark_up(other)
@@ -121,11 +108,11 @@ test "a replica isn't trusted with a lost write that has left the window, until 
   var store = Store()
   lost = store.lose_write("cart")
   store.fill_window()
-  expect store.answer("cart") == ([1], 0.005)
-  expect store.answer("never written") == ([0], 0.005)
+  expect answer(store.chooser, "cart", store.now + 1s, 0.01) == :chosen([1], 0.005)
+  expect answer(store.chooser, "never written", store.now + 1s, 0.01) == :chosen([0], 0.005)
 
   store.chooser.record_arrival(lost, 0, store.now)
-  expect store.answer("cart") == ([0], 0.005)
+  expect answer(store.chooser, "cart", store.now + 1s, 0.01) == :chosen([0], 0.005)
 }
 
 test "a later write makes up for a lost one, and the arrival of an earlier one doesn't" {
@@ -135,10 +122,10 @@ test "a later write makes up for a lost one, and the arrival of an earlier one d
   _ = store.lose_write("cart")
   store.fill_window()
   store.chooser.record_arrival(first, 0, store.now)
-  expect store.answer("cart") == ([1], 0.005)
+  expect answer(store.chooser, "cart", store.now + 1s, 0.01) == :chosen([1], 0.005)
 
   store.write_as_usual("cart")
-  expect store.answer("cart") == ([0], 0.005)
+  expect answer(store.chooser, "cart", store.now + 1s, 0.01) == :chosen([0], 0.005)
 }
 
 test "a repair that comes after the window changes nothing for other keys" {
@@ -147,8 +134,8 @@ test "a repair that comes after the window changes nothing for other keys" {
   _ = store.lose_write("basket")
   store.fill_window()
   store.chooser.record_arrival(repaired, 0, store.now)
-  expect store.answer("basket") == ([1], 0.005)
-  expect store.answer("other", 20ms) == ([0], 0.005)
+  expect answer(store.chooser, "basket", store.now + 1s, 0.01) == :chosen([1], 0.005)
+  expect answer(store.chooser, "other", store.now + 20ms, 0.01) == :chosen([0], 0.005)
 }
 
 test "a write that was late to one replica doesn't excuse another" {
@@ -156,7 +143,7 @@ test "a write that was late to one replica doesn't excuse another" {
   _ = store.follow("late", [20ms, 10m, 0ms])
   store.now += 10m
   _ = store.lose_write("cart")
-  expect store.answer("cart", each(20ms, 9m), 0.02) == ([1], 0.005)
+  expect answer(store.chooser, "cart", store.now + each(20ms, 9m), 0.02) == :chosen([1], 0.005)
 }
 
 test "a replica isn't trusted with a write that it lacks, however long others took" (seed: u32) {
@@ -166,29 +153,31 @@ test "a replica isn't trusted with a write that it lacks, however long others to
   _ = store.follow("late", [20ms, draw(0s, 1h, edit rng), draw(0s, 1h, edit rng)])
   store.now += 1h
   _ = store.lose_write("cart")
-  expect store.answer("cart", draw(20ms, longest - 1us, edit rng), 0.5).0 == [1]
-  expect store.answer("cart", draw(longest, 2h, edit rng), 0.5).0 == [1]
+  expect answer(store.chooser, "cart", store.now + draw(20ms, longest - 1us, edit rng), 0.5)
+    is :chosen([1], _)
+  expect answer(store.chooser, "cart", store.now + draw(longest, 2h, edit rng), 0.5)
+    is :chosen([1], _)
 }
 
 test "a replica that's brought back is asked again, whatever it was marked down for" {
   var store = Store()
   store.chooser.record_read(0, 5s)
-  expect store.answer("never written") == ([1], 0.005)
+  expect answer(store.chooser, "never written", store.now + 1s, 0.01) == :chosen([1], 0.005)
 
   store.chooser.mark_up(0)
-  expect store.answer("never written") == ([1], 0.005)
+  expect answer(store.chooser, "never written", store.now + 1s, 0.01) == :chosen([1], 0.005)
 
   store.chooser.mark_down(0)
   store.chooser.mark_up(0)
-  expect store.answer("never written") == ([0], 0.005)
+  expect answer(store.chooser, "never written", store.now + 1s, 0.01) == :chosen([0], 0.005)
 
   store.chooser.record_read(0, 3ms)
-  expect store.answer("never written") == ([1], 0.005)
+  expect answer(store.chooser, "never written", store.now + 1s, 0.01) == :chosen([1], 0.005)
 }
 
 test "any audit that finds a read quorum stale says so, and is still counted" {
   var store = Store(2)
-  expect store.answer("never written") == ([0], 0.005)
+  expect answer(store.chooser, "never written", store.now + 1s, 0.01) == :chosen([0], 0.005)
   store.audit("never written", 1s, [1, 1])
   expect store.audit("never written", 1s, [1, 2]) fails QuorumWasStale {}
   expect store.chooser.margin() == 1

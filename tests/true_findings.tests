@@ -3,8 +3,8 @@
 
 import random
 import readquorum { Choice, Chooser, Millionths, Replica, Settings, Write }
+import ./helpers { choice_or_offer, start }
 
-const start = Moment.epoch()
 const keys = 6
 
 type Finding { key: Text, stale: List<Replica>, has_ended: Bool = false }
@@ -92,10 +92,7 @@ test "while a finding stands, its replicas are only trusted with that key if the
     for key in List.filled_by(keys, n => "key {n}") {
       now = history.draw_time(edit rng)
       target = Millionths.units(rng.below(1_000_000))
-      choice = history.chooser.choose(key, now, target) catch e {
-        e.safest else panic("all are up")
-      }
-
+      choice = try choice_or_offer(history.chooser, key, now, target)
       stale = history.found_stale(key)
       holders = history.chooser.holders(key, now)
       expect choice.risk == 1

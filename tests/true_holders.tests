@@ -3,8 +3,8 @@
 
 import random
 import readquorum { Chooser, Replica, Settings, Write }
+import ./helpers { start }
 
-const start = Moment.epoch()
 const keys = 6
 
 // `reached` has the replicas that were said to have the write, and from when.

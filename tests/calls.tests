@@ -1,23 +1,24 @@
+// Shows what the public calls do.
+
 import random
-
-const start = Moment.epoch()
-
-fn chooser_of(replicas: Size, write_quorum: Int) -> Chooser {
-  Chooser(Settings { replicas, write_quorum }, start)
+import readquorum {
+  Chooser, InvalidQuorum, NegativeWait, OutOfReach, QuorumWasStale, Settings, TooFewUp,
+  UnknownReplica,
 }
+import ./helpers { answer, lopsided, offer, start, taking_10ms, untrained, written }
 
 test "a write quorum has to be from 1 to the number of replicas" {
-  expect chooser_of(3, each(-1, 0, 4)) fails InvalidQuorum { replicas: 3, .. }
-  expect chooser_of(0, each(0, 1)) fails InvalidQuorum { replicas: 0, .. }
+  expect untrained(3, each(-1, 0, 4)) fails InvalidQuorum { replicas: 3, .. }
+  expect untrained(0, each(0, 1)) fails InvalidQuorum { replicas: 0, .. }
 }
 
 test "a strict read asks one more replica than a write can leave out" {
   (replicas, write_quorum, asked) = each((1, 1, 1), (3, 1, 3), (3, 2, 2), (3, 3, 1), (5, 2, 4))
-  expect chooser_of(replicas, write_quorum).choose_strict().replicas.size == asked
+  expect untrained(replicas, write_quorum).choose_strict().replicas.size == asked
 }
 
 test "a strict read goes around a replica that's down, and is refused when it can't" {
-  var chooser = chooser_of(3, 2)
+  var chooser = untrained(3, 2)
   chooser.mark_down(0)
   chooser.mark_down(0)
   expect chooser.choose_strict().replicas == [1, 2]
@@ -30,13 +31,13 @@ test "a strict read goes around a replica that's down, and is refused when it ca
 }
 
 test "a replica that doesn't exist can't be marked" {
-  var chooser = chooser_of(3, 2)
+  var chooser = untrained(3, 2)
   expect chooser.mark_down(3) fails UnknownReplica { replica: 3 }
   expect chooser.mark_up(-1) fails UnknownReplica { replica: -1 }
 }
 
 test "a strict read prefers a steady replica to an erratic one with a lower mean" {
-  var chooser = chooser_of(3, 2)
+  var chooser = untrained(3, 2)
   for took in [0ms, 8ms] { chooser.record_read(0, took) }
   chooser.record_read(1, 5ms)
   chooser.record_read(2, 6ms)
@@ -54,63 +55,38 @@ test "a replica that slows down is passed over" {
 }
 
 test "an impossible read is refused" {
-  var chooser = chooser_of(3, 2)
+  var chooser = untrained(3, 2)
   expect chooser.record_read(3, 1ms) fails UnknownReplica { replica: 3 }
   expect chooser.record_read(0, -1ms) fails NegativeWait { took: -1ms }
 }
 
-const written = Moment.epoch() + 1h
-
-// Three replicas that answer in 1, 2 and 3 ms. Of 99 writes, 50 were acknowledged by replica 0, 40
-// by replica 1 and 9 by replica 2, and reached the others 10 ms later. Then "k" was written.
-fn trained() -> Chooser {
-  var chooser = chooser_of(3, 1)
-  for replica in 0..3 { chooser.record_read(replica, (replica + 1) * 1ms) }
-  for n in 0..99 {
-    at = start + n * 1s
-    first = if n < 50 { 0 } else if n < 90 { 1 } else { 2 }
-    write = chooser.follow_write("key {n}", at)
-    for replica in 0..3 {
-      chooser.record_arrival(write, replica, if replica == first { at } else { at + 10ms })
-    }
-  }
-
-  chooser.record_write("k", written)
-  chooser
-}
-
-fn Choice.asks(self, replicas: [Replica], chance: Risk) -> Bool {
-  @replicas == replicas and @risk == chance
-}
-
 test "just after a write, a lower target takes more replicas" {
-  chooser = trained()
-  expect chooser.choose("k", written, 0.5).asks([0], 0.5)
-  expect chooser.choose("k", written, 0.499999).asks([0, 1], 0.1)
-  expect chooser.choose("k", written, each(0.099999, 0)).asks([0, 1, 2], 0)
+  chooser = lopsided()
+  expect answer(chooser, "k", written, 0.5) == :chosen([0], 0.5)
+  expect answer(chooser, "k", written, 0.499999) == :chosen([0, 1], 0.1)
+  expect answer(chooser, "k", written, each(0.099999, 0)) == :chosen([0, 1, 2], 0)
 }
 
 test "once a write has had time to spread, one replica will do" {
-  chooser = trained()
-  expect chooser.choose("k", written + 9999us, 0.01).asks([0, 1, 2], 0)
-  expect chooser.choose("k", written + 10ms, 0.01).asks([0], 0.01)
-  expect chooser.choose(each("key 7", "never written"), written, 0.01).asks([0], 0.01)
+  chooser = lopsided()
+  expect answer(chooser, "k", written + 9999us, 0.01) == :chosen([0, 1, 2], 0)
+  expect answer(chooser, "k", written + 10ms, 0.01) == :chosen([0], 0.01)
+  expect answer(chooser, each("key 7", "never written"), written, 0.01) == :chosen([0], 0.01)
 }
 
 test "a write in the future is taken to be brand new" {
-  expect trained().choose("k", written - 1m, 0.1).asks([0, 1], 0.1)
+  expect answer(lopsided(), "k", written - 1m, 0.1) == :chosen([0, 1], 0.1)
 }
 
 test "before anything is learned, a read asks a quorum" {
-  expect chooser_of(3, 2).choose("k", written, 0.999999).asks([0, 1], 0)
+  expect answer(untrained(3, 2), "k", written, 0.999999) == :chosen([0, 1], 0)
 }
 
 test "a target that's out of reach fails, and offers the safest choice" {
-  var chooser = trained()
+  var chooser = lopsided()
   chooser.mark_down(2)
-  expect chooser.choose("k", written, 0.1).asks([0, 1], 0.1)
-  offered = chooser.choose("k", written, 0.01) catch e { e.safest else panic("two are up") }
-  expect offered.asks([0, 1], 0.1)
+  expect answer(chooser, "k", written, 0.1) == :chosen([0, 1], 0.1)
+  expect answer(chooser, "k", written, 0.01) == :offered([0, 1], 0.1)
   expect chooser.choose("k", written, 0.01) fails OutOfReach { .. }
 
   for replica in 0..2 { chooser.mark_down(replica) }
@@ -118,7 +94,7 @@ test "a target that's out of reach fails, and offers the safest choice" {
 }
 
 test "a replica that stops getting writes is soon passed over, even for an old key" {
-  var chooser = trained()
+  var chooser = lopsided()
   chooser.record_write("unfollowed", start + 7s)
   expect chooser.choose("unfollowed", written, 0.015).replicas == [0]
   write = chooser.follow_write("k", written)
@@ -131,7 +107,7 @@ test "a replica that stops getting writes is soon passed over, even for an old k
 }
 
 test "a read is only stale if every replica that it asked is" {
-  var chooser = trained()
+  var chooser = lopsided()
   pair = chooser.choose("k", written, 0.1)
   chooser.record_audit(pair, [0, 0, 2])
   expect chooser.margin() == 1
@@ -140,32 +116,32 @@ test "a read is only stale if every replica that it asked is" {
   expect chooser.margin() == 5
 
   chooser.record_write("unaudited", written)
-  expect chooser.choose("unaudited", written, 0.5).asks([0, 1], 0.5)
-  expect chooser.choose("unaudited", written, 1).asks([0], 1)
+  expect answer(chooser, "unaudited", written, 0.5) == :chosen([0, 1], 0.5)
+  expect answer(chooser, "unaudited", written, 1) == :chosen([0], 1)
 }
 
 test "a margin that sends reads to a quorum eases as their audits come out clean" {
-  var chooser = trained()
+  var chooser = lopsided()
   chooser.record_audit(chooser.choose("key 7", written, 0.1), [0])
   for _ in 0..9 {
     choice = chooser.choose("key 7", written, 0.1)
-    expect choice.asks([0, 1, 2], 0)
+    expect choice.replicas == [0, 1, 2] and choice.risk == 0
     chooser.record_audit(choice, [])
   }
 
-  expect chooser.choose("key 7", written, 0.1).asks([0], 0.1)
+  expect answer(chooser, "key 7", written, 0.1) == :chosen([0], 0.1)
 }
 
 test "an audit of the safest choice on offer counts too" {
-  var chooser = trained()
+  var chooser = lopsided()
   chooser.mark_down(2)
-  offered = chooser.choose("k", written, 0.01) catch e { e.safest else panic("two are up") }
+  offered = offer(chooser, "k", written, 0.01)
   chooser.record_audit(offered, [0, 1])
   expect chooser.margin() == 10
 }
 
 test "a stale quorum is reported, and still tightens the margin" {
-  var chooser = trained()
+  var chooser = lopsided()
   expect chooser.record_audit(chooser.choose_strict(), [0, 1, 2]) fails QuorumWasStale {}
 
   chooser.record_audit(chooser.choose("key 7", written, 0.1), [0])
@@ -178,14 +154,14 @@ test "a stale quorum is reported, and still tightens the margin" {
 }
 
 test "an audit that names an unknown replica changes nothing" {
-  var chooser = trained()
+  var chooser = lopsided()
   choice = chooser.choose("key 7", written, 0.1)
   expect chooser.record_audit(choice, [0, 3]) fails UnknownReplica { replica: 3 }
   expect chooser.margin() == 1
 }
 
 test "a pair that the margin makes certain to be stale doesn't shut out a safer single replica" {
-  var chooser = chooser_of(3, 1)
+  var chooser = untrained(3, 1)
   for replica in 0..3 { chooser.record_read(replica, (replica + 1) * 1ms) }
   for n in 0..9 {
     write = chooser.follow_write("key {n}", start)
@@ -195,13 +171,13 @@ test "a pair that the margin makes certain to be stale doesn't shut out a safer 
   }
 
   pair = chooser.choose("k", written, 0.8)
-  expect pair.asks([0, 1], 0.8)
+  expect pair.replicas == [0, 1] and pair.risk == 0.8
   chooser.record_audit(pair, [0, 1])
-  expect chooser.choose("k", written, 0.8).asks([2], 0.125)
+  expect answer(chooser, "k", written, 0.8) == :chosen([2], 0.125)
 }
 
 test "a key isn't read from a replica that lacks its last write, however rare that is" {
-  var chooser = trained()
+  var chooser = lopsided()
   write = chooser.follow_write("k", written)
   for replica in [1, 2] { chooser.record_arrival(write, replica, written) }
   expect chooser.choose("k", written + 1m, 0.1).replicas == [1]
@@ -212,13 +188,14 @@ test "a key isn't read from a replica that lacks its last write, however rare th
 }
 
 test "a cluster far larger than the search width is served from its quickest replicas" {
-  var chooser = chooser_of(200, 51)
+  var chooser = untrained(200, 51)
   for replica in 0..200 { chooser.record_read(replica, (200 - replica) * 1ms) }
   chooser.mark_down(199)
   expect chooser.choose("k", written, 1).replicas == [198]
   quickest = List.filled_by(150, n => 198 - n)
-  expect chooser.choose("k", written, 0.5).asks(quickest, 0)
-  expect chooser.choose_strict().asks(quickest, 0)
+  expect answer(chooser, "k", written, 0.5) == :chosen(quickest, 0)
+  strict = chooser.choose_strict()
+  expect strict.replicas == quickest and strict.risk == 0
 }
 
 test "times at the ends of their range are taken as they come" {
@@ -227,36 +204,22 @@ test "times at the ends of their range are taken as they come" {
     start,
     Moment.epoch() + Duration.from_ms(Int.max_value()),
   ]
-  var chooser = chooser_of(3, 2)
+  var chooser = untrained(3, 2)
   write = chooser.follow_write("", times[each(0..3)])
   chooser.record_arrival(write, 0, times[each(0..3)])
-  expect chooser.choose("", times[each(0..3)], 0.01).asks([0, 1], 0)
+  expect answer(chooser, "", times[each(0..3)], 0.01) == :chosen([0, 1], 0)
 }
 
 test "the safest choice asks every replica that's up, even if the estimates can't tell them apart" {
-  var chooser = chooser_of(3, 1)
+  var chooser = untrained(3, 1)
   chooser.mark_down(0)
-  offered = chooser.choose("k", written, 0.01) catch e { e.safest else panic("two are up") }
-  expect offered.asks([1, 2], 1)
-}
-
-// Starts at `from`, knowing of ten earlier writes that took 10 ms to reach both replicas. So one
-// replica has a risk of 1 for a younger write, and 1 in 11 for any other. Replica 0 is quicker.
-fn taking_10ms(settings: Settings, from: Moment) -> Chooser {
-  var chooser = Chooser(settings, from)
-  for replica in 0..2 { chooser.record_read(replica, (replica + 1) * 1ms) }
-  for n in 0..10 {
-    write = chooser.follow_write("key {n}", from - 1s)
-    for replica in 0..2 { chooser.record_arrival(write, replica, from - 1s + 10ms) }
-  }
-
-  chooser
+  expect answer(chooser, "k", written, 0.01) == :offered([1, 2], 1)
 }
 
 test "a key that was never reported may have been written just before the start" {
   chooser = taking_10ms(Settings { replicas: 2, write_quorum: 1 }, written)
-  expect chooser.choose("k", written + 9ms, 0.1).asks([0, 1], 0)
-  expect chooser.choose("k", written + 10ms, 0.1).asks([0], 0.09091)
+  expect answer(chooser, "k", written + 9ms, 0.1) == :chosen([0, 1], 0)
+  expect answer(chooser, "k", written + 10ms, 0.1) == :chosen([0], 0.09091)
 }
 
 test "a key stays old while it's in the key window, and seems recent once it's forgotten" {
@@ -292,14 +255,14 @@ test "a replica is only asked alone if it's within the search width" {
 }
 
 test "an audit of a quorum judges the quickest set that met the target before the margin" {
-  var chooser = trained()
+  var chooser = lopsided()
   chooser.record_audit(chooser.choose("k", written, 0.1), [0, 1])
   expect chooser.margin() == 10
 
   // Replica 0 is quicker, but its estimate of 0.5 misses the target, so the pair is on trial.
   chooser.record_write("unaudited", written)
   quorum = chooser.choose("unaudited", written, 0.1)
-  expect quorum.asks([0, 1, 2], 0)
+  expect quorum.replicas == [0, 1, 2] and quorum.risk == 0
   chooser.record_audit(quorum, [0])
   expect chooser.margin() == 5
 
@@ -308,7 +271,7 @@ test "an audit of a quorum judges the quickest set that met the target before th
 }
 
 test "an audit of a quorum judges nothing if no smaller set met the target, or the read was strict" {
-  var chooser = trained()
+  var chooser = lopsided()
   quorum = if each(true, false) {
     chooser.choose_strict()
   } else {
@@ -355,7 +318,7 @@ test "a replica needn't have a write that's known to have been replaced" {
 
 // Replica 1 takes 2437.5 µs on average, and replica 0 is never slower, so the pair takes the same.
 test "a replica that adds nothing isn't asked when the wait ends in half a microsecond" {
-  var chooser = chooser_of(3, 1)
+  var chooser = untrained(3, 1)
   for _ in 0..7 { chooser.record_read(1, 3ms) }
   for _ in 0..7 { chooser.record_read(1, 2ms) }
   for took in [2ms, 2ms, 1ms] { chooser.record_read(0, took) }
@@ -366,7 +329,7 @@ test "a replica that adds nothing isn't asked when the wait ends in half a micro
 }
 
 test "the one replica that gets writes is asked alone, however the reads were timed" (seed: u32) {
-  var rng = random.new(seed), chooser = chooser_of(3, 1)
+  var rng = random.new(seed), chooser = untrained(3, 1)
   fresh = rng.below(3)
   chooser.record_arrival(chooser.follow_write("k", start), fresh, start)
   for _ in 0..200 {
