@@ -176,17 +176,6 @@ test "a pair that the margin makes certain to be stale doesn't shut out a safer 
   expect answer(chooser, "k", written, 0.8) == :chosen([2], 0.125)
 }
 
-test "a key isn't read from a replica that lacks its last write, however rare that is" {
-  var chooser = lopsided()
-  write = chooser.follow_write("k", written)
-  for replica in [1, 2] { chooser.record_arrival(write, replica, written) }
-  expect chooser.choose("k", written + 1m, 0.1).replicas == [1]
-  expect chooser.choose("key 7", written + 1m, 0.1).replicas == [0]
-
-  chooser.record_arrival(write, 0, written + 1m)
-  expect chooser.choose("k", written + 1m, 0.1).replicas == [0]
-}
-
 test "a cluster far larger than the search width is served from its quickest replicas" {
   var chooser = untrained(200, 51)
   for replica in 0..200 { chooser.record_read(replica, (200 - replica) * 1ms) }
@@ -292,28 +281,6 @@ test "the settings have the defaults that README.md gives" {
     audit_window: 1000,
     search_width: 8,
   }
-}
-
-test "a replica still lacks a write when its key is forgotten" {
-  var chooser = taking_10ms(Settings { replicas: 2, write_quorum: 1, key_window: 2 }, start)
-  chooser.record_arrival(chooser.follow_write("k", written), 1, written)
-  for n in 0..10 {
-    chooser.record_write("other {n}", written + 1s)
-    expect chooser.choose("k", written + 1m, 0.2).replicas == [1]
-  }
-}
-
-test "a replica can lack a write that was acknowledged before the start" {
-  var chooser = taking_10ms(Settings { replicas: 2, write_quorum: 1 }, written)
-  chooser.record_arrival(chooser.follow_write("k", written - 1ms), 1, written - 1ms)
-  expect chooser.choose("k", written + 1m, 0.2).replicas == [1]
-}
-
-test "a replica needn't have a write that's known to have been replaced" {
-  var chooser = taking_10ms(Settings { replicas: 2, write_quorum: 1 }, start)
-  chooser.record_arrival(chooser.follow_write("k", written), 1, written)
-  chooser.record_write("k", written + 1s)
-  expect chooser.choose("k", written + 1m, 0.2).replicas == [0]
 }
 
 // Replica 1 takes 2437.5 µs on average, and replica 0 is never slower, so the pair takes the same.

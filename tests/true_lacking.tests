@@ -106,7 +106,7 @@ test "while the key window promises a key, no replica is trusted with a write th
 
 type AnyWriteWindow = Size where 1 <= it <= 20
 
-test "nor with one that's still in the window, whatever the time, the target and the limit" (
+test "no time, target or replica limit has a replica trusted with a write that it lacks" (
   write_window: AnyWriteWindow,
   key_window: KeyWindow,
   seed: u32,
