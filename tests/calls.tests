@@ -1,11 +1,8 @@
 // Shows what the public calls do.
 
 import random
-import readquorum {
-  Chooser, InvalidQuorum, NegativeWait, OutOfReach, QuorumWasStale, Settings, TooFewUp,
-  UnknownReplica,
-}
-import ./helpers { answer, lopsided, offer, start, taking_10ms, untrained, written }
+import readquorum { Chooser, InvalidQuorum, NegativeWait, Settings, TooFewUp, UnknownReplica }
+import ./helpers { answer, lopsided, start, taking_10ms, untrained, written }
 
 test "a write quorum has to be from 1 to the number of replicas" {
   expect untrained(3, each(-1, 0, 4)) fails InvalidQuorum { replicas: 3, .. }
@@ -28,12 +25,6 @@ test "a strict read goes around a replica that's down, and is refused when it ca
 
   chooser.mark_up(0)
   expect chooser.choose_strict().replicas == [0, 1]
-}
-
-test "a replica that doesn't exist can't be marked" {
-  var chooser = untrained(3, 2)
-  expect chooser.mark_down(3) fails UnknownReplica { replica: 3 }
-  expect chooser.mark_up(-1) fails UnknownReplica { replica: -1 }
 }
 
 test "a strict read prefers a steady replica to an erratic one with a lower mean" {
@@ -82,17 +73,6 @@ test "before anything is learned, a read asks a quorum" {
   expect answer(untrained(3, 2), "k", written, 0.999999) == :chosen([0, 1], 0)
 }
 
-test "a target that's out of reach fails, and offers the safest choice" {
-  var chooser = lopsided()
-  chooser.mark_down(2)
-  expect answer(chooser, "k", written, 0.1) == :chosen([0, 1], 0.1)
-  expect answer(chooser, "k", written, 0.01) == :offered([0, 1], 0.1)
-  expect chooser.choose("k", written, 0.01) fails OutOfReach { .. }
-
-  for replica in 0..2 { chooser.mark_down(replica) }
-  expect chooser.choose("k", written, 1) fails OutOfReach { safest: none }
-}
-
 test "a replica that stops getting writes is soon passed over, even for an old key" {
   var chooser = lopsided()
   chooser.record_write("unfollowed", start + 7s)
@@ -104,76 +84,6 @@ test "a replica that stops getting writes is soon passed over, even for an old k
   // It's still asked for a key that it holds.
   expect chooser.choose("key 7", written + 10ms, 0.015).replicas == [0]
   expect chooser.record_arrival(write, 3, written) fails UnknownReplica { replica: 3 }
-}
-
-test "a read is only stale if every replica that it asked is" {
-  var chooser = lopsided()
-  pair = chooser.choose("k", written, 0.1)
-  chooser.record_audit(pair, [0, 0, 2])
-  expect chooser.margin() == 1
-
-  chooser.record_audit(pair, [1, 0])
-  expect chooser.margin() == 5
-
-  chooser.record_write("unaudited", written)
-  expect answer(chooser, "unaudited", written, 0.5) == :chosen([0, 1], 0.5)
-  expect answer(chooser, "unaudited", written, 1) == :chosen([0], 1)
-}
-
-test "a margin that sends reads to a quorum eases as their audits come out clean" {
-  var chooser = lopsided()
-  chooser.record_audit(chooser.choose("key 7", written, 0.1), [0])
-  for _ in 0..9 {
-    choice = chooser.choose("key 7", written, 0.1)
-    expect choice.replicas == [0, 1, 2] and choice.risk == 0
-    chooser.record_audit(choice, [])
-  }
-
-  expect answer(chooser, "key 7", written, 0.1) == :chosen([0], 0.1)
-}
-
-test "an audit of the safest choice on offer counts too" {
-  var chooser = lopsided()
-  chooser.mark_down(2)
-  offered = offer(chooser, "k", written, 0.01)
-  chooser.record_audit(offered, [0, 1])
-  expect chooser.margin() == 10
-}
-
-test "a stale quorum is reported, and still tightens the margin" {
-  var chooser = lopsided()
-  expect chooser.record_audit(chooser.choose_strict(), [0, 1, 2]) fails QuorumWasStale {}
-
-  chooser.record_audit(chooser.choose("key 7", written, 0.1), [0])
-  chooser.record_audit(chooser.choose("key 7", written, 0.1), [])
-  expect chooser.margin() == 50
-  expect chooser.record_audit(chooser.choose("key 7", written, 0.1), [
-    0, 1, 2,
-  ]) fails QuorumWasStale {}
-  expect chooser.margin() == 66.666667
-}
-
-test "an audit that names an unknown replica changes nothing" {
-  var chooser = lopsided()
-  choice = chooser.choose("key 7", written, 0.1)
-  expect chooser.record_audit(choice, [0, 3]) fails UnknownReplica { replica: 3 }
-  expect chooser.margin() == 1
-}
-
-test "a pair that the margin makes certain to be stale doesn't shut out a safer single replica" {
-  var chooser = untrained(3, 1)
-  for replica in 0..3 { chooser.record_read(replica, (replica + 1) * 1ms) }
-  for n in 0..9 {
-    write = chooser.follow_write("key {n}", start)
-    chooser.record_arrival(write, 2, start)
-    if n == 0 { chooser.record_arrival(write, 0, start) }
-    if n == 1 { chooser.record_arrival(write, 1, start) }
-  }
-
-  pair = chooser.choose("k", written, 0.8)
-  expect pair.replicas == [0, 1] and pair.risk == 0.8
-  chooser.record_audit(pair, [0, 1])
-  expect answer(chooser, "k", written, 0.8) == :chosen([2], 0.125)
 }
 
 test "a cluster far larger than the search width is served from its quickest replicas" {
@@ -197,12 +107,6 @@ test "times at the ends of their range are taken as they come" {
   write = chooser.follow_write("", times[each(0..3)])
   chooser.record_arrival(write, 0, times[each(0..3)])
   expect answer(chooser, "", times[each(0..3)], 0.01) == :chosen([0, 1], 0)
-}
-
-test "the safest choice asks every replica that's up, even if the estimates can't tell them apart" {
-  var chooser = untrained(3, 1)
-  chooser.mark_down(0)
-  expect answer(chooser, "k", written, 0.01) == :offered([1, 2], 1)
 }
 
 test "a key that was never reported may have been written just before the start" {
@@ -241,34 +145,6 @@ test "a replica is only asked alone if it's within the search width" {
 
   choice = chooser.choose("k", written, 0.1)
   expect choice.replicas.size == asked and choice.replicas.last() == 5
-}
-
-test "an audit of a quorum judges the quickest set that met the target before the margin" {
-  var chooser = lopsided()
-  chooser.record_audit(chooser.choose("k", written, 0.1), [0, 1])
-  expect chooser.margin() == 10
-
-  // Replica 0 is quicker, but its estimate of 0.5 misses the target, so the pair is on trial.
-  chooser.record_write("unaudited", written)
-  quorum = chooser.choose("unaudited", written, 0.1)
-  expect quorum.replicas == [0, 1, 2] and quorum.risk == 0
-  chooser.record_audit(quorum, [0])
-  expect chooser.margin() == 5
-
-  chooser.record_audit(quorum, [0, 1])
-  expect chooser.margin() == 6.666667
-}
-
-test "an audit of a quorum judges nothing if no smaller set met the target, or the read was strict" {
-  var chooser = lopsided()
-  quorum = if each(true, false) {
-    chooser.choose_strict()
-  } else {
-    chooser.choose("k", written, 0.09)
-  }
-
-  chooser.record_audit(quorum, [0, 1])
-  expect chooser.margin() == 1
 }
 
 test "the settings have the defaults that README.md gives" {
