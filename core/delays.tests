@@ -28,7 +28,7 @@ test "a second replica only helps if it lags at other times" {
   expect lateness.risk([0, 2]) == 0.1
 }
 
-test "a write that's on its way isn't judged, and one that's overdue is a miss at every age" {
+test "a write that's on its way isn't judged, and one that never arrives is a miss at every age" {
   var delays = Delays(1, 9)
   for _ in 0..3 { delays.add(start, [10ms]) }
   delays.add(start + 1s, [none])

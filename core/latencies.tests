@@ -50,7 +50,9 @@ test "a wait is the mean over every way to draw recent reads" (reads: List<(OneO
   check_waits(4, reads.map(((replica, ms)) => (replica, Int(ms) * 1ms)))
 }
 
-test "so it is when many reads tie, and many means end in half a microsecond" (seed: u32) {
+test "a wait is the exact mean when many reads tie, and many means end in half a microsecond" (
+  seed: u32,
+) {
   var rng = random.new(seed)
   for base in [0s, 1ms, 1s, 1m] {
     check_waits(12, List.filled_by(rng.below(40), _ => (rng.below(3), base + rng.below(4) * 1us)))

@@ -490,7 +490,7 @@ test "every choice agrees with the model" (
   compare(Shape { replicas: 4, write_quorum, key_window, search_width: 4 }, seed)
 }
 
-test "so does every choice in a cluster of any size, even beyond the search width" (
+test "every choice agrees with the model in a cluster of any size, even beyond the search width" (
   shape: Shape,
   seed: u32,
 ) {
@@ -500,7 +500,7 @@ test "so does every choice in a cluster of any size, even beyond the search widt
 
 type ShortWindow = Size where 1 <= it <= 4
 
-test "and when a key's last write has often left the write window" (
+test "every choice agrees with the model when a key's last write has often left the write window" (
   write_window: ShortWindow,
   key_window: KeyWindow,
   seed: u32,
@@ -509,7 +509,7 @@ test "and when a key's last write has often left the write window" (
   compare(Shape { replicas: 3, write_quorum: 1, key_window, search_width: 3 }, seed, write_window)
 }
 
-test "and when findings are often pushed out" (
+test "every choice agrees with the model when findings are often pushed out" (
   audit_window: ShortWindow,
   key_window: KeyWindow,
   seed: u32,
