@@ -1,7 +1,7 @@
 // Shows how long a replica that an audit found stale for a key is taken to stay so.
 
-import readquorum { Chooser, QuorumWasStale, Replica, Risk, UnknownReplica }
-import ./helpers { answer, trained, written }
+import readquorum { Chooser, QuorumWasStale, Replica, UnknownReplica }
+import ./helpers { answer, follow, trained, written }
 
 fn Chooser.audit(edit self, key: Str, stale: [Replica]) {
   @record_audit(@choose(key, written + 50ms, 0.02), stale)
@@ -88,4 +88,33 @@ test "an audit that finds a quorum stale makes a finding, and one that's refused
 
   expect chooser.audit("cart", [0, 1, 2]) fails QuorumWasStale {}
   expect chooser.choose("cart", written + 50ms, 0.999999).replicas == [0, 1, 2]
+}
+
+test "one finding more than the audit window pushes out the oldest" {
+  var chooser = trained(audit_window: 2)
+  for key in ["a", "b", "c"] { chooser.record_write(key, written) }
+  for key in ["a", "b", "c"] {
+    expect answer(chooser, key, written + 50ms, 0.02) == :chosen([0], 0.01)
+    chooser.audit(key, [1])
+  }
+
+  chooser.mark_down(0)
+  expect answer(chooser, "a", written + 50ms, 0.02) == :chosen([1], 0.01)
+  expect answer(chooser, each("b", "c"), written + 50ms, 0.02) == :chosen([2], 0.01)
+}
+
+test "a read goes around both a replica that lacks the write and one that was found stale" {
+  var chooser = trained()
+  write = follow(edit chooser, "cart", written, [1, 2])
+  expect answer(chooser, "cart", written + 50ms, 0.02) == :chosen([1], 0.01)
+
+  choice = chooser.choose("cart", written + 50ms, 0.02)
+  for _ in 0..99 { chooser.record_audit(choice, []) }
+  chooser.record_audit(choice, [1])
+  expect answer(chooser, "cart", written + 50ms, 0.02) == :chosen([2], 0.01)
+  expect chooser.holders("cart", written + 50ms) == [2]
+
+  chooser.record_arrival(write, 0, written + 50ms)
+  expect answer(chooser, "cart", written + 50ms, 0.02) == :chosen([0], 0.01)
+  expect chooser.holders("cart", written + 50ms) == [0, 2]
 }

@@ -1,8 +1,8 @@
-// Shows what a Chooser does with the handle of a write that another Chooser followed.
+// Shows what a Chooser does with a write's handle, or a choice, that came from another Chooser.
 
 import random
 import readquorum { Chooser, ForeignWrite, Replica, Risk, Settings, UnknownReplica, Write }
-import ./helpers { start }
+import ./helpers { add_usual_writes, answer, start, timed, trained, written }
 
 const restart = Moment.epoch() + 100s
 const settings = Settings { replicas: 3, write_quorum: 1, write_window: 99 }
@@ -56,4 +56,18 @@ test "no handle from a Chooser with another start changes an answer" (
 
     expect chooser.snapshot(now) == before
   }
+}
+
+test "an audit of another Chooser's choice is accepted, and counts for that choice's key" {
+  var first = trained(), second = timed(settings, written - 100s + 1us)
+  add_usual_writes(edit second, written - 99s)
+  first.record_write("cart", written)
+  expect answer(first, "cart", written + 5ms, 0.7) == :chosen([0], 0.67)
+
+  second.record_write_by("cart", written, [0, 1])
+  second.record_audit(first.choose("cart", written + 5ms, 0.7), [0])
+  expect second.margin() == 1.492538
+  expect second.holders("cart", written + 50ms) == [1]
+  expect answer(second, "cart", written + 50ms, 0.02) == :chosen([1], 0.014926)
+  expect first.margin() == 1
 }

@@ -1,7 +1,7 @@
 // What the tests of the public calls share: two times, ways to ask for a choice, and Choosers that
 // have already learned something.
 
-import readquorum { Choice, Chooser, Replica, Risk, Settings }
+import readquorum { Choice, Chooser, Replica, Risk, Settings, Write }
 
 pub const start = Moment.epoch()
 
@@ -42,6 +42,13 @@ pub fn timed(settings: Settings, from: Moment) -> Chooser {
   chooser
 }
 
+// Follows a write that reaches these replicas at once, and no others.
+pub fn follow(edit chooser: Chooser, key: Str, at: Moment, reached: [Replica]) -> ignorable Write {
+  write = chooser.follow_write(key, at)
+  for replica in reached { chooser.record_arrival(write, replica, at) }
+  write
+}
+
 // Follows 99 writes of "other", 1 s apart. They take turns to reach one of three replicas at once,
 // and reach the other two after 20 ms.
 pub fn add_usual_writes(edit chooser: Chooser, from: Moment) {
@@ -56,8 +63,12 @@ pub fn add_usual_writes(edit chooser: Chooser, from: Moment) {
 
 // A `timed` Chooser that started 100 s before `written`, and whose window the usual writes fill. So
 // one replica has an estimate of 0.67 for a key that's under 20 ms old, and 0.01 for any other.
-pub fn trained(key_window: Size = 100_000) -> Chooser {
-  settings = Settings { replicas: 3, write_quorum: 1, write_window: 99, key_window }
+pub fn trained(
+  key_window: Size = 100_000,
+  audit_window: Size = 1000,
+  write_quorum: Int = 1,
+) -> Chooser {
+  settings = Settings { replicas: 3, write_quorum, write_window: 99, key_window, audit_window }
   var chooser = timed(settings, written - 100s)
   add_usual_writes(edit chooser, written - 99s)
   chooser

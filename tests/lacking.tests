@@ -3,7 +3,9 @@
 
 import random
 import readquorum { Chooser, Settings }
-import ./helpers { answer, lopsided, start, taking_10ms, trained, written }
+import ./helpers {
+  add_usual_writes, answer, follow, lopsided, start, taking_10ms, trained, written,
+}
 import ./store { Store, draw }
 
 fn with_slow_write() -> Chooser {
@@ -128,4 +130,48 @@ test "a repair that comes after the window changes nothing for other keys" {
   store.chooser.record_arrival(repaired, 0, store.now)
   expect answer(store.chooser, "basket", store.now + 1s, 0.01) == :chosen([1], 0.005)
   expect answer(store.chooser, "other", store.now + 20ms, 0.01) == :chosen([0], 0.005)
+}
+
+test "of writes at the same time, the followed one that was reported last says who lacks it" {
+  var chooser = trained()
+  follow(edit chooser, "cart", written, [0])
+  follow(edit chooser, "cart", written, [1])
+  expect answer(chooser, "cart", written + 50ms, 0.02) == :chosen([1], 0.02)
+  expect chooser.holders("cart", written + 50ms) == []
+
+  chooser.record_write("cart", written)
+  expect answer(chooser, "cart", written + 50ms, 0.02) == :chosen([1], 0.02)
+  expect chooser.holders("cart", written + 50ms) == []
+
+  add_usual_writes(edit chooser, written + 1s)
+  expect answer(chooser, "cart", written + 100s, 0.02) == :chosen([1], 0.01)
+}
+
+test "a lost write gives way to a followed one from the same time, but not to an earlier one" {
+  var chooser = trained()
+  follow(edit chooser, "cart", written, [1])
+  add_usual_writes(edit chooser, written + 1s)
+  now = written + 100s
+  expect answer(chooser, "cart", now, 0.02) == :chosen([1], 0.01)
+  expect chooser.holders("cart", now) == [1]
+
+  follow(edit chooser, "cart", written - 1s, [0, 1, 2])
+  expect answer(chooser, "cart", now, 0.02) == :chosen([1], 0.01)
+  expect chooser.holders("cart", now) == [1]
+
+  follow(edit chooser, "cart", written, [2])
+  expect answer(chooser, "cart", now, 0.02) == :chosen([2], 0.01)
+  expect chooser.holders("cart", now) == []
+}
+
+test "a replica whose arrival is reported for a later time goes by the delays until then" {
+  var chooser = trained()
+  write = follow(edit chooser, "cart", written, [2])
+  chooser.record_arrival(write, 0, written + 10s)
+  expect chooser.holders("cart", written + 1s) == [2]
+  expect answer(chooser, "cart", written + 1s, 0.02) == :chosen([0], 0.02)
+  expect answer(chooser, "cart", written + 1s, 0.01) == :chosen([2], 0.01)
+
+  expect chooser.holders("cart", written + 10s) == [0, 2]
+  expect answer(chooser, "cart", written + 10s, 0.02) == :chosen([0], 0.01)
 }
