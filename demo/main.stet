@@ -14,8 +14,9 @@ type Client {
   totals: Totals = Totals {},
 }
 
-fn Client.write(edit self, key: Str, now: Moment) {
+fn Client.write(edit self, key: Str, now: Moment, is_followed: Bool) {
   arrivals = @store.write(key, now)
+  if not is_followed { return @chooser.record_write(key, now) }
   write = @chooser.follow_write(key, now)
   for replica, at in arrivals { @on_their_way.push(Arrival { write, replica, at }) }
 }
@@ -52,14 +53,21 @@ fn Client.read(edit self, key: Str, now: Moment, target: Risk, is_audited: Bool)
   if choice.replicas.all(replica => stale.has(replica)) { @totals.stale += 1 }
 }
 
-// Each millisecond has one write and one read, among 40 keys.
-fn run(target: Risk, hidden_lag: Duration, audit_share: F64, seed: Int = 1) -> Totals {
+// Each millisecond has one write and one read, among 40 keys. One write in `follow_every` is
+// followed.
+fn run(
+  target: Risk,
+  hidden_lag: Duration,
+  audit_share: F64,
+  seed: Int = 1,
+  follow_every: Int = 1,
+) -> Totals {
   start = Moment.epoch()
   chooser = Chooser(Settings { replicas: store.replicas, write_quorum: 1 }, start)
   var client = Client { chooser, store: Store(seed, hidden_lag) }, rng = random.stream(seed, 1)
   for ms in 0..20_000 {
     now = start + ms * 1ms
-    client.write("key {rng.below(40)}", now)
+    client.write("key {rng.below(40)}", now, ms % follow_every == 0)
     client.report_arrivals(now)
     client.read("key {rng.below(40)}", now, target, rng.chance(audit_share))
   }
