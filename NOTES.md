@@ -8,7 +8,7 @@
 5. A read is only called free of risk if it can't be stale, and forgetting a key never makes its last write seem older.
 6. When audits find more stale reads than were predicted, the margin tightens. An audit may raise an estimate, but only lowers one by replacing a finding or pushing one out. No risk is below its estimate.
 7. Among the sets that are weighed, I don't wait longer than my target and these rules need.
-8. Clean audits of keys older than a limit never lower that limit's margin, except by pushing audits out of the window.
+8. Clean audits of keys older than an age cutoff never lower that cutoff's margin, except by pushing audits out of the window.
 9. While a key is remembered, no set short of a quorum trusts a replica with that key's followed last write before I've reported that write's arrival there, even once the write has left the window.
 10. Memory stays bounded by the settings, however many writes are lost or held, and however many keys are found stale.
 11. A replica is never taken to hold a key unless I reported that it has the latest of all that key's reported writes, in whatever order my reports came, and whatever has been forgotten.

@@ -80,7 +80,7 @@ Ask all the replicas in a choice at once, and use the newest answer. demo/main.s
 - **A lost write** is a key's last write that leaves the window before it has reached every replica. Each that lacks it is taken to be stale for that key, until its arrival is reported, however late, or the key has a later write, followed or not. That's only sure to be remembered while the key is among the latest `key_window` writes.
 - **A finding** is the replicas that a key's most recently reported audit listed, leaving out audits of strict reads and those that named an unknown replica. Each is taken to be stale for that key, except while it holds it. The key's next such audit replaces the finding, and a write acknowledged later than the key's last ends it. A key that's forgotten or was never written can have one too. Findings are only sure to be kept for the latest `audit_window` keys that were found stale.
 - **The risk** is the estimate times the read's margin, which rises when audits find more stale reads than were estimated.
-- **The margin** is worked out from all audits, and again for each limit of 1 ms, 10 ms, 100 ms, 1 s, 10 s and 100 s, from the audits whose key was at most that old at the time of the choice. A read takes the highest of the first and those of the limits that its own key's age is at or under. A few keys that are always stale can still hide among clean ones of their age. The audit of a forgotten or never-written key keeps the age that its read was judged by, which may be far under its real age. So its clean audits can lower the margin of a limit that it's really over. That matters soon after the start, or when `key_window` writes take less than 100 s.
+- **The margin** is worked out from all audits, and again for each age cutoff of 1 ms, 10 ms, 100 ms, 1 s, 10 s and 100 s, from the audits whose key was at most that old at the time of the choice. A read takes the highest of the first and those of the cutoffs that its own key's age is at or under. A few keys that are always stale can still hide among clean ones of their age. The audit of a forgotten or never-written key keeps the age that its read was judged by, which may be far under its real age. So its clean audits can lower the margin of a cutoff that it's really over. That matters soon after the start, or when `key_window` writes take less than 100 s.
 - **The expected wait** is the mean time until the slowest of the set answers, from each replica's recent reads.
 - **The choice** is the quickest set that meets the target and is no smaller than the choice for any higher target. With more than `search_width` replicas up, not every set is weighed. Nor is a set that's over the replica limit.
 - **The offer**, `safest`, has as many replicas as the limit allows, or all that are up if they're fewer or there's no limit. Of the sets of that size that are weighed, it has the lowest estimate, then a holder if any of those does, and then the shortest expected wait.
@@ -158,8 +158,8 @@ Several of them speak of estimates, waits, or the sets that are weighed. They pr
 
 **Audits**
 - **What's judged.** An audit judges a set by its estimate before the margin, and by the key's age at the time of the choice. Short of a quorum, that's the set that was chosen. For a quorum or an offer, it's a set short of a quorum whose estimate met the target, and no such set that was weighed is quicker. If there's none, an offer's audit judges the offer, and a quorum's judges no set. Nor does a strict read's.
-- **The margins** are just high enough to have predicted the stale reads that were found, and at least 1. They come from the latest `audit_window` audits that judged a set. `margin()` covers all of those together, and also just those with an estimate of at most 0.1, 0.01 and so on down to 0.00001. `margin_at(age)` also covers the audits within each age limit that `age` is at or under, in the same way.
-- **What moves a margin.** Only `record_audit` does. An audit of a key that's over an age limit leaves that limit's margin as it was, unless it pushes an audit within that limit out of the window.
+- **The margins** are just high enough to have predicted the stale reads that were found, and at least 1. They come from the latest `audit_window` audits that judged a set. `margin()` covers all of those together, and also just those with an estimate of at most 0.1, 0.01 and so on down to 0.00001. `margin_at(age)` also covers the audits within each age cutoff that `age` is at or under, in the same way.
+- **What moves a margin.** Only `record_audit` does. An audit of a key that's over an age cutoff leaves that cutoff's margin as it was, unless it pushes an audit within that cutoff out of the window.
 - **Findings.** An audit that names a key makes its stale list that key's finding. It changes no other key's, except to push out the oldest when a new one would be more than `audit_window`. Apart from audits, a finding only ends with a write that's later than all of its key's reported writes. `record_write` always ends it if the write is also later than the start and all that have been forgotten. That the other two ways to report a write do so, that the key is the one that was read, and that a strict read names none, is only tested.
 - **What an audit does to an estimate.** Unless it changes a key's finding, it never lowers an estimate for that key, and only raises that of a set with a holder that it found stale. That adding replicas to a finding never lowers one is only tested.
 - **A broken write quorum.** An audit fails with `QuorumWasStale` exactly when fewer than `write_quorum` replicas are left off its stale list, and it's still counted. If it names an unknown replica, it fails for that instead, and changes nothing.

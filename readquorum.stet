@@ -11,7 +11,7 @@ import ./core/delays { Delays, Lateness }
 import ./core/findings { Findings }
 import ./core/history { Arrival, Followed, History, Named, Written }
 import ./core/holders { Holders }
-import ./core/ladder { Rung }
+import ./core/ladder { ReadOption }
 import ./core/last_writes { Bounds, LastWrites }
 import ./core/latencies { Latencies }
 import ./core/lost_writes { LostWrites }
@@ -30,7 +30,7 @@ pub type Millionths = risk.Millionths
 pub type Margin = risk.Margin
 
 // Names a write whose arrivals will be reported. Use it only with the Chooser that it came from.
-pub type Write { chooser_start: Moment, id: delays.Write }
+pub type Write { chooser_start: Moment, id: delays.WriteId }
 
 // How many of the latest reports are kept.
 pub type Window = Size where it >= 1
@@ -113,7 +113,7 @@ pub type Choice {
 }
 
 // The age is that of the key's last write when the choice was made.
-type Trial { rung: Rung, age: Duration }
+type Trial { option: ReadOption, age: Duration }
 
 // Too few replicas are up to meet the target, or the replica limit allows too few. If a riskier
 // answer is better than none, use `safest`, which asks as many as it may, and is none only when
@@ -333,7 +333,7 @@ pub fn Chooser.record_write_by(edit self, key: [u8], acknowledged: Moment, repli
     }
   }
 
-  is_last = @record_and_compare(key, acknowledged)
+  is_last = @record_write_and_check_if_last(key, acknowledged)
   for replica in replicas { @check_exists(replica) }
   if is_last { @holdings.keep(key, none, acknowledged, replicas) }
   @history = proof_only(
@@ -343,7 +343,7 @@ pub fn Chooser.record_write_by(edit self, key: [u8], acknowledged: Moment, repli
 
 // Records a write, and returns true if it's known to be later than all of its key's others. Making
 // room for it may forget a write that's as late, so the horizon is looked at afterward.
-fn Chooser.record_and_compare(edit self, key: [u8], acknowledged: Moment) -> Bool {
+fn Chooser.record_write_and_check_if_last(edit self, key: [u8], acknowledged: Moment) -> Bool {
   claim result == (acknowledged > max((old self).last_write(key), @last_writes.horizon))
   claim if result {
     @last_write(key) == acknowledged
@@ -362,7 +362,7 @@ pub fn Chooser.follow_write(edit self, key: [u8], acknowledged: Moment) -> Write
   claim @last_write(key) >= acknowledged
   claim result.chooser_start == @start
 
-  is_last = @record_and_compare(key, acknowledged)
+  is_last = @record_write_and_check_if_last(key, acknowledged)
   (write, departed) = @delays.follow(key, acknowledged)
   if take departed is some(oldest) { @lost_writes.record(oldest, @last_writes) }
   if is_last { @holdings.keep(key, write, acknowledged, []) }
@@ -462,11 +462,11 @@ pub fn Chooser.record_audit(edit self, choice: Choice, stale: [Replica])
     succeeds
   }
 
-  claim if are_known and choice.on_trial is some(Trial { rung, age }) {
+  claim if are_known and choice.on_trial is some(Trial { option, age }) {
     @audits.recent.last() is some(audit)
       and audit.age == age
-      and audit.estimate == rung.estimate
-      and audit.was_stale == were_all_stale(rung.replicas, stale)
+      and audit.estimate == option.estimate
+      and audit.was_stale == were_all_stale(option.replicas, stale)
       and @audits.recent == (old @audits.recent + [audit]).last_items(@audits.window)
   } else {
     identical(@audits, old @audits)
@@ -478,9 +478,9 @@ pub fn Chooser.record_audit(edit self, choice: Choice, stale: [Replica])
     @findings.record_audit(key, stale, @last_writes.latest(key))
   }
 
-  if choice.on_trial is some(Trial { rung, age }) {
-    was_stale = are_all_in(rung.replicas, stale)
-    @audits.record(Audit { age, estimate: rung.estimate, was_stale })
+  if choice.on_trial is some(Trial { option, age }) {
+    was_stale = are_all_in(option.replicas, stale)
+    @audits.record(Audit { age, estimate: option.estimate, was_stale })
   }
 
   if @cluster.has_read_quorum_among(stale) { fail QuorumWasStale {} }
@@ -533,14 +533,14 @@ pub fn Chooser.choose(self, key: [u8], now: Moment, target: Risk) -> Choice fail
 
   // An audit judges a set that met the target by its estimate from before the margin. Short of a
   // quorum, that's the set that was asked.
-  claim if succeeds and result.on_trial is some(Trial { rung, age }) {
-    0 < rung.estimate <= target
-      and rung.estimate == @estimate(@lateness(key, now), @holders(key, now), rung.replicas)
+  claim if succeeds and result.on_trial is some(Trial { option, age }) {
+    0 < option.estimate <= target
+      and option.estimate == @estimate(@lateness(key, now), @holders(key, now), option.replicas)
       and age == @age(key, now)
   }
 
   claim if succeeds and result.risk > 0 {
-    result.on_trial is some(trial) and trial.rung.replicas == result.replicas
+    result.on_trial is some(trial) and trial.option.replicas == result.replicas
   }
 
   claim if succeeds and result.on_trial is none {
@@ -550,22 +550,22 @@ pub fn Chooser.choose(self, key: [u8], now: Moment, target: Risk) -> Choice fail
   // Neither a quorum nor an offer hides from its audit the set that reads would go back to if the
   // margin eased. If there's no such set, an offer's audit judges the offer itself.
   claim if succeeds and result.risk == 0 and result.on_trial is some(trial) {
-    is_first_to_meet(trial.rung, @options(key, now), target)
+    is_first_to_meet(trial.option, @options(key, now), target)
   }
 
   claim if fails OutOfReach { safest: some(offer) } {
-    offer.on_trial is some(Trial { rung, age })
-      and @options(key, now).has(rung)
+    offer.on_trial is some(Trial { option, age })
+      and @options(key, now).has(option)
       and age == @age(key, now)
-      and is_first_to_meet(rung, @options(key, now), target)
-      and (rung.estimate <= target or rung.replicas == offer.replicas)
+      and is_first_to_meet(option, @options(key, now), target)
+      and (option.estimate <= target or option.replicas == offer.replicas)
   }
 
   // An offer comes with its own risk, and is the safest set of its size that's weighed.
   claim if fails OutOfReach { safest: some(offer) } {
-    any rung in @options(key, now) {
-      (offer.replicas, offer.risk) == (rung.replicas, rung.risk)
-        and is_safest_of_its_size(rung, @options(key, now), @holders(key, now))
+    any option in @options(key, now) {
+      (offer.replicas, offer.risk) == (option.replicas, option.risk)
+        and is_safest_of_its_size(option, @options(key, now), @holders(key, now))
     }
   }
 
@@ -586,7 +586,7 @@ pub fn Chooser.choose(self, key: [u8], now: Moment, target: Risk) -> Choice fail
   // An audit of a quorum or an offer says little about the sets that the margin keeps reads from,
   // so that margin would never ease, or would ease while they're still stale. It tests the quickest
   // option that meets the target before the margin instead.
-  but_for_margin: read Rung? = options.first_where(option => 0 < option.estimate <= target)
+  but_for_margin: read ReadOption? = options.first_where(option => 0 < option.estimate <= target)
 
   chosen = rungs.first_where(rung => rung.risk <= target) else {
     // A margin can raise different estimates to the same risk of 1, so this goes by the estimate.
@@ -627,7 +627,7 @@ pub fn Chooser.choose_strict(self) -> Choice fails TooFewUp {
 }
 
 // Returns the sets of replicas that this read could ask, quickest first, each with its risk.
-internal fn Chooser.options(self, key: [u8], now: Moment) -> List<Rung> {
+internal fn Chooser.options(self, key: [u8], now: Moment) -> List<ReadOption> {
   claim every option in result { @is_sound_option(option) }
   claim ladder.is_quickest_first(result)
   claim @cluster.up_count() == 0 or any widest in result {
@@ -657,7 +657,7 @@ internal fn Chooser.options(self, key: [u8], now: Moment) -> List<Rung> {
 }
 
 // A limit only takes sets out of this list, so it can't change an estimate, or how a tie is broken.
-internal fn Chooser.unlimited_options(self, key: [u8], now: Moment) -> List<Rung> {
+internal fn Chooser.unlimited_options(self, key: [u8], now: Moment) -> List<ReadOption> {
   claim every size in 1..=candidates.most_useful(@cluster) {
     any option in result { option.replicas.size == size }
   }
@@ -673,7 +673,12 @@ internal fn Chooser.unlimited_options(self, key: [u8], now: Moment) -> List<Rung
   candidates.ranked(@cluster, @latencies, @search_width).map(candidate => {
     replicas = candidate.replicas
     estimate = @estimate(lateness, holders, replicas)
-    Rung { replicas, wait: candidate.wait, estimate, risk: risk.with_margin(estimate, margin) }
+    ReadOption {
+      replicas,
+      wait: candidate.wait,
+      estimate,
+      risk: risk.with_margin(estimate, margin),
+    }
   })
 }
 
@@ -735,9 +740,9 @@ internal fn Chooser.estimate(
   lateness.risk(replicas)
 }
 
-fn choice_of(rung: Rung, take tried: Rung?, key: [u8], age: Duration) -> Choice {
-  on_trial = tried.map(each => Trial { rung: each, age })
-  Choice { replicas: rung.replicas, risk: rung.risk, on_trial, key }
+fn choice_of(option: ReadOption, take tried: ReadOption?, key: [u8], age: Duration) -> Choice {
+  on_trial = tried.map(each => Trial { option: each, age })
+  Choice { replicas: option.replicas, risk: option.risk, on_trial, key }
 }
 
 fn are_all_in(replicas: [Replica], others: [Replica]) -> Bool {
@@ -760,20 +765,24 @@ spec fn has_holder(replicas: [Replica], holders: [Replica]) -> Bool {
   any replica in replicas { holders.has(replica) }
 }
 
-// True if the rung's estimate meets the target whenever any option's does, and no such option is
+// True if the option's estimate meets the target whenever any other's does, and no such other is
 // quicker.
-spec fn is_first_to_meet(rung: Rung, options: [Rung], target: Risk) -> Bool {
-  every option in options {
-    if 0 < option.estimate <= target { 0 < rung.estimate <= target and rung.wait <= option.wait }
+spec fn is_first_to_meet(option: ReadOption, options: [ReadOption], target: Risk) -> Bool {
+  every other in options {
+    if 0 < other.estimate <= target { 0 < option.estimate <= target and option.wait <= other.wait }
   }
 }
 
-// True if no option of the rung's size has a lower estimate, or ties with it and is better for
+// True if no option of the option's size has a lower estimate, or ties with it and is better for
 // having a holder, or else for its wait.
-spec fn is_safest_of_its_size(rung: Rung, options: [Rung], holders: [Replica]) -> Bool {
+spec fn is_safest_of_its_size(
+  option: ReadOption,
+  options: [ReadOption],
+  holders: [Replica],
+) -> Bool {
   every other in options {
-    if other.replicas.size == rung.replicas.size {
-      (rung.estimate, not has_holder(rung.replicas, holders), rung.wait)
+    if other.replicas.size == option.replicas.size {
+      (option.estimate, not has_holder(option.replicas, holders), option.wait)
         <= (other.estimate, not has_holder(other.replicas, holders), other.wait)
     }
   }
@@ -790,7 +799,7 @@ internal spec fn Chooser.is_sound(self, choice: Choice) -> Bool {
     and (choice.risk == 0) == (choice.replicas.size + @cluster.write_quorum > @cluster.is_up.size)
 }
 
-spec fn Chooser.is_sound_option(self, option: Rung) -> Bool {
+spec fn Chooser.is_sound_option(self, option: ReadOption) -> Bool {
   candidates.is_allowed(@cluster, option.replicas)
     and @allows(option.replicas.size)
     and (option.risk == 0) == (option.replicas.size == @cluster.read_quorum())

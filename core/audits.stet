@@ -10,13 +10,13 @@ pub type Audits {
   pub readonly window: Int,
   pub readonly recent: List<Audit>,
   pub readonly margin: Margin,
-  margin_by_limit: [Margin; 6],
+  margin_by_cutoff: [Margin; 6],
 } where window >= 1
   claim @recent.size <= @window
   claim is_least_margin(@margin, @recent)
   claim (@margin > 1) == any ceiling in ceilings { is_surprising(@recent, ceiling) }
-  claim every at, limit in age_limits {
-    is_least_margin(@margin_by_limit[at], no_older_than(@recent, limit))
+  claim every at, cutoff in age_cutoffs {
+    is_least_margin(@margin_by_cutoff[at], no_older_than(@recent, cutoff))
   }
 
 // Reads that were expected to be risky could hide any number of surprises among those that were
@@ -25,54 +25,54 @@ const ceilings: [Risk; 6] = [0.00001, 0.0001, 0.001, 0.01, 0.1, 1]
 
 // Reads of old keys could hide stale reads of new ones in the same way. So the audits at or under
 // each of these ages also set a margin of their own.
-const age_limits: [Duration; 6] = [1ms, 10ms, 100ms, 1s, 10s, 100s]
+const age_cutoffs: [Duration; 6] = [1ms, 10ms, 100ms, 1s, 10s, 100s]
 
 pub fn Audits.new(window: Int) -> Audits {
   require window >= 1
 
   claim result.margin == 1 and result.recent.is_empty()
 
-  Audits { window, recent: [], margin: 1, margin_by_limit: [1; 6] }
+  Audits { window, recent: [], margin: 1, margin_by_cutoff: [1; 6] }
 }
 
 pub fn Audits.record(edit self, audit: Audit) {
   claim @recent == (old @recent)[if old @recent.size == @window { 1 } else { 0 }..] + [audit]
 
-  // An audit of a key that's over a limit only moves its margin by pushing another audit out.
-  claim every at, limit in age_limits {
-    if audit.age > limit and (old @recent.size < @window or (old @recent)[0].age > limit) {
-      @margin_by_limit[at] == (old @margin_by_limit)[at]
+  // An audit of a key that's over a cutoff only moves its margin by pushing another audit out.
+  claim every at, cutoff in age_cutoffs {
+    if audit.age > cutoff and (old @recent.size < @window or (old @recent)[0].age > cutoff) {
+      @margin_by_cutoff[at] == (old @margin_by_cutoff)[at]
     }
   } by {
     least_margin_is_unique(
-      @margin_by_limit[at],
-      (old @margin_by_limit)[at],
-      no_older_than(@recent, limit),
+      @margin_by_cutoff[at],
+      (old @margin_by_cutoff)[at],
+      no_older_than(@recent, cutoff),
     )
   }
 
   if @recent.size == @window { _ = @recent.remove(0) }
   @recent.push(audit)
   @margin = margin_for(@recent)
-  for at, limit in age_limits {
-    @margin_by_limit[at] = margin_for(@recent.filter(each => each.age <= limit))
+  for at, cutoff in age_cutoffs {
+    @margin_by_cutoff[at] = margin_for(@recent.filter(each => each.age <= cutoff))
   }
 
-  prove every limit in age_limits {
-    if audit.age > limit and (old @recent.size < @window or (old @recent)[0].age > limit) {
-      no_older_than(@recent, limit) == no_older_than(old @recent, limit)
+  prove every cutoff in age_cutoffs {
+    if audit.age > cutoff and (old @recent.size < @window or (old @recent)[0].age > cutoff) {
+      no_older_than(@recent, cutoff) == no_older_than(old @recent, cutoff)
     }
   }
 }
 
-// Returns the highest of the margin of all audits and those of the limits that `age` is within.
+// Returns the highest of the margin of all audits and those of the cutoffs that `age` is within.
 pub fn Audits.margin_at(self, age: Duration) -> Margin {
   claim is_least_margin_at(result, @recent, age)
   claim result >= @margin
 
   var margin = @margin
-  for at, limit in age_limits {
-    if age <= limit { margin = max(margin, @margin_by_limit[at]) }
+  for at, cutoff in age_cutoffs {
+    if age <= cutoff { margin = max(margin, @margin_by_cutoff[at]) }
   }
 
   margin
@@ -150,11 +150,11 @@ pub spec fn is_least_margin(margin: Margin, audits: [Audit]) -> Bool {
     and (margin == 1 or not covers_every_ceiling(margin.units - 1, audits))
 }
 
-pub spec fn no_older_than(audits: [Audit], limit: Duration) -> [Audit] {
-  audits.filter(audit => audit.age <= limit)
+pub spec fn no_older_than(audits: [Audit], cutoff: Duration) -> [Audit] {
+  audits.filter(audit => audit.age <= cutoff)
 }
 
-// This spells the limits out, for the same reason as the ceilings.
+// This spells the cutoffs out, for the same reason as the ceilings.
 pub spec fn covers_at(margin: Int, audits: [Audit], age: Duration) -> Bool {
   covers_every_ceiling(margin, audits)
     and (age > 100s or covers_every_ceiling(margin, no_older_than(audits, 100s)))

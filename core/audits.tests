@@ -48,17 +48,17 @@ test "each ceiling is judged alone, and includes the estimates that are right on
   expect audits.margin.units == margin * 1_000_000
 }
 
-test "each age limit is judged alone, and includes the ages that are right on it" {
-  limit = each(1ms, 10ms, 100ms, 1s, 10s, 100s)
+test "each age cutoff is judged alone, and includes the ages that are right on it" {
+  cutoff = each(1ms, 10ms, 100ms, 1s, 10s, 100s)
   var audits = Audits(100)
-  audits.add(1, 0.01, true, limit)
+  audits.add(1, 0.01, true, cutoff)
   audits.add(1, 0.01, false, 0s)
-  audits.add(48, 0.01, false, limit + 1us)
-  expect [0s, limit, limit + 1us].map(age => audits.margin_at(age)) == [50, 50, 2]
+  audits.add(48, 0.01, false, cutoff + 1us)
+  expect [0s, cutoff, cutoff + 1us].map(age => audits.margin_at(age)) == [50, 50, 2]
   expect audits.margin == 2
 }
 
-test "a limit's margin forgets an audit that older keys have pushed out of the window" {
+test "a cutoff's margin forgets an audit that older keys have pushed out of the window" {
   var audits = Audits(10)
   audits.add(1, 0.01, true, 0s)
   audits.add(9, 0.01, false)

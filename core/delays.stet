@@ -9,11 +9,11 @@ import ./cluster { Replica }
 import ./last_writes { Bounds }
 import ./risk { Risk }
 
-// Names a write whose arrivals will be reported.
-pub type Write { serial: Int }
+// Names a followed write within one Chooser.
+pub type WriteId { serial: Int }
 
 // A delay is counted from the acknowledgment, and is none until the write arrives.
-type Followed {
+type TimedWrite {
   key: List<u8>,
   acknowledged: Moment,
   delays: List<Duration?>,
@@ -21,12 +21,12 @@ type Followed {
 }
 
 // A write that has left the window, and the replicas that it hadn't reached by then.
-pub data Departed { key: List<u8>, write: Write, acknowledged: Moment, lacking: List<Replica> }
+pub data Departed { key: List<u8>, write: WriteId, acknowledged: Moment, lacking: List<Replica> }
 
 pub type Delays {
   replicas: Size,
   pub readonly window: Int,
-  writes: Deque<Followed>,
+  writes: Deque<TimedWrite>,
   first_serial: Int,
 } where window >= 1
 
@@ -46,30 +46,30 @@ pub fn Delays.new(replicas: Size, window: Int) -> Delays {
 }
 
 // Also returns the write that this one pushed out of the window, if there is one.
-pub fn Delays.follow(edit self, key: [u8], acknowledged: Moment) -> (Write, Departed?) {
+pub fn Delays.follow(edit self, key: [u8], acknowledged: Moment) -> (WriteId, Departed?) {
   claim @has_issued(result.0) and not (old self).has_issued(result.0)
-  claim every write: Write {
+  claim every write: WriteId {
     if (old self).has_issued(write) { @has_issued(write) }
   }
 
   departed = if @writes.size == @window { @remove_oldest() } else { none }
-  @writes.push_back(Followed { key, acknowledged, delays: List.filled(@replicas, none) })
-  (Write { serial: @first_serial + @writes.size - 1 }, departed)
+  @writes.push_back(TimedWrite { key, acknowledged, delays: List.filled(@replicas, none) })
+  (WriteId { serial: @first_serial + @writes.size - 1 }, departed)
 }
 
-pub spec fn Delays.has_issued(self, write: Write) -> Bool {
+pub spec fn Delays.has_issued(self, write: WriteId) -> Bool {
   write.serial < @first_serial + @writes.size
 }
 
 fn Delays.remove_oldest(edit self) -> Departed? {
   oldest = try @writes.pop_front()
-  write = Write { serial: @first_serial }
+  write = WriteId { serial: @first_serial }
   @first_serial += 1
   lacking = oldest.lacking()
   Departed { write, acknowledged: oldest.acknowledged, lacking, key: take oldest.key }
 }
 
-fn Followed.lacking(self) -> List<Replica> {
+fn TimedWrite.lacking(self) -> List<Replica> {
   var lacking = List<Replica>()
   for replica, delay in @delays {
     if delay is none { lacking.push(replica) }
@@ -80,7 +80,7 @@ fn Followed.lacking(self) -> List<Replica> {
 
 // If a write is delivered twice, the earlier time counts. A write that has left the window no
 // longer affects any estimate, so there's nothing to record for it.
-pub fn Delays.record_arrival(edit self, write: Write, replica: Replica, at: Moment) {
+pub fn Delays.record_arrival(edit self, write: WriteId, replica: Replica, at: Moment) {
   edit followed = @writes.get(write.serial - @first_serial) else return
   delay = at - followed.acknowledged
   if followed.delays[replica] is some(known) and known <= delay { return }

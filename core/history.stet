@@ -1,12 +1,12 @@
 // Every write and arrival that was ever reported. Only proofs keep this, so it takes no memory.
 
 import ./cluster { Replica }
-import ./delays { Write }
+import ./delays { WriteId }
 
 pub data Written { key: List<u8>, acknowledged: Moment }
-pub data Followed { write: Write, key: List<u8>, acknowledged: Moment }
+pub data Followed { write: WriteId, key: List<u8>, acknowledged: Moment }
 pub data Named { key: List<u8>, acknowledged: Moment, replicas: List<Replica> }
-pub data Arrival { write: Write, replica: Replica, at: Moment }
+pub data Arrival { write: WriteId, replica: Replica, at: Moment }
 
 // `writes` has them all, and those that were followed or named replicas are listed again.
 pub spec data History {

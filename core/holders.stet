@@ -1,19 +1,19 @@
 // Remembers which replicas are known to have each key's last write.
 
 import ./cluster { Replica }
-import ./delays { Write }
+import ./delays { WriteId }
 import ./history { Arrival, Followed, History }
 import ./last_writes { LastWrites }
 
 // A key's last write, and the time from which each replica has it, where that's known. There's no
 // handle if it isn't followed.
-type Held { write: Write?, acknowledged: Moment, since: List<Moment?> }
+type Held { write: WriteId?, acknowledged: Moment, since: List<Moment?> }
 
 pub type Holders {
   replicas: Size,
   by_key: Map<List<u8>, Held> = Map(),
   // An arrival only names its write, so this finds the key.
-  key_of: Map<Write, List<u8>> = Map(),
+  key_of: Map<WriteId, List<u8>> = Map(),
 }
   claim every write, key in @key_of { @by_key.get(key)?.write == write }
 
@@ -43,7 +43,7 @@ pub fn Holders.record_write(edit self, key: [u8], acknowledged: Moment) {
 }
 
 // Keeps a write that's known to be its key's last, with any replicas that are named as having it.
-pub fn Holders.keep(edit self, key: [u8], write: Write?, acknowledged: Moment, by: [Replica]) {
+pub fn Holders.keep(edit self, key: [u8], write: WriteId?, acknowledged: Moment, by: [Replica]) {
   proved require not @has(key)
 
   claim every other: List<u8> {
@@ -70,7 +70,7 @@ pub fn Holders.keep(edit self, key: [u8], write: Write?, acknowledged: Moment, b
 }
 
 // If an arrival is reported twice, the earlier time counts.
-pub fn Holders.record_arrival(edit self, write: Write, replica: Replica, at: Moment) {
+pub fn Holders.record_arrival(edit self, write: WriteId, replica: Replica, at: Moment) {
   key = @key_of.get(write) else return
   edit since = @by_key[key].since[replica]
   since = min(since else at, at)

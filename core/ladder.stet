@@ -8,11 +8,11 @@ import ./risk { Risk }
 
 // The wait is in microseconds. The estimate comes from the delays and the holders, and the risk
 // includes the margin.
-pub data Rung { replicas: List<Replica>, wait: Int, estimate: Risk, risk: Risk }
+pub data ReadOption { replicas: List<Replica>, wait: Int, estimate: Risk, risk: Risk }
 
 // Goes through the options, quickest first, and keeps each that's safer than the last one that was
 // kept, and no smaller.
-pub fn build(options: [Rung]) -> List<Rung> {
+pub fn build(options: [ReadOption]) -> List<ReadOption> {
   proved require is_quickest_first(options)
 
   claim result == ladder_of(options)
@@ -22,7 +22,7 @@ pub fn build(options: [Rung]) -> List<Rung> {
     any rung in result { rung.wait <= option.wait and rules_out(rung, option) }
   }
 
-  var rungs = List<Rung>()
+  var rungs = List<ReadOption>()
   for option in options {
     if rungs.last() is some(last) {
       if option.risk >= last.risk or option.replicas.size < last.replicas.size { continue }
@@ -34,13 +34,13 @@ pub fn build(options: [Rung]) -> List<Rung> {
   rungs
 }
 
-pub spec fn is_quickest_first(rungs: [Rung]) -> Bool {
-  every later in 0..rungs.size {
-    every earlier in 0..later { rungs[earlier].wait <= rungs[later].wait }
+pub spec fn is_quickest_first(options: [ReadOption]) -> Bool {
+  every later in 0..options.size {
+    every earlier in 0..later { options[earlier].wait <= options[later].wait }
   }
 }
 
-pub spec fn is_ladder(rungs: [Rung]) -> Bool {
+pub spec fn is_ladder(rungs: [ReadOption]) -> Bool {
   every later in 0..rungs.size {
     every earlier in 0..later {
       rungs[earlier].replicas.size <= rungs[later].replicas.size
@@ -50,11 +50,11 @@ pub spec fn is_ladder(rungs: [Rung]) -> Bool {
 }
 
 // True if there's no need for the option, or it would break the rule of never fewer replicas.
-pub spec fn rules_out(rung: Rung, option: Rung) -> Bool {
+pub spec fn rules_out(rung: ReadOption, option: ReadOption) -> Bool {
   rung.risk <= option.risk or rung.replicas.size > option.replicas.size
 }
 
-pub spec fn ladder_of(options: [Rung]) -> [Rung] {
+pub spec fn ladder_of(options: [ReadOption]) -> [ReadOption] {
   option = options.last() else return []
   rungs = ladder_of(options[..options.size - 1])
   last = rungs.last() else return [option]
@@ -65,12 +65,12 @@ pub spec fn ladder_of(options: [Rung]) -> [Rung] {
   }
 }
 
-pub spec fn within(rungs: [Rung], limit: Int) -> [Rung] {
-  rungs.filter(rung => rung.replicas.size <= limit)
+pub spec fn within(options: [ReadOption], limit: Int) -> [ReadOption] {
+  options.filter(option => option.replicas.size <= limit)
 }
 
 // Leaving out the options that are over a limit leaves every rung that's within it in its place.
-pub proof fn limit_keeps_lower_rungs(options: [Rung], limit: Int) {
+pub proof fn limit_keeps_lower_rungs(options: [ReadOption], limit: Int) {
   spec all = ladder_of(options)
   spec limited = ladder_of(within(options, limit))
 

@@ -1,5 +1,5 @@
-fn option(take replicas: List<Replica>, chance: Risk) -> Rung {
-  Rung { replicas, wait: 0, estimate: chance, risk: chance }
+fn option(take replicas: List<Replica>, chance: Risk) -> ReadOption {
+  ReadOption { replicas, wait: 0, estimate: chance, risk: chance }
 }
 
 test "an option that's slower and no safer is left out" {

@@ -1,15 +1,15 @@
 // Remembers which replicas still lack a key's last write, after it has left the write window.
 
 import ./cluster { Replica }
-import ./delays { Departed, Write }
+import ./delays { Departed, WriteId }
 import ./last_writes { LastWrites }
 
-pub data Lost { write: Write, acknowledged: Moment, lacking: List<Replica> }
+pub data Lost { write: WriteId, acknowledged: Moment, lacking: List<Replica> }
 
 pub type LostWrites {
   by_key: Map<List<u8>, Lost> = Map(),
   // An arrival only names its write, so this finds the key.
-  key_of: Map<Write, List<u8>> = Map(),
+  key_of: Map<WriteId, List<u8>> = Map(),
 }
   claim every write, key in @key_of { @by_key.get(key)?.write == write }
 
@@ -33,7 +33,7 @@ pub fn LostWrites.record(edit self, take departed: Departed, last_writes: LastWr
   @by_key[key] = Lost { write, acknowledged, lacking }
 }
 
-pub fn LostWrites.record_arrival(edit self, write: Write, replica: Replica) {
+pub fn LostWrites.record_arrival(edit self, write: WriteId, replica: Replica) {
   key = @key_of.get(write) else return
   edit lost = @by_key[key]
   lost.lacking.retain(other => other != replica)

@@ -9,7 +9,7 @@ type Outage {
   lost: LostWrites = LostWrites(),
 }
 
-fn Outage.follow(edit self, key: Str, at: Moment) -> ignorable Write {
+fn Outage.follow(edit self, key: Str, at: Moment) -> ignorable WriteId {
   if @last_writes.record(key, at) { @lost.drop_forgotten(@last_writes) }
   @lost.record_write(key, at)
   (write, departed) = @delays.follow(key, at)

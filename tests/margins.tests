@@ -108,14 +108,16 @@ test "clean audits of an old key don't hide stale reads of a new one" {
   expect answer(store.chooser, "cart", store.now + 1s + 1us, 0.01) == :chosen([1], 0.005)
 }
 
-test "after a stale read, no clean audit of a key over a limit eases a read under it" (seed: u32) {
+test "after a stale read, no clean audit of a key over an age cutoff eases a read under it" (
+  seed: u32,
+) {
   var rng = random.new(seed), store = Store()
   for _ in 0..write_window { _ = store.follow("cart", [0ms, 0ms, 0ms]) }
-  limit = 1ms * Int(10).pow(rng.below(6))
-  store.audit("cart", draw(0s, limit, edit rng), [0])
+  cutoff = 1ms * Int(10).pow(rng.below(6))
+  store.audit("cart", draw(0s, cutoff, edit rng), [0])
   for _ in 0..20 {
-    store.audit("cart", draw(limit + 1us, 20 * limit, edit rng), [])
-    expect answer(store.chooser, "cart", store.now + draw(0s, limit, edit rng), 0.999999)
+    store.audit("cart", draw(cutoff + 1us, 20 * cutoff, edit rng), [])
+    expect answer(store.chooser, "cart", store.now + draw(0s, cutoff, edit rng), 0.999999)
       == :chosen([0, 1, 2], 0)
   }
 }

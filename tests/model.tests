@@ -213,9 +213,9 @@ fn Model.margin(self) -> Int { margin_of(@audits.last_items(@audit_window)) }
 
 fn Model.margin_at(self, age: Duration) -> Int {
   var margin = @margin()
-  for limit in [1ms, 10ms, 100ms, 1s, 10s, 100s] {
-    if age > limit { continue }
-    audits = @audits.last_items(@audit_window).filter(audit => audit.age <= limit)
+  for cutoff in [1ms, 10ms, 100ms, 1s, 10s, 100s] {
+    if age > cutoff { continue }
+    audits = @audits.last_items(@audit_window).filter(audit => audit.age <= cutoff)
     margin = max(margin, margin_of(audits))
   }
 
