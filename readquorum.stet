@@ -4,6 +4,8 @@
 
 pub module
 
+part chooser/errors, chooser/estimates, chooser/specs
+
 import ./core/audits { Audit, Audits }
 import ./core/candidates
 import ./core/cluster { Cluster }
@@ -54,52 +56,6 @@ pub data Settings {
   search_width: Size = 8,
 }
 
-pub data InvalidQuorum { replicas: Size, write_quorum: Int }
-pub data InvalidLimit { limit: Int }
-pub data UnknownReplica { replica: Replica }
-pub data NegativeWait { took: Duration }
-pub data TooFewUp { up: Size, needed: Int }
-
-// The handle came from a Chooser with another start time, so here it would name some other write.
-pub data ForeignWrite { chooser_start: Moment }
-
-// A whole read quorum was stale, so the store doesn't keep its write quorum, or has lost a write.
-pub data QuorumWasStale {}
-
-InvalidQuorum is Shown {
-  fn text(self) -> Text {
-    "a write quorum of {@write_quorum} isn't from 1 to {@replicas}"
-  }
-}
-
-InvalidLimit is Shown {
-  fn text(self) -> Text { "a limit of {@limit} would leave a read no replica to ask" }
-}
-
-UnknownReplica is Shown {
-  fn text(self) -> Text { "there is no replica {@replica}" }
-}
-
-NegativeWait is Shown {
-  fn text(self) -> Text { "a read can't take {@took}" }
-}
-
-TooFewUp is Shown {
-  fn text(self) -> Text { "the read needs {@needed} of the replicas up, and has {@up}" }
-}
-
-ForeignWrite is Shown {
-  fn text(self) -> Text {
-    "the write was followed by another Chooser, started at {@chooser_start}"
-  }
-}
-
-QuorumWasStale is Shown {
-  fn text(self) -> Text {
-    "an acknowledged write is on fewer replicas than the write quorum"
-  }
-}
-
 // The replicas are listed quickest first.
 pub type Choice {
   pub readonly replicas: List<Replica>,
@@ -114,22 +70,6 @@ pub type Choice {
 
 // The age is that of the key's last write when the choice was made.
 type Trial { option: ReadOption, age: Duration }
-
-// Too few replicas are up to meet the target, or the replica limit allows too few. If a riskier
-// answer is better than none, use `safest`, which asks as many as it may, and is none only when
-// every replica is down.
-pub data OutOfReach { safest: Choice? }
-
-OutOfReach is Shown {
-  fn text(self) -> Text {
-    safest = @safest else return "every replica is down"
-    if safest.is_held_back {
-      return "with a replica limit of {safest.replicas.size}, the risk can't get below {safest.risk}"
-    }
-
-    "the replicas that are up can't get the risk below {safest.risk}"
-  }
-}
 
 type ReplicaLimit = Int where it >= 1
 
@@ -626,120 +566,6 @@ pub fn Chooser.choose_strict(self) -> Choice fails TooFewUp {
   Choice { replicas: quorum.replicas, risk: 0, on_trial: none, key: none }
 }
 
-// Returns the sets of replicas that this read could ask, quickest first, each with its risk.
-internal fn Chooser.options(self, key: [u8], now: Moment) -> List<ReadOption> {
-  claim every option in result { @is_sound_option(option) }
-  claim ladder.is_quickest_first(result)
-  claim @cluster.up_count() == 0 or any widest in result {
-    widest.replicas.size == min(@most_askable(), @cluster.read_quorum())
-  }
-
-  claim if @can_ask_quorum() {
-    any option in result { option.risk == 0 }
-  }
-
-  claim every option in result {
-    option.estimate == @estimate(@lateness(key, now), @holders(key, now), option.replicas)
-      and option.risk == risk.with_margin(option.estimate, @margin_at(@age(key, now)))
-  }
-
-  claim if @replica_limit is some(limit) {
-    result == ladder.within(@unlimited_options(key, now), limit)
-  } else {
-    result == @unlimited_options(key, now)
-  }
-
-  var options = @unlimited_options(key, now)
-  spec most = min(@most_askable(), @cluster.read_quorum())
-  prove most == 0 or any widest in options { widest.replicas.size == most }
-  if @replica_limit is some(limit) { options.retain(option => option.replicas.size <= limit) }
-  options
-}
-
-// A limit only takes sets out of this list, so it can't change an estimate, or how a tie is broken.
-internal fn Chooser.unlimited_options(self, key: [u8], now: Moment) -> List<ReadOption> {
-  claim every size in 1..=candidates.most_useful(@cluster) {
-    any option in result { option.replicas.size == size }
-  }
-
-  claim every option in result {
-    option.estimate == @estimate(@lateness(key, now), @holders(key, now), option.replicas)
-      and option.risk == risk.with_margin(option.estimate, @margin_at(@age(key, now)))
-  }
-
-  lateness = @lateness(key, now)
-  holders = @holders(key, now)
-  margin = @margin_at(lateness.age)
-  candidates.ranked(@cluster, @latencies, @search_width).map(candidate => {
-    replicas = candidate.replicas
-    estimate = @estimate(lateness, holders, replicas)
-    ReadOption {
-      replicas,
-      wait: candidate.wait,
-      estimate,
-      risk: risk.with_margin(estimate, margin),
-    }
-  })
-}
-
-// The most replicas that an ordinary read may ask.
-fn Chooser.most_askable(self) -> Int {
-  limit = @replica_limit else return @cluster.up_count()
-  min(limit, @cluster.up_count())
-}
-
-// A write that seems to be in the future, by another clock, has still been acknowledged.
-internal fn Chooser.age(self, key: [u8], now: Moment) -> Duration {
-  claim result == max(now - @last_write(key), 0s)
-
-  max(now - @last_writes.latest(key), 0s)
-}
-
-// Finds the followed writes that a read would have missed at the age of this key's last write.
-internal fn Chooser.lateness(self, key: [u8], now: Moment) -> Lateness {
-  claim result.age == max(now - @last_write(key), 0s)
-  claim identical(result, @delays.lateness(now, @age(key, now), @lacking(key) + @findings.of(key)))
-
-  // A slow or lost write may be rare among writes, but it would spoil every read of its own key. So
-  // would a replica that an audit found stale, unless it's a holder, which `estimate` allows for.
-  @delays.lateness(now, @age(key, now), @lacking(key) + @findings.of(key))
-}
-
-// Returns the replicas that the key's last write isn't reported to have reached, if it's followed.
-internal fn Chooser.lacking(self, key: [u8]) -> List<Replica> {
-  written = @last_writes.bounds(key)
-  lost = @lost_writes.get(key) else return @delays.lacking(key, written) else []
-
-  // A write in the window was reported after the lost one, so it's the last unless it's earlier.
-  @delays.lacking(key, Bounds { ..written, earliest: lost.acknowledged }) else lost.lacking
-}
-
-// The chance that these replicas are all stale, before any margin. Even a holder may lack a write
-// that hasn't been reported yet.
-internal fn Chooser.estimate(
-  self,
-  lateness: Lateness,
-  holders: [Replica],
-  replicas: [Replica],
-) -> Risk {
-  require replicas.size >= 1
-
-  claim (result == 0) == (replicas.size + @cluster.write_quorum > @cluster.is_up.size)
-
-  // With a holder, it's 1 / (judged + 1), rounded up. Without one, it's as the delays say.
-  claim if result > 0 {
-    if any replica in replicas { holders.has(replica) } {
-      (result.units - 1) * (lateness.judged + 1) < 1_000_000 <= result.units * (lateness.judged + 1)
-    } else {
-      result == lateness.risk(replicas)
-    }
-  }
-
-  if replicas.size >= @cluster.read_quorum() { return 0 }
-  if is_any_in(replicas, holders) { return lateness.least_risk() }
-  lateness.risk(replicas)
-}
-
 fn choice_of(option: ReadOption, take tried: ReadOption?, key: [u8], age: Duration) -> Choice {
   on_trial = tried.map(each => Trial { option: each, age })
   Choice { replicas: option.replicas, risk: option.risk, on_trial, key }
@@ -755,68 +581,4 @@ fn is_any_in(replicas: [Replica], others: [Replica]) -> Bool {
 
 fn Chooser.check_exists(self, replica: Replica) fails UnknownReplica {
   if not @cluster.has(replica) { fail UnknownReplica { replica } }
-}
-
-spec fn were_all_stale(replicas: [Replica], stale: [Replica]) -> Bool {
-  every replica in replicas { stale.has(replica) }
-}
-
-spec fn has_holder(replicas: [Replica], holders: [Replica]) -> Bool {
-  any replica in replicas { holders.has(replica) }
-}
-
-// True if the option's estimate meets the target whenever any other's does, and no such other is
-// quicker.
-spec fn is_first_to_meet(option: ReadOption, options: [ReadOption], target: Risk) -> Bool {
-  every other in options {
-    if 0 < other.estimate <= target { 0 < option.estimate <= target and option.wait <= other.wait }
-  }
-}
-
-// True if no option of the option's size has a lower estimate, or ties with it and is better for
-// having a holder, or else for its wait.
-spec fn is_safest_of_its_size(
-  option: ReadOption,
-  options: [ReadOption],
-  holders: [Replica],
-) -> Bool {
-  every other in options {
-    if other.replicas.size == option.replicas.size {
-      (option.estimate, not has_holder(option.replicas, holders), option.wait)
-        <= (other.estimate, not has_holder(other.replicas, holders), other.wait)
-    }
-  }
-}
-
-// When the key is taken to have been last written.
-internal spec fn Chooser.last_write(self, key: [u8]) -> Moment { @last_writes.latest(key) }
-
-// A choice asks at least one replica, has no repeats and none that's down, and is only said to be
-// free of risk if it overlaps every write.
-internal spec fn Chooser.is_sound(self, choice: Choice) -> Bool {
-  choice.replicas.size >= 1
-    and @cluster.can_ask(choice.replicas)
-    and (choice.risk == 0) == (choice.replicas.size + @cluster.write_quorum > @cluster.is_up.size)
-}
-
-spec fn Chooser.is_sound_option(self, option: ReadOption) -> Bool {
-  candidates.is_allowed(@cluster, option.replicas)
-    and @allows(option.replicas.size)
-    and (option.risk == 0) == (option.replicas.size == @cluster.read_quorum())
-    and option.risk >= option.estimate
-}
-
-// True unless the replicas that are down could have acknowledged a write among themselves.
-internal spec fn Chooser.has_quorum_up(self) -> Bool {
-  @cluster.is_up.count(is_up => is_up) + @cluster.write_quorum > @cluster.is_up.size
-}
-
-// True unless the replica limit rules out asking this many.
-internal spec fn Chooser.allows(self, count: Int) -> Bool {
-  limit = @replica_limit else return true
-  count <= limit
-}
-
-internal spec fn Chooser.can_ask_quorum(self) -> Bool {
-  @has_quorum_up() and @allows(@cluster.is_up.size - @cluster.write_quorum + 1)
 }
