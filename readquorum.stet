@@ -4,7 +4,7 @@
 
 pub module
 
-part chooser/errors, chooser/estimates, chooser/specs
+part chooser/errors, chooser/estimates, chooser/offers, chooser/specs
 
 import ./core/audits { Audit, Audits }
 import ./core/candidates
@@ -18,6 +18,7 @@ import ./core/last_writes { Bounds, LastWrites }
 import ./core/latencies { Latencies }
 import ./core/lost_writes { LostWrites }
 import ./core/risk
+import ./core/trials { Trial }
 
 // A replica's number, counted from 0.
 pub type Replica = cluster.Replica
@@ -57,19 +58,22 @@ pub data Settings {
 }
 
 // The replicas are listed quickest first.
-pub type Choice {
-  pub readonly replicas: List<Replica>,
-  pub readonly risk: Risk,
-  // The prediction that an audit of this read would put to the test.
-  on_trial: Trial?,
-  // A strict read has none.
-  key: List<u8>?,
-  // True of an offer that would have asked more replicas, but for the limit.
-  is_held_back: Bool = false,
-}
+pub type Choice { pub readonly replicas: List<Replica>, pub readonly risk: Risk, kind: ChoiceKind }
 
-// The age is that of the key's last write when the choice was made.
-type Trial { option: ReadOption, age: Duration }
+type ChoiceKind = strict | chosen(OrdinaryRead) | offered(OrdinaryRead, Obstacle)
+
+// What an audit needs to know of a read that isn't strict.
+type OrdinaryRead { key: List<u8>, on_trial: Trial? }
+
+// What kept an offer from asking more replicas.
+type Obstacle = too_few_up | replica_limit
+
+fn Choice.ordinary(self) -> read OrdinaryRead? {
+  match @kind {
+    :strict => none
+    :chosen(ordinary) | :offered(ordinary, _) => ordinary
+  }
+}
 
 type ReplicaLimit = Int where it >= 1
 
@@ -371,7 +375,7 @@ pub fn Chooser.record_audit(edit self, choice: Choice, stale: [Replica])
   claim every key: List<u8> {
     every replica: Replica {
       @holdings.since(key, replica)
-        == if are_known and choice.key == key and stale.has(replica) {
+        == if are_known and choice.ordinary()?.key == key and stale.has(replica) {
           none
         } else {
           (old @holdings).since(key, replica)
@@ -381,7 +385,7 @@ pub fn Chooser.record_audit(edit self, choice: Choice, stale: [Replica])
 
   // The stale replicas become the key's finding. Another key's only goes if it's pushed out.
   claim every key: List<u8> {
-    if are_known and choice.key == key {
+    if are_known and choice.ordinary()?.key == key {
       every replica in 0..@cluster.is_up.size {
         @findings.of(key).has(replica) == stale.has(replica)
       }
@@ -389,7 +393,7 @@ pub fn Chooser.record_audit(edit self, choice: Choice, stale: [Replica])
       @findings.of(key) == (old @findings).of(key)
         or (are_known
           and not stale.is_empty()
-          and choice.key is some(audited)
+          and choice.ordinary()?.key is some(audited)
           and (old @findings).is_pushed_out(key, audited))
     }
   }
@@ -402,7 +406,7 @@ pub fn Chooser.record_audit(edit self, choice: Choice, stale: [Replica])
     succeeds
   }
 
-  claim if are_known and choice.on_trial is some(Trial { option, age }) {
+  claim if are_known and choice.ordinary()?.on_trial is some(Trial { option, age }) {
     @audits.recent.last() is some(audit)
       and audit.age == age
       and audit.estimate == option.estimate
@@ -413,14 +417,13 @@ pub fn Chooser.record_audit(edit self, choice: Choice, stale: [Replica])
   }
 
   for replica in stale { @check_exists(replica) }
-  if choice.key is some(key) {
+  if choice.ordinary() is some(OrdinaryRead { key, on_trial }) {
     @holdings.end(key, stale)
     @findings.record_audit(key, stale, @last_writes.latest(key))
-  }
-
-  if choice.on_trial is some(Trial { option, age }) {
-    was_stale = are_all_in(option.replicas, stale)
-    @audits.record(Audit { age, estimate: option.estimate, was_stale })
+    if on_trial is some(Trial { option, age }) {
+      was_stale = are_all_in(option.replicas, stale)
+      @audits.record(Audit { age, estimate: option.estimate, was_stale })
+    }
   }
 
   if @cluster.has_read_quorum_among(stale) { fail QuorumWasStale {} }
@@ -455,6 +458,8 @@ pub fn Chooser.margin_at(self, age: Duration) -> Margin {
 // Chooses the quickest replicas whose risk of missing the key's last write is at most `target`,
 // and which are within the replica limit.
 pub fn Chooser.choose(self, key: [u8], now: Moment, target: Risk) -> Choice fails OutOfReach {
+  spec weighed = @options(key, now)
+
   claim if @can_ask_quorum() { succeeds }
   claim if succeeds { result.risk <= target }
   claim if succeeds { @is_sound(result) and @allows(result.replicas.size) }
@@ -465,85 +470,27 @@ pub fn Chooser.choose(self, key: [u8], now: Moment, target: Risk) -> Choice fail
     )
   }
 
-  claim succeeds == any rung in ladder.build(@options(key, now)) { rung.risk <= target }
-  claim if succeeds {
-    ladder.build(@options(key, now)).first_where(rung => rung.risk <= target)?.replicas
-      == result.replicas
+  // The choice is the first rung that meets the target. `trials.of_choice` has the rules for its
+  // audit, and `offer` has those for a target that no rung meets.
+  claim if ladder.build(weighed).first_where(rung => rung.risk <= target) is some(first) {
+    succeeds
+      and result.replicas == first.replicas
+      and result.ordinary()?.key == key
+      and result.ordinary()?.on_trial == trials.of_choice(first, weighed, target, @age(key, now))
+  } else {
+    fails OutOfReach { safest } and safest == @offer(weighed, key, now, target)
   }
 
-  // An audit judges a set that met the target by its estimate from before the margin. Short of a
-  // quorum, that's the set that was asked.
-  claim if succeeds and result.on_trial is some(Trial { option, age }) {
-    0 < option.estimate <= target
-      and option.estimate == @estimate(@lateness(key, now), @holders(key, now), option.replicas)
-      and age == @age(key, now)
-  }
-
-  claim if succeeds and result.risk > 0 {
-    result.on_trial is some(trial) and trial.option.replicas == result.replicas
-  }
-
-  claim if succeeds and result.on_trial is none {
-    every option in @options(key, now) { option.estimate == 0 or option.estimate > target }
-  }
-
-  // Neither a quorum nor an offer hides from its audit the set that reads would go back to if the
-  // margin eased. If there's no such set, an offer's audit judges the offer itself.
-  claim if succeeds and result.risk == 0 and result.on_trial is some(trial) {
-    is_first_to_meet(trial.option, @options(key, now), target)
-  }
-
-  claim if fails OutOfReach { safest: some(offer) } {
-    offer.on_trial is some(Trial { option, age })
-      and @options(key, now).has(option)
-      and age == @age(key, now)
-      and is_first_to_meet(option, @options(key, now), target)
-      and (option.estimate <= target or option.replicas == offer.replicas)
-  }
-
-  // An offer comes with its own risk, and is the safest set of its size that's weighed.
-  claim if fails OutOfReach { safest: some(offer) } {
-    any option in @options(key, now) {
-      (offer.replicas, offer.risk) == (option.replicas, option.risk)
-        and is_safest_of_its_size(option, @options(key, now), @holders(key, now))
-    }
-  }
-
-  // An offer never passes over a holder that a weighed set of its size has.
-  claim if fails OutOfReach { safest: some(offer) } {
-    every option in @options(key, now) {
-      if option.replicas.size == offer.replicas.size
-          and has_holder(option.replicas, @holders(key, now)) {
-        has_holder(offer.replicas, @holders(key, now))
-      }
-    }
-  }
-
-  age = @age(key, now)
   options = @options(key, now)
   rungs = ladder.build(options)
-
-  // An audit of a quorum or an offer says little about the sets that the margin keeps reads from,
-  // so that margin would never ease, or would ease while they're still stale. It tests the quickest
-  // option that meets the target before the margin instead.
-  but_for_margin: read ReadOption? = options.first_where(option => 0 < option.estimate <= target)
-
-  chosen = rungs.first_where(rung => rung.risk <= target) else {
-    // A margin can raise different estimates to the same risk of 1, so this goes by the estimate.
-    // A set can tie with a holder's just by having missed no write of other keys.
-    holders = @holders(key, now)
-    most = @most_askable()
-    widest = options.filter(option => option.replicas.size == most)
-    safest = widest.min_by(
-      option => (option.estimate, not is_any_in(option.replicas, holders), option.wait)
-    ) else fail OutOfReach { safest: none }
-    prove options.has(safest) and is_safest_of_its_size(safest, options, holders)
-    offer = choice_of(safest, but_for_margin else safest, key, age)
-    fail OutOfReach { safest: Choice { ..offer, is_held_back: most < @cluster.up_count() } }
+  chosen = rungs.first_where(rung => rung.risk <= target)
+    else fail OutOfReach { safest: @offer(options, key, now, target) }
+  on_trial = trials.of_choice(chosen, options, target, @age(key, now))
+  Choice {
+    replicas: chosen.replicas,
+    risk: chosen.risk,
+    kind: :chosen(OrdinaryRead { key, on_trial }),
   }
-
-  if chosen.risk > 0 { return choice_of(chosen, chosen, key, age) }
-  choice_of(chosen, but_for_margin, key, age)
 }
 
 // Chooses the quickest replicas that are enough to overlap every acknowledged write, whatever the
@@ -551,7 +498,7 @@ pub fn Chooser.choose(self, key: [u8], now: Moment, target: Risk) -> Choice fail
 pub fn Chooser.choose_strict(self) -> Choice fails TooFewUp {
   claim succeeds == @has_quorum_up()
   claim if succeeds {
-    @is_sound(result) and result.risk == 0 and result.on_trial is none
+    @is_sound(result) and result.risk == 0 and result.kind is :strict
   }
 
   claim if succeeds {
@@ -563,12 +510,7 @@ pub fn Chooser.choose_strict(self) -> Choice fails TooFewUp {
   ranked = candidates.ranked(@cluster, @latencies, @search_width)
   quorum = ranked.first_where(candidate => candidate.replicas.size == needed)
     else fail TooFewUp { up, needed }
-  Choice { replicas: quorum.replicas, risk: 0, on_trial: none, key: none }
-}
-
-fn choice_of(option: ReadOption, take tried: ReadOption?, key: [u8], age: Duration) -> Choice {
-  on_trial = tried.map(each => Trial { option: each, age })
-  Choice { replicas: option.replicas, risk: option.risk, on_trial, key }
+  Choice { replicas: quorum.replicas, risk: 0, kind: :strict }
 }
 
 fn are_all_in(replicas: [Replica], others: [Replica]) -> Bool {

@@ -56,7 +56,7 @@ pub data OutOfReach { safest: Choice? }
 OutOfReach is Shown {
   fn text(self) -> Text {
     safest = @safest else return "every replica is down"
-    if safest.is_held_back {
+    if safest.kind is :offered(_, :replica_limit) {
       return "with a replica limit of {safest.replicas.size}, the risk can't get below {safest.risk}"
     }
 

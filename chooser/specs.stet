@@ -11,16 +11,8 @@ spec fn has_holder(replicas: [Replica], holders: [Replica]) -> Bool {
   any replica in replicas { holders.has(replica) }
 }
 
-// True if the option's estimate meets the target whenever any other's does, and no such other is
-// quicker.
-spec fn is_first_to_meet(option: ReadOption, options: [ReadOption], target: Risk) -> Bool {
-  every other in options {
-    if 0 < other.estimate <= target { 0 < option.estimate <= target and option.wait <= other.wait }
-  }
-}
-
-// True if no option of the option's size has a lower estimate, or ties with it and is better for
-// having a holder, or else for its wait.
+// True if no other option of this one's size has a lower estimate, or ties with it and is better
+// for having a holder, or else for its wait.
 spec fn is_safest_of_its_size(
   option: ReadOption,
   options: [ReadOption],
