@@ -19,6 +19,7 @@ import ./core/latencies { Latencies }
 import ./core/lost_writes { LostWrites }
 import ./core/risk
 import ./core/trials { Trial }
+import ./core/writes_by_key
 
 // A replica's number, counted from 0.
 pub type Replica = cluster.Replica

@@ -26,6 +26,18 @@ spec fn is_safest_of_its_size(
   }
 }
 
+// However many writes are held or lost, what's kept of them is bounded by the key window.
+internal proof fn memory_is_bounded(chooser: Chooser) {
+  spec held = chooser.holdings.writes
+  spec lost = chooser.lost_writes.writes
+
+  claim held.key_of.size <= held.by_key.size <= 2 * chooser.last_writes.capacity
+  claim lost.key_of.size <= lost.by_key.size <= 2 * chooser.last_writes.capacity
+
+  writes_by_key.size_is_bounded(held, chooser.last_writes)
+  writes_by_key.size_is_bounded(lost, chooser.last_writes)
+}
+
 // When the key is taken to have been last written.
 internal spec fn Chooser.last_write(self, key: [u8]) -> Moment { @last_writes.latest(key) }
 

@@ -10,7 +10,7 @@ test "a key that's written again and again takes no more room" {
     holders.keep("a", write, second(n), [])
   }
 
-  expect holders.by_key.size == 1 and holders.key_of.size == 1
+  expect holders.writes.by_key.size == 1 and holders.writes.key_of.size == 1
 }
 
 test "a write is let go once one that's as late is forgotten" {
@@ -20,5 +20,5 @@ test "a write is let go once one that's as late is forgotten" {
   }
 
   holders.drop_forgotten(LastWrites(1, second(3)))
-  expect holders.by_key.size == 2 and holders.key_of.size == 2
+  expect holders.writes.by_key.size == 2 and holders.writes.key_of.size == 2
 }

@@ -25,14 +25,14 @@ test "a lost write is let go once it has reached every replica" {
   expect outage.lost.get("a")?.lacking == [0]
 
   outage.lost.record_arrival(write, 0)
-  expect outage.lost.by_key.is_empty() and outage.lost.key_of.is_empty()
+  expect outage.lost.writes.by_key.is_empty() and outage.lost.writes.key_of.is_empty()
 }
 
 test "lost writes are let go with their keys" {
   var outage = Outage {}
   for n in 0..100 { outage.follow("{n}", second(n)) }
-  expect outage.lost.by_key.keys().sorted() == List.filled_by(7, n => copy "{92 + n}".bytes)
-  expect outage.lost.key_of.size == 7
+  expect outage.lost.writes.by_key.keys().sorted() == List.filled_by(7, n => copy "{92 + n}".bytes)
+  expect outage.lost.writes.key_of.size == 7
 }
 
 test "a late report of an earlier write keeps the key, and with it the lost write" {
