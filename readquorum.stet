@@ -9,14 +9,14 @@ part chooser/errors, chooser/estimates, chooser/offers, chooser/specs
 import ./core/audits { Audit, Audits }
 import ./core/candidates
 import ./core/cluster { Cluster }
-import ./core/delays { Delays, Lateness }
+import ./core/delays { Lateness }
 import ./core/findings { Findings }
+import ./core/followed_writes { FollowedWrites }
 import ./core/history { Arrival, Followed, History, Named, Written }
 import ./core/holders { Holders }
 import ./core/ladder { ReadOption }
-import ./core/last_writes { Bounds, LastWrites }
+import ./core/last_writes { LastWrites }
 import ./core/latencies { Latencies }
-import ./core/lost_writes { LostWrites }
 import ./core/risk
 import ./core/trials { Trial }
 import ./core/writes_by_key
@@ -83,8 +83,7 @@ pub type Chooser {
   start: Moment,
   internal readonly cluster: Cluster,
   last_writes: LastWrites,
-  delays: Delays,
-  lost_writes: LostWrites,
+  followed: FollowedWrites,
   holdings: Holders,
   internal readonly findings: Findings,
   latencies: Latencies,
@@ -93,7 +92,7 @@ pub type Chooser {
   internal readonly replica_limit: ReplicaLimit? = none,
   history: ProofOnly<History> = proof_only(History {}),
 }
-  claim @lost_writes.are_remembered_by(@last_writes)
+  claim @followed.are_remembered_by(@last_writes)
   claim @holdings.agree_with(@last_writes)
   claim @holdings.follow_from(@history)
   claim every write in @history.writes { write.acknowledged <= @last_writes.latest(write.key) }
@@ -106,7 +105,7 @@ pub type Chooser {
     if @findings.ends_after(write.key) is some(last) { write.acknowledged <= last }
   }
 
-  claim every followed in @history.followed { @delays.has_issued(followed.write) }
+  claim every followed in @history.followed { @followed.delays.has_issued(followed.write) }
   claim @history.followed.all_distinct(followed => followed.write)
   claim every pub method { @start == old @start }
   claim every pub method { @cluster.write_quorum == old @cluster.write_quorum }
@@ -150,7 +149,7 @@ pub fn Chooser.new(settings: Settings, now: Moment) -> Chooser fails InvalidQuor
 
   claim if succeeds {
     result.last_writes.capacity == settings.key_window
-      and result.delays.window == settings.write_window
+      and result.followed.delays.window == settings.write_window
       and result.latencies.window == settings.read_window
       and result.audits.window == settings.audit_window
       and result.findings.capacity == settings.audit_window
@@ -163,8 +162,7 @@ pub fn Chooser.new(settings: Settings, now: Moment) -> Chooser fails InvalidQuor
     start: now,
     cluster: Cluster(replicas, write_quorum),
     last_writes: LastWrites(settings.key_window, now),
-    delays: Delays(replicas, settings.write_window),
-    lost_writes: LostWrites(),
+    followed: FollowedWrites(replicas, settings.write_window),
     holdings: Holders(replicas),
     findings: Findings(replicas, settings.audit_window),
     latencies: Latencies(replicas, settings.read_window),
@@ -254,11 +252,11 @@ pub fn Chooser.record_write(edit self, key: [u8], acknowledged: Moment) {
 
   has_forgotten = @last_writes.record(key, acknowledged)
   if has_forgotten {
-    @lost_writes.drop_forgotten(@last_writes)
+    @followed.drop_forgotten(@last_writes)
     @holdings.drop_forgotten(@last_writes)
   }
 
-  @lost_writes.record_write(key, acknowledged)
+  @followed.record_write(key, acknowledged)
   @holdings.record_write(key, acknowledged)
   @findings.record_write(key, acknowledged)
   @history =
@@ -308,8 +306,7 @@ pub fn Chooser.follow_write(edit self, key: [u8], acknowledged: Moment) -> Write
   claim result.chooser_start == @start
 
   is_last = @record_write_and_check_if_last(key, acknowledged)
-  (write, departed) = @delays.follow(key, acknowledged)
-  if take departed is some(oldest) { @lost_writes.record(oldest, @last_writes) }
+  write = @followed.follow(key, acknowledged, @last_writes)
   if is_last { @holdings.keep(key, write, acknowledged, []) }
   @history = proof_only(
     History { ..@history, followed: @history.followed + [Followed { write, key, acknowledged }] }
@@ -332,16 +329,15 @@ pub fn Chooser.record_arrival(edit self, write: Write, replica: Replica, at: Mom
 
   claim if fails { identical(self, old self) }
   claim every key: List<u8> {
-    if (old @lost_writes).get(key) is some(lost) and lost.write != write.id {
-      identical(@lost_writes.get(key), lost)
+    if (old @followed.lost).get(key) is some(lost) and lost.write != write.id {
+      identical(@followed.lost.get(key), lost)
     }
   }
 
   @check_exists(replica)
   Write { chooser_start, id } = write
   if chooser_start != @start { fail ForeignWrite { chooser_start } }
-  @delays.record_arrival(id, replica, at)
-  @lost_writes.record_arrival(id, replica)
+  @followed.record_arrival(id, replica, at)
   @holdings.record_arrival(id, replica, at)
   @history = proof_only(
     History { ..@history, arrivals: @history.arrivals + [Arrival { write: id, replica, at }] }

@@ -74,20 +74,19 @@ internal fn Chooser.age(self, key: [u8], now: Moment) -> Duration {
 // Finds the followed writes that a read would have missed at the age of this key's last write.
 internal fn Chooser.lateness(self, key: [u8], now: Moment) -> Lateness {
   claim result.age == max(now - @last_write(key), 0s)
-  claim identical(result, @delays.lateness(now, @age(key, now), @lacking(key) + @findings.of(key)))
+  claim identical(
+    result,
+    @followed.delays.lateness(now, @age(key, now), @lacking(key) + @findings.of(key)),
+  )
 
   // A slow or lost write may be rare among writes, but it would spoil every read of its own key. So
   // would a replica that an audit found stale, unless it's a holder, which `estimate` allows for.
-  @delays.lateness(now, @age(key, now), @lacking(key) + @findings.of(key))
+  @followed.delays.lateness(now, @age(key, now), @lacking(key) + @findings.of(key))
 }
 
 // Returns the replicas that the key's last write isn't reported to have reached, if it's followed.
 internal fn Chooser.lacking(self, key: [u8]) -> List<Replica> {
-  written = @last_writes.bounds(key)
-  lost = @lost_writes.get(key) else return @delays.lacking(key, written) else []
-
-  // A write in the window was reported after the lost one, so it's the last unless it's earlier.
-  @delays.lacking(key, Bounds { ..written, earliest: lost.acknowledged }) else lost.lacking
+  @followed.lacking(key, @last_writes)
 }
 
 // The chance that these replicas are all stale, before any margin. Even a holder may lack a write

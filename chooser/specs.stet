@@ -29,7 +29,7 @@ spec fn is_safest_of_its_size(
 // However many writes are held or lost, what's kept of them is bounded by the key window.
 internal proof fn memory_is_bounded(chooser: Chooser) {
   spec held = chooser.holdings.writes
-  spec lost = chooser.lost_writes.writes
+  spec lost = chooser.followed.lost
 
   claim held.key_of.size <= held.by_key.size <= 2 * chooser.last_writes.capacity
   claim lost.key_of.size <= lost.by_key.size <= 2 * chooser.last_writes.capacity

@@ -6,27 +6,31 @@
 
 import bitset { BitSet }
 import ./cluster { Replica }
-import ./last_writes { Bounds }
 import ./risk { Risk }
+import ./writes_by_key { Identified }
 
 // Names a followed write within one Chooser.
 pub type WriteId { serial: Int }
 
 // A delay is counted from the acknowledgment, and is none until the write arrives.
-type TimedWrite {
-  key: List<u8>,
-  acknowledged: Moment,
+pub type TimedWrite {
+  pub readonly key: List<u8>,
+  pub readonly acknowledged: Moment,
   delays: List<Duration?>,
   longest: Duration = 0s,
 }
 
-// A write that has left the window, and the replicas that it hadn't reached by then.
-pub data Departed { key: List<u8>, write: WriteId, acknowledged: Moment, lacking: List<Replica> }
+// A followed write, and the replicas that it isn't reported to have reached.
+pub data Spread { write: WriteId, acknowledged: Moment, lacking: List<Replica> }
+
+pub Spread is Identified {
+  fn id(self) -> WriteId? { @write }
+}
 
 pub type Delays {
   replicas: Size,
   pub readonly window: Int,
-  writes: Deque<TimedWrite>,
+  pub readonly writes: Deque<TimedWrite>,
   first_serial: Int,
 } where window >= 1
 
@@ -45,8 +49,8 @@ pub fn Delays.new(replicas: Size, window: Int) -> Delays {
   Delays { replicas, window, writes: Deque(), first_serial: 0 }
 }
 
-// Also returns the write that this one pushed out of the window, if there is one.
-pub fn Delays.follow(edit self, key: [u8], acknowledged: Moment) -> (WriteId, Departed?) {
+// Also returns the write that this one pushed out of the window, if there is one, with its key.
+pub fn Delays.follow(edit self, key: [u8], acknowledged: Moment) -> (WriteId, (List<u8>, Spread)?) {
   claim @has_issued(result.0) and not (old self).has_issued(result.0)
   claim every write: WriteId {
     if (old self).has_issued(write) { @has_issued(write) }
@@ -61,31 +65,36 @@ pub spec fn Delays.has_issued(self, write: WriteId) -> Bool {
   write.serial < @first_serial + @writes.size
 }
 
-fn Delays.remove_oldest(edit self) -> Departed? {
+fn Delays.remove_oldest(edit self) -> (List<u8>, Spread)? {
+  spread = @spread(0)
   oldest = try @writes.pop_front()
-  write = WriteId { serial: @first_serial }
   @first_serial += 1
-  lacking = oldest.lacking()
-  Departed { write, acknowledged: oldest.acknowledged, lacking, key: take oldest.key }
+  (take oldest.key, spread)
 }
 
-fn TimedWrite.lacking(self) -> List<Replica> {
+// Says how far the write at this place in the window has got.
+pub fn Delays.spread(self, at: Int) -> Spread {
+  timed = @writes[at]
   var lacking = List<Replica>()
-  for replica, delay in @delays {
+  for replica, delay in timed.delays {
     if delay is none { lacking.push(replica) }
   }
 
-  lacking
+  Spread {
+    write: WriteId { serial: @first_serial + at },
+    acknowledged: timed.acknowledged,
+    lacking,
+  }
 }
 
 // If a write is delivered twice, the earlier time counts. A write that has left the window no
 // longer affects any estimate, so there's nothing to record for it.
 pub fn Delays.record_arrival(edit self, write: WriteId, replica: Replica, at: Moment) {
-  edit followed = @writes.get(write.serial - @first_serial) else return
-  delay = at - followed.acknowledged
-  if followed.delays[replica] is some(known) and known <= delay { return }
-  followed.delays[replica] = delay
-  followed.longest = followed.delays.filter_map(each => each).max() else delay
+  edit timed = @writes.get(write.serial - @first_serial) else return
+  delay = at - timed.acknowledged
+  if timed.delays[replica] is some(known) and known <= delay { return }
+  timed.delays[replica] = delay
+  timed.longest = timed.delays.filter_map(each => each).max() else delay
 }
 
 // Finds the writes that a read would have missed, had it come `age` after their acknowledgment. The
@@ -100,9 +109,9 @@ pub fn Delays.lateness(self, now: Moment, age: Duration, stale: [Replica] = []) 
   settled = now - min(age, @longest())
 
   var judged = 0, lacked_by = List.filled(@replicas, BitSet())
-  for at, followed in @writes {
-    if followed.acknowledged > settled and 2 * at >= @writes.size { continue }
-    for replica, delay in followed.delays {
+  for at, timed in @writes {
+    if timed.acknowledged > settled and 2 * at >= @writes.size { continue }
+    for replica, delay in timed.delays {
       has_arrived = delay is some(known) and known <= age
       if not has_arrived { lacked_by[replica].add(judged) }
     }
@@ -115,30 +124,9 @@ pub fn Delays.lateness(self, now: Moment, age: Duration, stale: [Replica] = []) 
   Lateness { age, judged, lacked_by, stale: taken_as_stale }
 }
 
-// Returns the replicas at which no arrival of a key's last write has been reported. It's none if
-// that write isn't in the window.
-pub fn Delays.lacking(self, key: [u8], written: Bounds) -> List<Replica>? {
-  @writes[try @find_last_write(key, written)].lacking()
-}
-
-// Finds the latest followed write that could be the key's last. Of two at the same time, it's the
-// one that was reported later.
-fn Delays.find_last_write(self, key: [u8], written: Bounds) -> Int? {
-  var last: Int? = none
-  for at in reverse 0..@writes.size {
-    followed = @writes[at]
-    if not written.has(followed.acknowledged) or followed.key != key { continue }
-    if followed.acknowledged == written.latest { return at }
-    if last is some(found) and @writes[found].acknowledged >= followed.acknowledged { continue }
-    last = at
-  }
-
-  last
-}
-
 fn Delays.longest(self) -> Duration {
   var longest = 0s
-  for followed in @writes { longest = max(longest, followed.longest) }
+  for timed in @writes { longest = max(longest, timed.longest) }
   longest
 }
 

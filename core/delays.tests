@@ -1,10 +1,11 @@
 const start = Moment.epoch()
 const much_later = Moment.epoch() + 1h
 
-fn Delays.add(edit self, at: Moment, delays: [Duration?]) {
-  (write, _) = @follow("k", at)
-  for replica, delay in delays {
-    if delay is some(known) { @record_arrival(write, replica, at + known) }
+// Follows a write of "k" that reaches each replica after its delay, if ever.
+pub fn add_write(edit delays: Delays, at: Moment, taken: [Duration?]) {
+  (write, _) = delays.follow("k", at)
+  for replica, delay in taken {
+    if delay is some(known) { delays.record_arrival(write, replica, at + known) }
   }
 }
 
@@ -14,15 +15,15 @@ test "with no writes to go by, a read is taken to be stale" {
 
 test "the risk falls as a write ages, and an arrival at that very age is in time" {
   var delays = Delays(1, 9)
-  for ms in 1..=9 { delays.add(start, [ms * 1ms]) }
+  for ms in 1..=9 { add_write(edit delays, start, [ms * 1ms]) }
   risks = [0ms, 4999us, 5ms, 9ms, 1h].map(age => delays.lateness(much_later, age).risk([0]))
   expect risks == [1, 0.6, 0.5, 0.1, 0.1]
 }
 
 test "a second replica only helps if it lags at other times" {
   var delays = Delays(3, 9)
-  for _ in 0..4 { delays.add(start, [9ms, 9ms, -1ms]) }
-  for _ in 0..5 { delays.add(start, [0ms, 0ms, 9ms]) }
+  for _ in 0..4 { add_write(edit delays, start, [9ms, 9ms, -1ms]) }
+  for _ in 0..5 { add_write(edit delays, start, [0ms, 0ms, 9ms]) }
   lateness = delays.lateness(much_later, 1ms)
   expect lateness.risk([0]) == 0.5 and lateness.risk([0, 1]) == 0.5
   expect lateness.risk([0, 2]) == 0.1
@@ -30,16 +31,16 @@ test "a second replica only helps if it lags at other times" {
 
 test "a write that's on its way isn't judged, and one that never arrives is a miss at every age" {
   var delays = Delays(1, 9)
-  for _ in 0..3 { delays.add(start, [10ms]) }
-  delays.add(start + 1s, [none])
+  for _ in 0..3 { add_write(edit delays, start, [10ms]) }
+  add_write(edit delays, start + 1s, [none])
   expect delays.lateness(start + 1s + 9ms, 1h).risk([0]) == 0.25
   expect delays.lateness(start + 1s + 10ms, 1h).risk([0]) == 0.4
 }
 
 test "one very late arrival leaves half of the writes to judge by" {
   var delays = Delays(2, 9)
-  delays.add(start, [0ms, 8s])
-  for n in 1..8 { delays.add(start + n * 1s, [0ms, 0ms]) }
+  add_write(edit delays, start, [0ms, 8s])
+  for n in 1..8 { add_write(edit delays, start + n * 1s, [0ms, 0ms]) }
   expect delays.lateness(start + 8s, 1h).risk([0]) == 0.2
 }
 
@@ -61,33 +62,6 @@ test "an arrival of a write that has left the window isn't credited to another" 
   expect delays.lateness(much_later, 1s).risk([0]) == 0.5
 }
 
-fn exactly(at: Moment) -> Bounds { Bounds { earliest: at, latest: at } }
-
-test "a replica lacks a write until its arrival is reported, and only that write" {
-  var delays = Delays(3, 9)
-  delays.add(start - 1s, [20ms, 10ms, 0ms])
-  delays.add(start, [10ms, none, 0ms])
-  expect delays.lacking("k", exactly(start)) == [1]
-  expect delays.lacking("other", exactly(start)) is none
-  expect delays.lacking("k", exactly(start + 1s)) is none
-}
-
-test "a replica lacks a write whatever its earlier delays were" {
-  var delays = Delays(3, 9)
-  delays.add(start - 1s, [10ms, each(none, -1ms, 0ms, 1h), 0ms])
-  delays.add(start, [none, none, 0ms])
-  expect delays.lacking("k", exactly(start)) == [0, 1]
-}
-
-test "a forgotten key is judged by its latest followed write, and of two at once, the last reported" {
-  var delays = Delays(3, 9)
-  delays.add(start + 1s, [none, 0ms, 0ms])
-  delays.add(start + 1s, [0ms, none, 0ms])
-  delays.add(start, [0ms, 0ms, none])
-  written = Bounds { earliest: each(none, start), latest: start + each(1s, 2s) }
-  expect delays.lacking("k", written) == [1]
-}
-
 type OneOfThree = Replica where 0 <= it < 3
 
 test "taking more replicas as stale never lowers a risk" (
@@ -97,7 +71,7 @@ test "taking more replicas as stale never lowers a risk" (
   more: OneOfThree,
 ) {
   var delays = Delays(3, 9)
-  for write in writes { delays.add(start, write) }
+  for write in writes { add_write(edit delays, start, write) }
   fewer = stale.map(replica => Int(replica))
   before = delays.lateness(much_later, age, fewer)
   after = delays.lateness(much_later, age, fewer + [more])

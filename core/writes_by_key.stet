@@ -17,11 +17,11 @@ pub fn WritesByKey.new() -> WritesByKey<W> { WritesByKey {} }
 
 pub fn WritesByKey.get(self, key: [u8]) -> read W? { @by_key.get(key) }
 
-pub fn WritesByKey.add(edit self, key: [u8], take write: W) {
+pub fn WritesByKey.add(edit self, take key: List<u8>, take write: W) {
   proved require not @by_key.has(key)
 
   if write.id() is some(id) { @key_of[id] = key }
-  @by_key[key] = write
+  _ = @by_key.put(key, write)
 }
 
 pub fn WritesByKey.remove(edit self, key: [u8]) {
