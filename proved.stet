@@ -1,7 +1,7 @@
 // Laws that span several calls. This file is only here for its proofs, and users can't import it.
 
 import ./core/ladder
-import ./readquorum { Choice, Chooser, Replica, Risk }
+import ./readquorum { Choice, Chooser, Evidence, Replica, Risk }
 
 // Whichever replicas acknowledged a write, even ones that are down now, a strict read asks one.
 pub fn strict_read_meets_write(chooser: Chooser, acknowledged_by: [Replica]) -> Bool {
@@ -54,7 +54,7 @@ pub fn write_never_seems_older(
   chooser.record_write(key, acknowledged)
   for (other, at) in later_reports { chooser.record_write(other, at) }
 
-  chooser.lateness(key, now).age <= max(now - acknowledged, 0s)
+  chooser.evidence(key, now).lateness.age <= max(now - acknowledged, 0s)
 }
 
 pub fn holders_never_raise_an_estimate(
@@ -67,9 +67,9 @@ pub fn holders_never_raise_an_estimate(
 
   claim result
 
-  lateness = chooser.lateness(key, now)
-  helped = chooser.estimate(lateness, chooser.holders(key, now), replicas)
-  unhelped = chooser.estimate(lateness, [], replicas)
+  evidence = chooser.evidence(key, now)
+  helped = chooser.estimate(evidence, replicas)
+  unhelped = chooser.estimate(Evidence { ..evidence, holders: [] }, replicas)
   helped <= unhelped and (helped == 0) == (unhelped == 0)
 }
 
@@ -105,20 +105,20 @@ pub fn audit_only_lowers_an_estimate_through_a_finding(
 ) -> Bool {
   claim result
 
-  lateness = chooser.lateness(key, now)
-  holders = chooser.holders(key, now)
+  evidence = chooser.evidence(key, now)
+  holders = evidence.holders
   found = copy chooser.findings.of(key)
   chooser.record_audit(audited, stale) catch _ {}
   if chooser.findings.of(key) != found { return true }
 
   // With the same finding, the holders are all that's left to move an estimate.
-  prove identical(chooser.lateness(key, now), lateness)
+  prove identical(chooser.evidence(key, now).stale, evidence.stale)
   spec left = chooser.holders(key, now)
   prove every replica in left { holders.has(replica) }
   prove every replica in holders { left.has(replica) or stale.has(replica) }
   choice = choice_or_safest(chooser, key, now, target) else return true
-  before = chooser.estimate(lateness, holders, choice.replicas)
-  after = chooser.estimate(chooser.lateness(key, now), chooser.holders(key, now), choice.replicas)
+  before = chooser.estimate(evidence, choice.replicas)
+  after = chooser.estimate(chooser.evidence(key, now), choice.replicas)
   has_lost_holder = choice.replicas.any(replica => holders.has(replica) and stale.has(replica))
   choice.risk >= after >= before and (after == before or has_lost_holder)
 }
@@ -278,8 +278,7 @@ pub fn choice_or_safest(chooser: Chooser, key: [u8], now: Moment, target: Risk) 
   }
 
   claim if result is some(choice) {
-    choice.risk
-      >= chooser.estimate(chooser.lateness(key, now), chooser.holders(key, now), choice.replicas)
+    choice.risk >= chooser.estimate(chooser.evidence(key, now), choice.replicas)
   }
 
   claim (result is none) == (chooser.cluster.up_count() == 0)

@@ -6,6 +6,7 @@ pub module
 
 part chooser/errors, chooser/estimates, chooser/offers, chooser/specs
 
+import bitset { BitSet }
 import ./core/audits { Audit, Audits }
 import ./core/candidates
 import ./core/cluster { Cluster }
@@ -462,7 +463,7 @@ pub fn Chooser.choose(self, key: [u8], now: Moment, target: Risk) -> Choice fail
   claim if succeeds { @is_sound(result) and @allows(result.replicas.size) }
   claim if succeeds {
     result.risk == risk.with_margin(
-      @estimate(@lateness(key, now), @holders(key, now), result.replicas),
+      @estimate(@evidence(key, now), result.replicas),
       @margin_at(@age(key, now)),
     )
   }

@@ -2,6 +2,15 @@
 
 part of readquorum
 
+// What the estimates for one read go by.
+internal data Evidence {
+  // The followed writes, of any key, that a read would have missed at the age of this key.
+  lateness: Lateness,
+  // The replicas that lack this key's last write, or are in its finding.
+  stale: BitSet,
+  holders: List<Replica>,
+}
+
 // Returns the sets of replicas that this read could ask, quickest first, each with its risk.
 internal fn Chooser.options(self, key: [u8], now: Moment) -> List<ReadOption> {
   claim every option in result { @is_sound_option(option) }
@@ -15,7 +24,7 @@ internal fn Chooser.options(self, key: [u8], now: Moment) -> List<ReadOption> {
   }
 
   claim every option in result {
-    option.estimate == @estimate(@lateness(key, now), @holders(key, now), option.replicas)
+    option.estimate == @estimate(@evidence(key, now), option.replicas)
       and option.risk == risk.with_margin(option.estimate, @margin_at(@age(key, now)))
   }
 
@@ -39,16 +48,15 @@ internal fn Chooser.unlimited_options(self, key: [u8], now: Moment) -> List<Read
   }
 
   claim every option in result {
-    option.estimate == @estimate(@lateness(key, now), @holders(key, now), option.replicas)
+    option.estimate == @estimate(@evidence(key, now), option.replicas)
       and option.risk == risk.with_margin(option.estimate, @margin_at(@age(key, now)))
   }
 
-  lateness = @lateness(key, now)
-  holders = @holders(key, now)
-  margin = @margin_at(lateness.age)
+  evidence = @evidence(key, now)
+  margin = @margin_at(evidence.lateness.age)
   candidates.ranked(@cluster, @latencies, @search_width).map(candidate => {
     replicas = candidate.replicas
-    estimate = @estimate(lateness, holders, replicas)
+    estimate = @estimate(evidence, replicas)
     ReadOption {
       replicas,
       wait: candidate.wait,
@@ -71,17 +79,33 @@ internal fn Chooser.age(self, key: [u8], now: Moment) -> Duration {
   max(now - @last_writes.latest(key), 0s)
 }
 
-// Finds the followed writes that a read would have missed at the age of this key's last write.
-internal fn Chooser.lateness(self, key: [u8], now: Moment) -> Lateness {
-  claim result.age == max(now - @last_write(key), 0s)
-  claim identical(
-    result,
-    @followed.delays.lateness(now, @age(key, now), @lacking(key) + @findings.of(key)),
-  )
+internal fn Chooser.evidence(self, key: [u8], now: Moment) -> Evidence {
+  claim result.lateness.age == max(now - @last_write(key), 0s)
+  claim identical(result.lateness, @followed.delays.lateness(now, @age(key, now)))
+  claim every replica: Replica {
+    result.stale.has(replica) == (@lacking(key).has(replica) or @findings.of(key).has(replica))
+  }
+
+  claim result.holders == @holders(key, now)
 
   // A slow or lost write may be rare among writes, but it would spoil every read of its own key. So
   // would a replica that an audit found stale, unless it's a holder, which `estimate` allows for.
-  @followed.delays.lateness(now, @age(key, now), @lacking(key) + @findings.of(key))
+  stale = set_of(@lacking(key) + @findings.of(key))
+  lateness = @followed.delays.lateness(now, @age(key, now))
+  Evidence { lateness, stale, holders: @holders(key, now) }
+}
+
+fn set_of(replicas: [Replica]) -> BitSet {
+  claim every replica: Replica { result.has(replica) == replicas.has(replica) }
+
+  var set = BitSet()
+  for done, replica in replicas {
+    invariant every other: Replica { set.has(other) == replicas[..done].has(other) }
+
+    set.add(replica)
+  }
+
+  set
 }
 
 // Returns the replicas that the key's last write isn't reported to have reached, if it's followed.
@@ -91,26 +115,23 @@ internal fn Chooser.lacking(self, key: [u8]) -> List<Replica> {
 
 // The chance that these replicas are all stale, before any margin. Even a holder may lack a write
 // that hasn't been reported yet.
-internal fn Chooser.estimate(
-  self,
-  lateness: Lateness,
-  holders: [Replica],
-  replicas: [Replica],
-) -> Risk {
+internal fn Chooser.estimate(self, evidence: Evidence, replicas: [Replica]) -> Risk {
+  spec writes = evidence.lateness.judged + 1
+
   require replicas.size >= 1
 
   claim (result == 0) == (replicas.size + @cluster.write_quorum > @cluster.is_up.size)
 
   // With a holder, it's 1 / (judged + 1), rounded up. Without one, it's as the delays say.
   claim if result > 0 {
-    if any replica in replicas { holders.has(replica) } {
-      (result.units - 1) * (lateness.judged + 1) < 1_000_000 <= result.units * (lateness.judged + 1)
+    if has_holder(replicas, evidence.holders) {
+      (result.units - 1) * writes < 1_000_000 <= result.units * writes
     } else {
-      result == lateness.risk(replicas)
+      result == evidence.lateness.risk(replicas, evidence.stale)
     }
   }
 
   if replicas.size >= @cluster.read_quorum() { return 0 }
-  if is_any_in(replicas, holders) { return lateness.least_risk() }
-  lateness.risk(replicas)
+  if is_any_in(replicas, evidence.holders) { return evidence.lateness.least_risk() }
+  evidence.lateness.risk(replicas, evidence.stale)
 }

@@ -35,13 +35,7 @@ pub type Delays {
 } where window >= 1
 
 // How many writes were judged at one age, and which of them each replica still lacked by then.
-pub type Lateness {
-  pub readonly age: Duration,
-  pub readonly judged: Size,
-  lacked_by: List<BitSet>,
-  // The replicas that are taken to be stale, whichever writes they had.
-  pub readonly stale: BitSet,
-}
+pub type Lateness { pub readonly age: Duration, pub readonly judged: Size, lacked_by: List<BitSet> }
 
 pub fn Delays.new(replicas: Size, window: Int) -> Delays {
   require window >= 1
@@ -97,11 +91,8 @@ pub fn Delays.record_arrival(edit self, write: WriteId, replica: Replica, at: Mo
   timed.longest = timed.delays.filter_map(each => each).max() else delay
 }
 
-// Finds the writes that a read would have missed, had it come `age` after their acknowledgment. The
-// `stale` replicas will do nothing to lower a risk.
-pub fn Delays.lateness(self, now: Moment, age: Duration, stale: [Replica] = []) -> Lateness {
-  claim every replica in stale { result.stale.has(replica) }
-
+// Finds the writes that a read would have missed, had it come `age` after their acknowledgment.
+pub fn Delays.lateness(self, now: Moment, age: Duration) -> Lateness {
   // A write that's younger than `age`, and than the longest delay on record, may just be on its
   // way. It's left out whether or not it has arrived, since judging only the quick ones would
   // flatter the replicas. The older half always counts, so one very late arrival can't set all of
@@ -119,9 +110,7 @@ pub fn Delays.lateness(self, now: Moment, age: Duration, stale: [Replica] = []) 
     judged += 1
   }
 
-  var taken_as_stale = BitSet()
-  for replica in stale { taken_as_stale.add(replica) }
-  Lateness { age, judged, lacked_by, stale: taken_as_stale }
+  Lateness { age, judged, lacked_by }
 }
 
 fn Delays.longest(self) -> Duration {
@@ -134,18 +123,19 @@ fn Delays.longest(self) -> Duration {
 pub fn Lateness.least_risk(self) -> Risk { risk.from_ratio(1, @judged + 1) }
 
 // The chance that all of these replicas lack a write. It supposes one more miss than was seen, so
-// it starts as certainty, and only gets as low as the number of writes can justify.
-pub fn Lateness.risk(self, replicas: [Replica]) -> Risk {
+// it starts as certainty, and only gets as low as the number of writes can justify. Any that
+// are `stale` do nothing to lower it.
+pub fn Lateness.risk(self, replicas: [Replica], stale: BitSet = BitSet()) -> Risk {
   require replicas.size >= 1
 
   claim result >= @least_risk() > 0
   claim result.units * (@judged + 1) >= 1_000_000
-  claim result == 1 or any replica in replicas { not @stale.has(replica) }
+  claim result == 1 or any replica in replicas { not stale.has(replica) }
 
-  first = replicas.find_where(replica => not @stale.has(replica)) else return 1
+  first = replicas.find_where(replica => not stale.has(replica)) else return 1
   var missed = copy @lacked_by[replicas[first]]
   for replica in replicas[first + 1..] {
-    if not @stale.has(replica) { missed.retain_all(@lacked_by[replica]) }
+    if not stale.has(replica) { missed.retain_all(@lacked_by[replica]) }
   }
 
   risk.from_ratio(missed.count() + 1, @judged + 1)

@@ -72,11 +72,10 @@ test "taking more replicas as stale never lowers a risk" (
 ) {
   var delays = Delays(3, 9)
   for write in writes { add_write(edit delays, start, write) }
-  fewer = stale.map(replica => Int(replica))
-  before = delays.lateness(much_later, age, fewer)
-  after = delays.lateness(much_later, age, fewer + [more])
+  lateness = delays.lateness(much_later, age)
+  fewer = stale.map(replica => Size(replica))
   for mask in 1..8 {
     asked = [0, 1, 2].filter(replica => ((mask >> replica) & 1) == 1)
-    expect after.risk(asked) >= before.risk(asked)
+    expect lateness.risk(asked, BitSet.of(fewer + [more])) >= lateness.risk(asked, BitSet.of(fewer))
   }
 }
