@@ -7,6 +7,7 @@
 import bitset { BitSet }
 import ./cluster { Replica }
 import ./risk { Risk }
+import ./write_set { WriteSet }
 import ./writes_by_key { Identified }
 
 // Names a followed write within one Chooser.
@@ -35,7 +36,11 @@ pub type Delays {
 } where window >= 1
 
 // How many writes were judged at one age, and which of them each replica still lacked by then.
-pub type Lateness { pub readonly age: Duration, pub readonly judged: Size, lacked_by: List<BitSet> }
+pub type Lateness {
+  pub readonly age: Duration,
+  pub readonly judged: Size,
+  lacked_by: List<WriteSet>,
+}
 
 pub fn Delays.new(replicas: Size, window: Int) -> Delays {
   require window >= 1
@@ -99,7 +104,7 @@ pub fn Delays.lateness(self, now: Moment, age: Duration) -> Lateness {
   // them aside.
   settled = now - min(age, @longest())
 
-  var judged = 0, lacked_by = List.filled(@replicas, BitSet())
+  var judged = 0, lacked_by = List.filled(@replicas, WriteSet())
   for at, timed in @writes {
     if timed.acknowledged > settled and 2 * at >= @writes.size { continue }
     for replica, delay in timed.delays {
@@ -132,11 +137,57 @@ pub fn Lateness.risk(self, replicas: [Replica], stale: BitSet = BitSet()) -> Ris
   claim result.units * (@judged + 1) >= 1_000_000
   claim result == 1 or any replica in replicas { not stale.has(replica) }
 
-  first = replicas.find_where(replica => not stale.has(replica)) else return 1
-  var missed = copy @lacked_by[replicas[first]]
-  for replica in replicas[first + 1..] {
-    if not stale.has(replica) { missed.retain_all(@lacked_by[replica]) }
+  missed = @missed_by(replicas, stale) else return 1
+  risk.from_ratio(missed.count() + 1, @judged + 1)
+}
+
+// Returns the writes that were lacked by all of the replicas that aren't stale, if there are any
+// such replicas.
+fn Lateness.missed_by(self, replicas: [Replica], stale: BitSet) -> WriteSet? {
+  claim (result is none) == every replica in replicas { stale.has(replica) }
+  claim if result is some(missed) {
+    every write: Int {
+      missed.has(write)
+        == every replica in replicas { stale.has(replica) or @lacked(replica, write) }
+    }
   }
 
-  risk.from_ratio(missed.count() + 1, @judged + 1)
+  first = try replicas.find_where(replica => not stale.has(replica))
+  var missed = copy @lacked_by[replicas[first]]
+  for at in first + 1..replicas.size {
+    invariant every write: Int {
+      missed.has(write)
+        == every replica in replicas[..at] { stale.has(replica) or @lacked(replica, write) }
+    }
+
+    if not stale.has(replicas[at]) { missed.retain_all(@lacked_by[replicas[at]]) }
+  }
+
+  missed
+}
+
+spec fn Lateness.lacked(self, replica: Replica, write: Int) -> Bool {
+  @lacked_by.get(replica) is some(writes) and writes.has(write)
+}
+
+pub proof fn more_stale_never_lowers_a_risk(
+  lateness: Lateness,
+  replicas: [Replica],
+  fewer: BitSet,
+  more: BitSet,
+) {
+  require replicas.size >= 1
+  require every replica in replicas {
+    if fewer.has(replica) { more.has(replica) }
+  }
+
+  claim if lateness.risk(replicas, fewer) returns low
+      and lateness.risk(replicas, more) returns high {
+    low <= high
+  }
+
+  if lateness.missed_by(replicas, fewer) returns some(before)
+      and lateness.missed_by(replicas, more) returns some(after) {
+    write_set.subset_is_no_larger(before, after)
+  }
 }
