@@ -1,5 +1,6 @@
 // Laws that span several calls. This file is only here for its proofs, and users can't import it.
 
+import ./core/delays
 import ./core/ladder
 import ./readquorum { Choice, Chooser, Evidence, Replica, Risk }
 
@@ -93,34 +94,43 @@ pub fn stale_replicas_are_never_trusted(
   )
 }
 
-// Unless an audit changes a key's finding, it puts no risk below the estimate from before it, and
-// only changes the estimate of a set with a holder that it found stale.
-pub fn audit_only_lowers_an_estimate_through_a_finding(
+// An audit never lowers an estimate unless it takes a replica out of the key's finding, so a first
+// finding lowers none. If it adds none either, it only raises the estimate of a set with a holder
+// that it found stale. `choice_or_safest` says that no risk is below its estimate.
+pub fn audit_only_lowers_an_estimate_by_clearing_a_replica(
   edit chooser: Chooser,
   audited: Choice,
   stale: [Replica],
   key: [u8],
   now: Moment,
-  target: Risk,
+  replicas: [Replica],
 ) -> Bool {
+  require replicas.size >= 1
+
   claim result
 
-  evidence = chooser.evidence(key, now)
-  holders = evidence.holders
+  earlier = chooser.evidence(key, now)
   found = copy chooser.findings.of(key)
   chooser.record_audit(audited, stale) catch _ {}
-  if chooser.findings.of(key) != found { return true }
+  if found.any(replica => not chooser.findings.of(key).has(replica)) { return true }
 
-  // With the same finding, the holders are all that's left to move an estimate.
-  prove identical(chooser.evidence(key, now).stale, evidence.stale)
-  spec left = chooser.holders(key, now)
-  prove every replica in left { holders.has(replica) }
-  prove every replica in holders { left.has(replica) or stale.has(replica) }
-  choice = choice_or_safest(chooser, key, now, target) else return true
-  before = chooser.estimate(evidence, choice.replicas)
-  after = chooser.estimate(chooser.evidence(key, now), choice.replicas)
-  has_lost_holder = choice.replicas.any(replica => holders.has(replica) and stale.has(replica))
-  choice.risk >= after >= before and (after == before or has_lost_holder)
+  later = chooser.evidence(key, now)
+  prove identical(later.lateness, earlier.lateness)
+  prove every replica in later.holders { earlier.holders.has(replica) }
+  prove every replica in earlier.holders { later.holders.has(replica) or stale.has(replica) }
+  proof delays.more_stale_never_lowers_a_risk(
+    earlier.lateness, replicas, earlier.stale, later.stale,
+  )
+
+  // With the same finding, that holds both ways, so the holders are all that's left to move it.
+  proof if chooser.findings.of(key) == found {
+    delays.more_stale_never_lowers_a_risk(earlier.lateness, replicas, later.stale, earlier.stale)
+  }
+
+  before = chooser.estimate(earlier, replicas)
+  after = chooser.estimate(later, replicas)
+  has_lost_holder = replicas.any(replica => earlier.holders.has(replica) and stale.has(replica))
+  after >= before and (after == before or has_lost_holder or chooser.findings.of(key) != found)
 }
 
 // If the lower target can be met, so can the higher one.

@@ -90,6 +90,20 @@ test "an audit that finds a quorum stale makes a finding, and one that's refused
   expect chooser.choose("cart", written + 50ms, 0.999999).replicas == [0, 1, 2]
 }
 
+test "a key's first finding raises the estimate of a set with that replica, and lowers none" {
+  var chooser = trained()
+  chooser.record_write("cart", written)
+  choice = chooser.choose("cart", written + 5ms, 0.7)
+  for _ in 0..99 { chooser.record_audit(choice, []) }
+  chooser.mark_down(2)
+  expect answer(chooser, "cart", written + 5ms, 0.7) == :chosen([0], 0.67)
+  expect answer(chooser, "cart", written + 5ms, 0.5) == :chosen([0, 1], 0.34)
+
+  chooser.record_audit(choice, [1])
+  expect answer(chooser, "cart", written + 5ms, 0.7) == :chosen([0], 0.67)
+  expect answer(chooser, "cart", written + 5ms, 0.5) == :offered([0, 1], 0.67)
+}
+
 test "one finding more than the audit window pushes out the oldest" {
   var chooser = trained(audit_window: 2)
   for key in ["a", "b", "c"] { chooser.record_write(key, written) }
