@@ -1,5 +1,6 @@
 // Laws that span several calls. This file is only here for its proofs, and users can't import it.
 
+import ./core/cluster { quorums_overlap }
 import ./core/delays
 import ./core/ladder
 import ./readquorum { Choice, Chooser, Evidence, Replica, Risk }
@@ -13,9 +14,7 @@ pub fn strict_read_meets_write(chooser: Chooser, acknowledged_by: [Replica]) -> 
   claim if succeeds { result }
 
   asked = chooser.choose_strict().replicas
-  spec all = range_list(0, chooser.cluster.is_up.size)
-  prove every replica in 0..all.size { all[replica] == replica and all.has(replica) }
-  proof subsets_overlap(asked, acknowledged_by, all)
+  proof quorums_overlap(chooser.cluster, asked, acknowledged_by)
   asked.any(replica => acknowledged_by.has(replica))
 }
 
@@ -35,9 +34,7 @@ pub fn riskless_read_meets_write(
 
   choice = choice_or_safest(chooser, key, now, target) else return true
   if choice.risk > 0 { return true }
-  spec all = range_list(0, chooser.cluster.is_up.size)
-  prove every replica in 0..all.size { all[replica] == replica and all.has(replica) }
-  proof subsets_overlap(choice.replicas, acknowledged_by, all)
+  proof quorums_overlap(chooser.cluster, choice.replicas, acknowledged_by)
   choice.replicas.any(replica => acknowledged_by.has(replica))
 }
 

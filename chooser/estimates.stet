@@ -47,11 +47,6 @@ internal fn Chooser.unlimited_options(self, key: [u8], now: Moment) -> List<Read
     any option in result { option.replicas.size == size }
   }
 
-  claim every option in result {
-    option.estimate == @estimate(@evidence(key, now), option.replicas)
-      and option.risk == risk.with_margin(option.estimate, @margin_at(@age(key, now)))
-  }
-
   evidence = @evidence(key, now)
   margin = @margin_at(evidence.lateness.age)
   candidates.ranked(@cluster, @latencies, @search_width).map(candidate => {

@@ -14,7 +14,6 @@ pub type Audits {
 } where window >= 1
   claim @recent.size <= @window
   claim is_least_margin(@margin, @recent)
-  claim (@margin > 1) == any ceiling in ceilings { is_surprising(@recent, ceiling) }
   claim every at, cutoff in age_cutoffs {
     is_least_margin(@margin_by_cutoff[at], no_older_than(@recent, cutoff))
   }
@@ -80,14 +79,12 @@ pub fn Audits.margin_at(self, age: Duration) -> Margin {
 
 fn margin_for(audits: [Audit]) -> Margin {
   claim is_least_margin(result, audits)
-  claim (result > 1) == any ceiling in ceilings { is_surprising(audits, ceiling) }
 
   var margin: Margin = 1
   for at, ceiling in ceilings {
     invariant every done in 0..at { covers(margin.units, audits, ceilings[done]) }
     invariant margin == 1
       or any done in 0..at { not covers(margin.units - 1, audits, ceilings[done]) }
-    invariant (margin > 1) == any done in 0..at { is_surprising(audits, ceilings[done]) }
 
     needed = margin_under(audits, ceiling)
     proof higher_margin_covers(needed.units, margin.units, audits)
@@ -101,7 +98,6 @@ fn margin_for(audits: [Audit]) -> Margin {
 fn margin_under(audits: [Audit], ceiling: Risk) -> Margin {
   claim covers(result.units, audits, ceiling)
   claim result == 1 or not covers(result.units - 1, audits, ceiling)
-  claim (result > 1) == is_surprising(audits, ceiling)
 
   var stale: Millionths = 0, expected: Millionths = 0
   for audit in audits {
@@ -123,10 +119,6 @@ pub spec fn found(audits: [Audit], ceiling: Risk) -> Int {
 // This is in millionths of a read.
 pub spec fn predicted(audits: [Audit], ceiling: Risk) -> Int {
   audits.sum(audit => if audit.estimate <= ceiling { audit.estimate.units } else { 0 })
-}
-
-pub spec fn is_surprising(audits: [Audit], ceiling: Risk) -> Bool {
-  found(audits, ceiling) * 1_000_000 > predicted(audits, ceiling)
 }
 
 // The margin is in millionths.

@@ -67,3 +67,16 @@ pub spec fn Cluster.can_ask(self, replicas: [Replica]) -> Bool {
   replicas.all_distinct(replica => replica)
     and every replica in replicas { 0 <= replica < @is_up.size and @is_up[replica] }
 }
+
+// A read quorum has one of the replicas that acknowledged a write, whichever those were.
+pub proof fn quorums_overlap(cluster: Cluster, asked: [Replica], acknowledged_by: [Replica]) {
+  require cluster.can_ask(asked) and asked.size + acknowledged_by.size > cluster.is_up.size
+  require acknowledged_by.all_distinct(replica => replica)
+  require every replica in acknowledged_by { 0 <= replica < cluster.is_up.size }
+
+  claim any replica in asked { acknowledged_by.has(replica) }
+
+  all = range_list(0, cluster.is_up.size)
+  prove every replica in 0..all.size { all[replica] == replica and all.has(replica) }
+  subsets_overlap(asked, acknowledged_by, all)
+}

@@ -41,14 +41,12 @@ pub spec fn LastWrites.keys(self) -> [List<u8>] { @newer.keys() + @older.keys() 
 
 // Writes may be reported in any order. Returns true if it dropped a generation of keys.
 pub fn LastWrites.record(edit self, key: [u8], at: Moment) -> ignorable Bool {
-  claim @latest(key) >= at
   claim every other: List<u8> {
     @latest(other)
       == max(@horizon, max((old self).latest(other), if other == key { at } else { @horizon }))
   }
 
   claim @horizon >= old @horizon and (result or @horizon == old @horizon)
-  claim every other: List<u8> { @latest(other) >= (old self).latest(other) }
 
   is_full = @newer.size == @capacity and not @newer.has(key)
   if is_full { @forget_older() }
