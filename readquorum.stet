@@ -91,33 +91,50 @@ pub type Chooser {
   audits: Audits,
   search_width: Size,
   internal readonly replica_limit: ReplicaLimit? = none,
+  // Only proofs keep this.
   history: ProofOnly<History> = proof_only(History {}),
 }
+  // Lost and held writes go with their keys, which bounds the memory that they take.
   claim @followed.are_remembered_by(@last_writes)
   claim @holdings.agree_with(@last_writes)
+
+  // There are no false holders: each comes from a report of its key's latest write.
   claim @holdings.follow_from(@history)
-  claim every write in @history.writes { write.acknowledged <= @last_writes.latest(write.key) }
-  claim @findings.replicas == @cluster.is_up.size
-  claim every key: List<u8> {
-    if @findings.ends_after(key) is some(last) { last <= @last_writes.latest(key) }
-  }
 
-  claim every write in @history.writes {
-    if @findings.ends_after(write.key) is some(last) { write.acknowledged <= last }
-  }
-
+  // An id names just one write, so an arrival can't be credited to another.
   claim every followed in @history.followed { @followed.delays.has_issued(followed.write) }
   claim @history.followed.all_distinct(followed => followed.write)
-  claim every pub method { @start == old @start }
+
+  // A key never seems older than any reported write of it, or than it seemed before a call.
+  claim every write in @history.writes { write.acknowledged <= @last_writes.latest(write.key) }
+  claim every pub method {
+    every key: List<u8> { @last_write(key) >= (old self).last_write(key) }
+  }
+
+  // The settings never change, and nor does the start, by which handles are told apart.
+  claim @findings.replicas == @cluster.is_up.size
   claim every pub method { @cluster.write_quorum == old @cluster.write_quorum }
   claim every pub method { @last_writes.capacity == old @last_writes.capacity }
+  claim every pub method { @findings.capacity == old @findings.capacity }
+  claim every pub method { @start == old @start }
+
+  // The marks, the replica limit and the margins are only changed by their own calls.
   claim every pub method except [mark_down, mark_up] { @cluster.is_up == old @cluster.is_up }
   claim every pub method except [set_replica_limit, lift_replica_limit] {
     @replica_limit == old @replica_limit
   }
 
-  claim every pub method { @findings.capacity == old @findings.capacity }
   claim every pub method except [record_audit] { identical(@audits, old @audits) }
+
+  // A write that's later than its key's last is always late enough to end that key's finding.
+  claim every key: List<u8> {
+    if @findings.ends_after(key) is some(last) { last <= @last_writes.latest(key) }
+  }
+
+  // A write that's no later than a reported one of its key never is, even if that was forgotten.
+  claim every write in @history.writes {
+    if @findings.ends_after(write.key) is some(last) { write.acknowledged <= last }
+  }
 
   // Apart from audits, a finding only ends with a write that's later than all of its key's others.
   claim every pub method except [record_audit] {
@@ -125,10 +142,6 @@ pub type Chooser {
       @findings.of(key) == (old @findings).of(key)
         or (@findings.of(key).is_empty() and @history.has_later_write(key, old @history))
     }
-  }
-
-  claim every pub method {
-    every key: List<u8> { @last_write(key) >= (old self).last_write(key) }
   }
 
 // Every replica starts as up, and any key may have been written just before `now`.
