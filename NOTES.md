@@ -21,15 +21,23 @@
 ## Other rules
 SPEC.md and README.md give the rest, and README.md explains the terms.
 
+**Calls**
+- A new Chooser has every replica up, and no replica limit. A limit under 1 fails with `InvalidLimit` and changes nothing, and one above the number of replicas is fine.
+- `record_write_by` takes repeats and an empty list. If it names an unknown replica, it fails with `UnknownReplica`, and the write is still recorded, as if it had named nobody.
+- An arrival with both an unknown replica and a foreign handle fails with `UnknownReplica`.
+- `QuorumWasStale` counts each listed replica once, whether it's up or down, and whatever the choice was.
+- Marking a replica the way that it's already marked changes nothing.
+
 **Choices**
 - "Never fewer" beats the lowest wait. If one slow, fresh replica meets a low target, and two quick ones meet a higher one, the low target gets two replicas.
 - The target is for each read, and not for reads on average, so the share of stale answers is usually well under it.
 - Of two sets with the same expected wait, to the microsecond, the smaller is chosen. Half a microsecond rounds up.
-- A replica that has never been timed is taken to add no wait, so that it gets asked. Marking up one that's down drops even the read times that were reported while it was down.
+- A replica that has never been timed is taken to add no wait, so that it gets asked. Marking up one that's down drops all its read times, even those reported while it was down.
+- Sets over the replica limit aren't weighed, and the others keep their estimates, risks and waits.
 
 **Delays**
-- An arrival at exactly the age in question is in time. If one is reported twice, the earlier time counts. One for a write that has left the window changes no delay.
-- A followed write isn't judged while it's younger than both the key's last write and the longest delay to any replica in the window, unless it's in the window's older half.
+- An arrival at exactly the age in question is in time. If one is reported twice, the earlier time counts. One for a write that has left the window changes no delay, but still ends that replica's lacking it, and can make it a holder.
+- A followed write is left out of an estimate while it's younger than both the key's last write and the longest delay to any replica in the window, unless it's in the window's older half.
 - Writes that a replica missed while it was down count against it for every key until they arrive or leave the window.
 
 **A key's last write**
@@ -38,11 +46,14 @@ SPEC.md and README.md give the rest, and README.md explains the terms.
 - A replica lacks a followed write as soon as the write is reported, even if its time is in the future. It stops lacking it as soon as the arrival is reported, and for a choice at a time before that arrival, it's estimated by the delays.
 
 **Holders**
+- A replica holds a key from its earliest arrival, or from the acknowledgment for `record_write_by`. `holders` lists them in order of number, whether they're up or down.
+- A set short of a quorum that has a holder is estimated at 1 / (n + 1), rounded up, where n writes count toward the estimate.
+- After a mark or an audit has ended a holding, a new report of the write's arrival makes it a holder again. Until then it's estimated like any other replica, unless a finding lists it.
 - A later write ends a key's holdings as soon as it's reported, even for a choice or a list at a time before it. An arrival from before its write's acknowledgment makes a holder from the arrival's own time.
-- A replica whose holding has been ended is estimated like any other, unless a finding lists it.
 - A late report of an earlier write doesn't keep a key's holders for longer. They go when their own write is forgotten.
 
 **Audits**
+- A key's latest audit is the one that was reported last. A key that's forgotten or was never written can have a finding too.
 - A write ends a finding if it's later than the key's last write was taken to be when the audit was reported, even if the key has been forgotten since. So it also has to be later than the start, and than any write that was forgotten before the audit. Marks and arrivals end no finding.
 - Up to `audit_window` findings stand at once, and one more pushes out the one whose audit was reported longest ago. A clean audit or an ended finding takes no room.
 - An audit that judges no set still ends holdings and makes a finding, unless the read was strict.
