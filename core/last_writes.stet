@@ -59,6 +59,13 @@ fn LastWrites.forget_older(edit self) {
   claim @newer.size == 0 and @capacity == old @capacity
   claim every key: List<u8> { @latest(key) == max((old self).latest(key), @horizon) }
 
-  for _, at in @older { @horizon = max(@horizon, at) }
+  for _, at in @older {
+    // The prover finds these by itself here, but not in a program that imports the package.
+    invariant @horizon >= old @horizon
+    invariant every key, written in @older { _rest.has(key) or written <= @horizon }
+
+    @horizon = max(@horizon, at)
+  }
+
   @older = replace(edit @newer, Map())
 }
