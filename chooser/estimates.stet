@@ -94,12 +94,7 @@ fn set_of(replicas: [Replica]) -> BitSet {
   claim every replica: Replica { result.has(replica) == replicas.has(replica) }
 
   var set = BitSet()
-  for done, replica in replicas {
-    invariant every other: Replica { set.has(other) == replicas[..done].has(other) }
-
-    set.add(replica)
-  }
-
+  for replica in replicas { set.add(replica) }
   set
 }
 

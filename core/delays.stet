@@ -154,13 +154,8 @@ fn Lateness.missed_by(self, replicas: [Replica], stale: BitSet) -> WriteSet? {
 
   first = try replicas.find_where(replica => not stale.has(replica))
   var missed = copy @lacked_by[replicas[first]]
-  for at in first + 1..replicas.size {
-    invariant every write: Int {
-      missed.has(write)
-        == every replica in replicas[..at] { stale.has(replica) or @lacked(replica, write) }
-    }
-
-    if not stale.has(replicas[at]) { missed.retain_all(@lacked_by[replicas[at]]) }
+  for replica in replicas[first + 1..] {
+    if not stale.has(replica) { missed.retain_all(@lacked_by[replica]) }
   }
 
   missed
